@@ -1,0 +1,56 @@
+// Who is calling, and which rows they may reach. A statement takes each table from one of these
+// functions, so a handler can't forget whose rows it may see.
+
+import json { Json }
+import keys
+import sql { Row }
+import server/auth
+import server/http
+import server/row_ids
+import server/tables
+
+// ## Callers
+
+// In order of rank, since the library knows a role by its number.
+pub type Role = buyer | gallery | etcher
+pub Role is Json
+pub Role is Row
+
+pub type Etcher = http.Staff<Text>
+
+// The first migration adds the etcher's account.
+const etcher_id: Str = "1"
+
+data TokenOwner is Row { id: Int, role: Role }
+
+// The etcher's token is a setting. Every other is stored, as its hash.
+pub fn sign_in(request: http.SignInRequest, etcher_token: keys.Key) -> auth.SignIn<Text> {
+  proof = auth.verify_key("ETCHER_TOKEN", request.bearer(), etcher_token) catch e {
+    return auth.key_unavailable(e)
+  }
+
+  if proof is not none {
+    return auth.by_proof_lookup(proof, _ => :found(copy etcher_id, Int(Role.etcher)))
+  }
+
+  auth.by_hash(request.bearer(), hash => {
+    owner = Accounts.whole().find_by_token<TokenOwner>("token_hash", hash) else return :unknown
+    :found("{owner.id}", Int(owner.role))
+  })
+}
+
+// ## Accounts
+
+pub type Accounts {}
+
+Accounts is tables.Shared {
+  name = "account"
+  fixed = ["role"]
+}
+
+pub Accounts is row_ids.Table {
+  Key = Int
+  fn column() -> row_ids.Column { Accounts.whole().ids_in("id") }
+}
+
+pub fn accounts(_: Etcher) -> sql.Writable<Accounts, sql.Everyone> { Accounts.rows() }

@@ -1,0 +1,25 @@
+// The accounts of galleries and buyers.
+import error
+import json { Json }
+import sql { Row }
+import server/db { Tx }
+import server/http { Created }
+import server/row
+import server/row_ids { Id }
+import server/verbs { Verbs }
+import ./access { Accounts, Etcher, Role }
+import ./fields { Name }
+
+pub fn add_routes(edit router: http.Router<Text>) { router.change("POST /accounts", add_account) }
+
+data NewAccount is Json { name: Name, role: Role }
+data Account is Json, Row { id: Id<Accounts>, name: Text, role: Role }
+
+fn add_account(etcher: Etcher, edit tx: Tx, new: NewAccount) -> Created<Account> {
+  if new.role is :etcher { fail error.forbidden("the book has only one etcher") }
+
+  Created(row.required(tx.execute_one<Account>("""
+    insert into {access.accounts(etcher)} (name, role) values ({new.name}, {new.role})
+    returning *
+    """)))
+}

@@ -1,0 +1,15 @@
+// The people and the requests that the server's tests share.
+import json
+import server/scenarios { Reply, TestClient, as_user }
+
+pub const etcher_token: Str = "the etcher's token for tests"
+
+pub fn with_token(name: Str, token: Str) -> TestClient {
+  as_user(name).with_header("authorization", "Bearer {token}")
+}
+
+pub fn etcher() -> TestClient { with_token("etcher", etcher_token) }
+
+pub fn add_account(by: TestClient, name: Str, role: Str) -> Reply {
+  by.post("/accounts", json.object().put("name", name).put("role", role).finish())
+}

@@ -1,0 +1,49 @@
+// An etcher's register of plates, editions and numbered sheets. Any number of copies can share the
+// database. NOTES.md lists the rules that must always hold.
+
+import cores
+import keys
+import settings
+import server/config
+import server/db { Db }
+import server/http
+import ./access { Role }
+import ./accounts
+import ./database
+
+fn add_routes(edit router: http.Router<Text>) {
+  accounts.add_routes(edit router)
+  router.health("/healthz", () => true)
+}
+
+// HOSTS lists the names that the server answers to, and DATABASE_URL names the database.
+fn main() {
+  host = settings.host("HOST") else "127.0.0.1"
+  port = settings.port("PORT") else 8080
+  etcher_token = Keys.get("ETCHER_TOKEN") else fail config.invalid("ETCHER_TOKEN", "it isn't set")
+  if not keys.has_min_size(etcher_token, 16) {
+    fail config.invalid("ETCHER_TOKEN", "it's under 16 bytes, so it could be guessed")
+  }
+
+  http_config = http.Config { max_body: 65_536, staff_role: Int(Role.etcher) }
+
+  // Check the settings first, since a migration can't be undone.
+  http_config.validate(host)
+
+  // A change takes a lock before it checks anything, so changes wait their turn instead of failing.
+  var opened = db.open_from_settings(db.all_read_committed())
+  opened.migrate<database.Migrations>()
+
+  cores.each(config.core_count(port), _ => {
+    with Db = opened {
+      http.serve(
+        host,
+        port,
+        http_config,
+        request => access.sign_in(request, etcher_token),
+        http.json_errors,
+        add_routes,
+      )
+    }
+  })
+}
