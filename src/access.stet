@@ -8,6 +8,7 @@ import server/auth
 import server/http
 import server/row_ids
 import server/tables
+import server/verbs
 
 // ## Callers
 
@@ -17,6 +18,27 @@ pub Role is Json
 pub Role is Row
 
 pub type Etcher = http.Staff<Text>
+
+// The etcher or a gallery. A buyer gets 403.
+pub check Dealer { pub readonly actor: Actor }
+
+pub type Actor = etcher | gallery(Int)
+
+pub fn Actor.gallery_id(self) -> Int? {
+  if self is :gallery(id) { id } else { none }
+}
+
+pub Dealer is verbs.Caller<Text> {
+  checks = ["dealer"]
+  role = Int(Role.gallery)
+  fn admit(take by: http.SignedIn<Text>, _given: (), edit _tx: verbs.NoDatabase) -> Dealer {
+    Dealer { actor: if by.role == Int(Role.etcher) { :etcher } else { :gallery(account_id(by)) } }
+  }
+}
+
+fn account_id(caller: http.SignedIn<Text>) -> Int {
+  caller.id.to_int() else panic("sign_in names each caller by their account's id")
+}
 
 // The first migration adds the etcher's account.
 const etcher_id: Str = "1"
@@ -45,7 +67,7 @@ pub type Accounts {}
 
 Accounts is tables.Shared {
   name = "account"
-  fixed = ["role"]
+  fixed = ["role", "added_by"]
 }
 
 pub Accounts is row_ids.Table {
@@ -53,4 +75,14 @@ pub Accounts is row_ids.Table {
   fn column() -> row_ids.Column { Accounts.whole().ids_in("id") }
 }
 
-pub fn accounts(_: Etcher) -> sql.Writable<Accounts, sql.Everyone> { Accounts.rows() }
+pub fn other_accounts(_: Etcher) -> sql.Writable<Accounts, sql.Everyone> {
+  Accounts.rows().where("role <> 'etcher'")
+}
+
+// A gallery knows only the buyers that it added, so it can't learn who another's customers are.
+pub fn accounts_known_to(dealer: Dealer) -> sql.Writable<Accounts, sql.Everyone> {
+  match dealer.actor {
+    :etcher => Accounts.rows()
+    :gallery(id) => Accounts.rows().restrict_to("role = 'buyer' and added_by = {id}")
+  }
+}

@@ -2,24 +2,51 @@
 import error
 import json { Json }
 import sql { Row }
-import server/db { Tx }
+import server/auth
+import server/db { Page, Tx }
 import server/http { Created }
 import server/row
 import server/row_ids { Id }
 import server/verbs { Verbs }
-import ./access { Accounts, Etcher, Role }
-import ./fields { Name }
+import ./access { Accounts, Dealer, Etcher, Role }
+import ./fields { Name, Paging }
 
-pub fn add_routes(edit router: http.Router<Text>) { router.change("POST /accounts", add_account) }
+pub fn add_routes(edit router: http.Router<Text>) {
+  router.read("GET /accounts", list_accounts)
+  router.change("POST /accounts", add_account)
+
+  // A token is never stored, so a retry can't be sent the same one. It gets a new one.
+  router.change("POST /accounts/:id/token", replace_token, key: :ignored)
+  router.change("DELETE /accounts/:id/token", revoke_token)
+}
 
 data NewAccount is Json { name: Name, role: Role }
 data Account is Json, Row { id: Id<Accounts>, name: Text, role: Role }
 
-fn add_account(etcher: Etcher, edit tx: Tx, new: NewAccount) -> Created<Account> {
+fn list_accounts(dealer: Dealer, paging: Paging) -> Page<Account> {
+  db.page<Account>(access.accounts_known_to(dealer), "id", paging.page())
+}
+
+fn add_account(dealer: Dealer, edit tx: Tx, new: NewAccount) -> Created<Account> {
   if new.role is :etcher { fail error.forbidden("the book has only one etcher") }
 
   Created(row.required(tx.execute_one<Account>("""
-    insert into {access.accounts(etcher)} (name, role) values ({new.name}, {new.role})
+    insert into {access.accounts_known_to(dealer)} (name, role, added_by)
+    values ({new.name}, {new.role}, {dealer.actor.gallery_id()})
     returning *
     """)))
+}
+
+// Only the etcher hands out tokens, or a gallery could sign in as one of its buyers. Her own is a
+// setting, so that changing the setting is enough to shut out whoever has learned it.
+fn replace_token(etcher: Etcher, edit tx: Tx, id: Int) -> http.Response {
+  token = auth.new_token()
+  tx.must_change(
+    "update {access.other_accounts(etcher)} set token_hash = {token.hash} where id = {id}"
+  )
+  http.json_with_token(201, "token", token)
+}
+
+fn revoke_token(etcher: Etcher, edit tx: Tx, id: Int) {
+  tx.must_change("update {access.other_accounts(etcher)} set token_hash = null where id = {id}")
 }

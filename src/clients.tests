@@ -13,3 +13,13 @@ pub fn etcher() -> TestClient { with_token("etcher", etcher_token) }
 pub fn add_account(by: TestClient, name: Str, role: Str) -> Reply {
   by.post("/accounts", json.object().put("name", name).put("role", role).finish())
 }
+
+pub data Person { id: Int, client: TestClient }
+
+pub fn add_person(name: Str, role: Str, by: TestClient = etcher()) -> Person {
+  id = add_account(by, name, role).int_at("id")
+  Person {
+    id,
+    client: with_token(name, etcher().post("/accounts/{id}/token", "").text_at("token")),
+  }
+}

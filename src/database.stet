@@ -21,5 +21,12 @@ pub Migrations is db.Schema {
         insert into account (name, role) values ('The etcher', 'etcher')
         """,
     ),
+    db.step(
+      "add_account_added_by",
+      """
+        alter table account add column added_by bigint references account;
+        create index account_by_adder on account (added_by, id)
+        """,
+    ),
   ]
 }

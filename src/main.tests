@@ -3,7 +3,7 @@ import keys { FakeKeys }
 import server/db { Schema }
 import server/scenarios { anonymous }
 import server/test_db
-import ./clients { add_account, etcher, etcher_token, with_token }
+import ./clients { add_account, add_person, etcher, etcher_token, with_token }
 
 with scenarios
 
@@ -23,5 +23,33 @@ test "the etcher adds galleries and buyers, but no second etcher" {
     expect add_account(etcher(), " ", "buyer").status() == 400
     expect add_account(anonymous(), "Bo", "buyer").status() == 401
     expect add_account(with_token("stranger", "a guess"), "Bo", "buyer").status() == 401
+  })
+}
+
+test "only the etcher hands out tokens, and one that's replaced or revoked stops working" {
+  with_server(() => {
+    north = add_person("North", "gallery")
+    ann = add_person("Ann", "buyer", north.client)
+    expect north.client.post("/accounts/{ann.id}/token", "").status() == 403
+    expect etcher().post("/accounts/1/token", "").status() == 404
+
+    again = with_token("North", etcher().post("/accounts/{north.id}/token", "").text_at("token"))
+    expect north.client.get("/accounts").status() == 401
+    expect again.get("/accounts").status() == 200
+    expect etcher().delete("/accounts/{north.id}/token").status() == 204
+    expect again.get("/accounts").status() == 401
+  })
+}
+
+test "a gallery adds and sees only its own buyers" {
+  with_server(() => {
+    (north, south) = (add_person("North", "gallery"), add_person("South", "gallery"))
+    ann = add_person("Ann", "buyer", north.client)
+    expect add_account(north.client, "Annex", "gallery").status() == 403
+    expect north.client.get("/accounts").int_at("items.size") == 1
+    expect south.client.get("/accounts").int_at("items.size") == 0
+    expect etcher().get("/accounts").int_at("items.size") == 4
+    expect ann.client.get("/accounts").status() == 403
+    expect add_account(ann.client, "Bo", "buyer").status() == 403
   })
 }
