@@ -86,3 +86,29 @@ pub fn accounts_known_to(dealer: Dealer) -> sql.Writable<Accounts, sql.Everyone>
     :gallery(id) => Accounts.rows().restrict_to("role = 'buyer' and added_by = {id}")
   }
 }
+
+// ## Plates
+
+pub type Plates {}
+Plates is tables.Shared { name = "plate" }
+
+pub Plates is row_ids.Table {
+  Key = Int
+  fn column() -> row_ids.Column { Plates.whole().ids_in("id") }
+}
+
+pub type Reworkings {}
+
+Reworkings is tables.Shared {
+  name = "reworking"
+  fixed = ["plate_id", "number"]
+}
+
+pub Reworkings is row_ids.Table {
+  Key = Int
+  fn column() -> row_ids.Column { Reworkings.whole().ids_in("id") }
+}
+
+pub fn plates(_: Etcher) -> sql.Writable<Plates, sql.Everyone> { Plates.rows() }
+
+pub fn reworkings(_: Etcher) -> sql.Writable<Reworkings, sql.Everyone> { Reworkings.rows() }

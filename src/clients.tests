@@ -23,3 +23,11 @@ pub fn add_person(name: Str, role: Str, by: TestClient = etcher()) -> Person {
     client: with_token(name, etcher().post("/accounts/{id}/token", "").text_at("token")),
   }
 }
+
+pub fn add_plate(title: Str = "Heron") -> Int {
+  etcher().post("/plates", json.object().put("title", title).finish()).int_at("id")
+}
+
+pub fn rework(plate: Int) -> Reply {
+  etcher().post("/plates/{plate}/reworkings", `{"note":"Darker sky"}`)
+}

@@ -28,5 +28,18 @@ pub Migrations is db.Schema {
         create index account_by_adder on account (added_by, id)
         """,
     ),
+    db.step(
+      "create_plate",
+      """
+        create table plate (id bigserial primary key, title text not null);
+        create table reworking (
+          id bigserial primary key,
+          plate_id bigint not null references plate,
+          number bigint not null,
+          note text not null,
+          recorded_at timestamptz not null default now(),
+          unique (plate_id, number))
+        """,
+    ),
   ]
 }

@@ -10,9 +10,11 @@ import server/http
 import ./access { Role }
 import ./accounts
 import ./database
+import ./plates
 
 fn add_routes(edit router: http.Router<Text>) {
   accounts.add_routes(edit router)
+  plates.add_routes(edit router)
   router.health("/healthz", () => true)
 }
 

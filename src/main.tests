@@ -1,9 +1,10 @@
 // These tests run the real server beside an empty database, on a simulated network and clock.
 import keys { FakeKeys }
+import tasks
 import server/db { Schema }
 import server/scenarios { anonymous }
 import server/test_db
-import ./clients { add_account, add_person, etcher, etcher_token, with_token }
+import ./clients { add_account, add_person, add_plate, etcher, etcher_token, rework, with_token }
 
 with scenarios
 
@@ -51,5 +52,27 @@ test "a gallery adds and sees only its own buyers" {
     expect etcher().get("/accounts").int_at("items.size") == 4
     expect ann.client.get("/accounts").status() == 403
     expect add_account(ann.client, "Bo", "buyer").status() == 403
+  })
+}
+
+// ## Plates
+
+test "each plate's reworkings are numbered in turn, even if they're recorded at once" {
+  with_server(() => {
+    (heron, quay) = (add_plate("Heron"), add_plate("Quay"))
+    expect tasks.map_index(3, _ => rework(heron).int_at("number")).sorted() == [1, 2, 3]
+    expect rework(quay).int_at("number") == 1
+
+    listed = etcher().get("/plates/{heron}/reworkings")
+    expect listed.int_at("items.size") == 4 and listed.int_at("items.0.number") == 0
+    expect rework(99).status() == 404 and etcher().get("/plates/99/reworkings").status() == 404
+  })
+}
+
+test "a plate's title can be corrected" {
+  with_server(() => {
+    plate = add_plate("Herron")
+    expect etcher().patch("/plates/{plate}", `{"title":"Heron"}`).status() == 200
+    expect etcher().get("/plates").text_at("items.0.title") == "Heron"
   })
 }
