@@ -7,4 +7,6 @@ limits src/main.stet
 
   // One file says which rows a statement can reach. Plain SQL can reach any (stet doc POSTGRES).
   only src/access may use server/tables
-  nobody may use db.unchecked
+
+  // A plate's entries have no one owner, so the key that loads them is an opt-out.
+  only src/register may use db.unchecked

@@ -9,6 +9,7 @@ import server/http
 import server/row_ids
 import server/tables
 import server/verbs
+import ./views { EditionView }
 
 // ## Callers
 
@@ -112,3 +113,18 @@ pub Reworkings is row_ids.Table {
 pub fn plates(_: Etcher) -> sql.Writable<Plates, sql.Everyone> { Plates.rows() }
 
 pub fn reworkings(_: Etcher) -> sql.Writable<Reworkings, sql.Everyone> { Reworkings.rows() }
+
+// ## Editions and sheets
+// These are only read here. register.stet makes every write to them.
+
+pub type Editions {}
+Editions is tables.Shared { name = "edition" }
+
+pub Editions is row_ids.Table {
+  Key = Int
+  fn column() -> row_ids.Column { Editions.whole().ids_in("id") }
+}
+
+pub fn editions(_: Etcher) -> sql.Rows<EditionView> {
+  "select id, plate_id, name, reworking, size_limit from {Editions.rows()}"
+}

@@ -31,3 +31,12 @@ pub fn add_plate(title: Str = "Heron") -> Int {
 pub fn rework(plate: Int) -> Reply {
   etcher().post("/plates/{plate}/reworkings", `{"note":"Darker sky"}`)
 }
+
+pub fn open_edition(plate: Int, limit: Int, reworking: Int = 0, name: Str = "Black") -> Reply {
+  body = json.object().put("name", name).put("reworking", reworking).put("limit", limit).finish()
+  etcher().post("/plates/{plate}/editions", body)
+}
+
+pub fn set_limit(edition: Int, limit: Int) -> Reply {
+  etcher().patch("/editions/{edition}", json.object().put("limit", limit).finish())
+}

@@ -1,5 +1,6 @@
 // The tables, and the rules that Postgres itself keeps.
 import server/db
+import server/db_group
 import server/idempotency_sql
 
 pub type Migrations {}
@@ -39,6 +40,20 @@ pub Migrations is db.Schema {
           note text not null,
           recorded_at timestamptz not null default now(),
           unique (plate_id, number))
+        """,
+    ),
+    db_group.create_table,
+    db.step(
+      "create_edition",
+      """
+        create table edition (
+          id bigserial primary key,
+          plate_id bigint not null,
+          reworking bigint not null,
+          name text not null,
+          size_limit bigint not null check (size_limit >= 1),
+          foreign key (plate_id, reworking) references reworking (plate_id, number),
+          unique (plate_id, id, reworking))
         """,
     ),
   ]

@@ -10,11 +10,13 @@ import server/http
 import ./access { Role }
 import ./accounts
 import ./database
+import ./editions
 import ./plates
 
 fn add_routes(edit router: http.Router<Text>) {
   accounts.add_routes(edit router)
   plates.add_routes(edit router)
+  editions.add_routes(edit router)
   router.health("/healthz", () => true)
 }
 

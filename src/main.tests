@@ -4,7 +4,10 @@ import tasks
 import server/db { Schema }
 import server/scenarios { anonymous }
 import server/test_db
-import ./clients { add_account, add_person, add_plate, etcher, etcher_token, rework, with_token }
+import ./clients {
+  add_account, add_person, add_plate, etcher, etcher_token, open_edition, rework, set_limit,
+  with_token,
+}
 
 with scenarios
 
@@ -74,5 +77,30 @@ test "a plate's title can be corrected" {
     plate = add_plate("Herron")
     expect etcher().patch("/plates/{plate}", `{"title":"Heron"}`).status() == 200
     expect etcher().get("/plates").text_at("items.0.title") == "Heron"
+  })
+}
+
+// ## Editions
+
+test "an edition is of a recorded reworking, and has a limit of at least 1" {
+  with_server(() => {
+    (plate, other) = (add_plate(), add_plate("Quay"))
+    expect open_edition(plate, 20, reworking: 1).status() == 404
+    _ = rework(plate)
+    expect open_edition(plate, 20, reworking: 1).int_at("limit") == 20
+    expect open_edition(plate, 0).status() == 400 and open_edition(99, 20).status() == 404
+    expect etcher().get("/editions?plate_id={plate}").int_at("items.size") == 1
+    expect etcher().get("/editions?plate_id={other}").int_at("items.size") == 0
+  })
+}
+
+test "an edition's name and limit can be corrected" {
+  with_server(() => {
+    edition = open_edition(add_plate(), 20).int_at("id")
+    expect set_limit(edition, 25).text_at("name") == "Black"
+    renamed = etcher().patch("/editions/{edition}", `{"name":"Sepia"}`)
+    expect renamed.text_at("name") == "Sepia" and renamed.int_at("limit") == 25
+    expect etcher().patch("/editions/{edition}", `{"limit":null}`).status() == 400
+    expect etcher().patch("/editions/{edition}", `{"reworking":1}`).status() == 400
   })
 }

@@ -1,0 +1,22 @@
+// Saves changes to the book. Each one locks its plate, so it's checked against all that came
+// before.
+import server/db { Tx }
+import server/db_group
+import ./book { Book, Change }
+
+fn book_tables(edit pages: Book, edit tables: db_group.Tables) {
+  tables.rows("edition (plate_id, id)", edit pages.editions)
+}
+
+pub fn record(edit tx: Tx, plate_id: Int, change: Change) {
+  _ = db_group.update(
+    edit tx,
+    db_group.key(["{plate_id}"]),
+    Book {},
+    book_tables,
+    _ => true,
+    pages => {
+      pages.apply(change) catch refusal { fail refusal.error() }
+    },
+  )
+}
