@@ -9,7 +9,7 @@ import server/http
 import server/row_ids
 import server/tables
 import server/verbs
-import ./views { EditionView }
+import ./views { EditionView, SheetView }
 
 // ## Callers
 
@@ -127,4 +127,21 @@ pub Editions is row_ids.Table {
 
 pub fn editions(_: Etcher) -> sql.Rows<EditionView> {
   "select id, plate_id, name, reworking, size_limit from {Editions.rows()}"
+}
+
+pub type Sheets {}
+Sheets is tables.Shared { name = "sheet" }
+
+pub Sheets is row_ids.Table {
+  Key = Int
+  fn column() -> row_ids.Column { Sheets.whole().ids_in("id") }
+}
+
+pub fn sheets(_: Etcher) -> sql.Rows<SheetView> {
+  """
+    select sheet.*, plate.title, edition.name, edition.size_limit
+    from {Sheets.rows()}
+      join {Editions.rows()} on edition.id = sheet.edition_id
+      join {Plates.rows()} on plate.id = sheet.plate_id
+    """
 }

@@ -1,6 +1,8 @@
 // One plate's pages of the book, and the changes that can be made to them. Nothing here reads or
 // writes the database: register.stet loads a Book, applies a Change to it and saves it.
+import json { Json }
 import sql { Row }
+import ./promises
 import ./refusals { Refusal }
 
 // A change loads all of its plate's entries, so these quotas keep it quick.
@@ -13,16 +15,50 @@ pub type Number = Int where 1 <= it <= max_sheets
 pub data Edition { name: Text, reworking: Int, limit: Number }
 pub Edition is Row { limit as "size_limit" }
 
-pub data Book { editions: Map<Int, Edition> = Map() }
+// Only a live sheet counts as one of its edition.
+pub type Status = live | destroyed
+pub Status is Json
+pub Status is Row
+
+pub data Sheet {
+  edition_id: Int,
+  number: Number,
+  reworking: Int,  // the one that it was pulled from
+  status: Status = :live,
+}
+
+pub Sheet is Row
+
+pub data Place { edition_id: Int, number: Number }
+
+fn Sheet.place(self) -> Place { Place { edition_id: @edition_id, number: @number } }
+
+fn Sheet.holds_number(self) -> Bool { @status is :live }
+
+pub data Book { editions: Map<Int, Edition> = Map(), sheets: Map<Int, Sheet> = Map() }
 
 pub type Change =
   | open_edition(id: Int, edition: Edition)
   | amend_edition(id: Int, name: Text?, limit: Number?)
+  | add_sheet(id: Int, place: Place, reworking: Int)
 
 pub fn Book.apply(edit self, change: Change) {
+  claim if succeeds and promises.live_numbers_differ(old self) {
+    promises.live_numbers_differ(self)
+  }
+
+  claim if succeeds and promises.live_numbers_fit_limits(old self) {
+    promises.live_numbers_fit_limits(self)
+  }
+
+  claim if succeeds and promises.reworkings_stay_apart(old self) {
+    promises.reworkings_stay_apart(self)
+  }
+
   match change {
     :open_edition(id, edition) => @open_edition(id, edition)
     :amend_edition(id, name, limit) => @amend_edition(id, name, limit)
+    :add_sheet(id, place, reworking) => @add_sheet(id, place, reworking)
   }
 }
 
@@ -38,6 +74,41 @@ fn Book.open_edition(edit self, id: Int, edition: Edition) {
 fn Book.amend_edition(edit self, id: Int, name: Text?, limit: Number?) {
   var edition = @editions.get(id) else fail Refusal.no_such_edition
   if name is some(new_name) { edition.name = new_name }
-  if limit is some(new_limit) { edition.limit = new_limit }
+  if limit is some(new_limit) {
+    if @sheets.any(
+      (_, sheet) => sheet.edition_id == id and sheet.holds_number() and sheet.number > new_limit
+    ) {
+      fail Refusal.limit_too_low
+    }
+
+    edition.limit = new_limit
+  }
+
   @editions[id] = edition
+}
+
+// ## Sheets
+
+// Refuses unless the sheet with this id, pulled from this reworking, may take this place.
+fn Book.check_place(self, id: Int, reworking: Int, place: Place) {
+  edition = @editions.get(place.edition_id) else fail Refusal.no_such_edition
+  if reworking != edition.reworking { fail Refusal.other_reworking }
+  if place.number > edition.limit { fail Refusal.over_limit }
+  if @sheets.any(
+    (other_id, other) => other_id != id and other.place() == place and other.holds_number()
+  ) {
+    fail Refusal.number_taken
+  }
+}
+
+fn Book.add_sheet(edit self, id: Int, place: Place, reworking: Int) {
+  @check_place(id, reworking, place)
+  @enter(id, Sheet { edition_id: place.edition_id, number: place.number, reworking })
+}
+
+fn Book.enter(edit self, id: Int, sheet: Sheet) {
+  require not @sheets.has(id)
+
+  if @sheets.size >= max_sheets { fail Refusal.plate_is_full }
+  @sheets[id] = sheet
 }

@@ -40,3 +40,20 @@ pub fn open_edition(plate: Int, limit: Int, reworking: Int = 0, name: Str = "Bla
 pub fn set_limit(edition: Int, limit: Int) -> Reply {
   etcher().patch("/editions/{edition}", json.object().put("limit", limit).finish())
 }
+
+pub fn add_sheet(edition: Int, number: Int, reworking: Int = 0) -> Reply {
+  body = json.object().put("number", number).put("reworking", reworking).finish()
+  etcher().post("/editions/{edition}/sheets", body)
+}
+
+// Returns the ids of a new edition of 20, and of its number 7.
+pub fn seven_of_twenty() -> (Int, Int) {
+  edition = open_edition(add_plate(), 20).int_at("id")
+  (edition, add_sheet(edition, 7).int_at("id"))
+}
+
+// Returns the code of a 409.
+pub fn conflict(reply: Reply) -> Text {
+  expect reply.status() == 409
+  reply.text_at("code")
+}

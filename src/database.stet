@@ -1,6 +1,7 @@
 // The tables, and the rules that Postgres itself keeps.
 import server/db
 import server/db_group
+import server/db_rules
 import server/idempotency_sql
 
 pub type Migrations {}
@@ -54,6 +55,32 @@ pub Migrations is db.Schema {
           size_limit bigint not null check (size_limit >= 1),
           foreign key (plate_id, reworking) references reworking (plate_id, number),
           unique (plate_id, id, reworking))
+        """,
+    ),
+    db.step(
+      "create_sheet",
+      """
+        create table sheet (
+          id bigserial primary key,
+          plate_id bigint not null,
+          reworking bigint not null,
+          edition_id bigint not null,
+          number bigint not null check (number >= 1),
+          status text not null,
+          constraint one_reworking foreign key (plate_id, edition_id, reworking)
+            references edition (plate_id, id, reworking));
+        create index sheet_by_plate on sheet (plate_id, id);
+        create index sheet_by_edition on sheet (edition_id, id);
+        create unique index one_live_number on sheet (edition_id, number) where status = 'live'
+        """,
+    ),
+    db_rules.always(
+      "live_numbers_fit_limit",
+      "edition",
+      """
+        not exists (
+          select 1 from sheet
+          where edition_id = edition.id and status = 'live' and number > edition.size_limit)
         """,
     ),
   ]

@@ -10,6 +10,7 @@ import server/http
 import ./access { Role }
 import ./accounts
 import ./database
+import ./sheets
 import ./editions
 import ./plates
 
@@ -17,6 +18,7 @@ fn add_routes(edit router: http.Router<Text>) {
   accounts.add_routes(edit router)
   plates.add_routes(edit router)
   editions.add_routes(edit router)
+  sheets.add_routes(edit router)
   router.health("/healthz", () => true)
 }
 

@@ -6,6 +6,7 @@ import ./book { Book, Change }
 
 fn book_tables(edit pages: Book, edit tables: db_group.Tables) {
   tables.rows("edition (plate_id, id)", edit pages.editions)
+  tables.rows("sheet (plate_id, id)", edit pages.sheets)
 }
 
 pub fn record(edit tx: Tx, plate_id: Int, change: Change) {

@@ -2,8 +2,34 @@
 import json { Json }
 import sql { Row }
 import server/row_ids { Id }
-import ./access { Editions }
+import ./access { Editions, Plates, Sheets }
+import ./book { Status }
 
 pub data EditionView { id: Id<Editions>, plate_id: Int, name: Text, reworking: Int, limit: Int }
 pub EditionView is Json
 pub EditionView is Row { limit as "size_limit" }
+
+pub data PlateLabel { id: Id<Plates>, title: Text }
+pub PlateLabel is Json
+pub PlateLabel is Row { id as "plate_id" }
+
+pub data EditionLabel { id: Id<Editions>, name: Text, limit: Int }
+pub EditionLabel is Json
+
+pub EditionLabel is Row {
+  id as "edition_id"
+  limit as "size_limit"
+}
+
+// A sheet, as the etcher and the gallery that holds it see it.
+pub data SheetView {
+  id: Id<Sheets>,
+  plate: PlateLabel,
+  reworking: Int,
+  edition: EditionLabel,
+  number: Int,
+  status: Status,
+}
+
+pub SheetView is Json { writes_null = true }
+pub SheetView is Row
