@@ -1,14 +1,18 @@
 // Who is calling, and which rows they may reach. A statement takes each table from one of these
 // functions, so a handler can't forget whose rows it may see.
 
+import error
 import json { Json }
 import keys
 import sql { Row }
 import server/auth
+import server/db { Tx }
 import server/http
+import server/row
 import server/row_ids
 import server/tables
 import server/verbs
+import ./book { Actor }
 import ./views { EditionView, SheetView }
 
 // ## Callers
@@ -23,11 +27,7 @@ pub type Etcher = http.Staff<Text>
 // The etcher or a gallery. A buyer gets 403.
 pub check Dealer { pub readonly actor: Actor }
 
-pub type Actor = etcher | gallery(Int)
-
-pub fn Actor.gallery_id(self) -> Int? {
-  if self is :gallery(id) { id } else { none }
-}
+pub fn as_dealer(_: Etcher) -> Dealer { Dealer { actor: :etcher } }
 
 pub Dealer is verbs.Caller<Text> {
   checks = ["dealer"]
@@ -137,11 +137,30 @@ pub Sheets is row_ids.Table {
   fn column() -> row_ids.Column { Sheets.whole().ids_in("id") }
 }
 
-pub fn sheets(_: Etcher) -> sql.Rows<SheetView> {
+fn all_sheets() -> sql.Rows<SheetView> {
   """
     select sheet.*, plate.title, edition.name, edition.size_limit
     from {Sheets.rows()}
       join {Editions.rows()} on edition.id = sheet.edition_id
       join {Plates.rows()} on plate.id = sheet.plate_id
     """
+}
+
+pub fn sheets(dealer: Dealer) -> sql.Rows<SheetView> {
+  match dealer.actor {
+    :etcher => all_sheets()
+    :gallery(id) => all_sheets().where("gallery_id = {id}")
+  }
+}
+
+// A sheet that the caller could see when this request began.
+pub check SeenSheet { id: Int, pub readonly plate_id: Int }
+
+pub fn find_sheet(edit tx: Tx, dealer: Dealer, id: Int) -> SeenSheet {
+  SeenSheet { id, plate_id: error.found(tx.find<SheetView>(sheets(dealer), id)).plate.id.value }
+}
+
+// A gallery is shown the outcome of its own change, even one that takes the sheet out of its hands.
+pub fn SeenSheet.view(self, edit tx: Tx) -> SheetView {
+  row.required(tx.find<SheetView>(all_sheets(), @id))
 }

@@ -27,6 +27,13 @@ fn list_accounts(dealer: Dealer, paging: Paging) -> Page<Account> {
   db.page<Account>(access.accounts_known_to(dealer), "id", paging.page())
 }
 
+// Fails with 404 unless the dealer knows an account with this id and role.
+pub fn check_known(edit tx: Tx, dealer: Dealer, id: Int, role: Role) {
+  if tx.find<Account>(access.accounts_known_to(dealer), id)?.role != role {
+    fail error.not_found("there's no such {role}")
+  }
+}
+
 fn add_account(dealer: Dealer, edit tx: Tx, new: NewAccount) -> Created<Account> {
   if new.role is :etcher { fail error.forbidden("the book has only one etcher") }
 

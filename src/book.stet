@@ -25,6 +25,8 @@ pub data Sheet {
   number: Number,
   reworking: Int,  // the one that it was pulled from
   status: Status = :live,
+  is_damaged: Bool = false,
+  gallery_id: Int? = none,  // the gallery that holds it
 }
 
 pub Sheet is Row
@@ -37,12 +39,25 @@ fn Sheet.holds_number(self) -> Bool { @status is :live }
 
 pub data Book { editions: Map<Int, Edition> = Map(), sheets: Map<Int, Sheet> = Map() }
 
+pub type Actor = etcher | gallery(Int)
+
+pub fn Actor.gallery_id(self) -> Int? {
+  if self is :gallery(id) { id } else { none }
+}
+
 pub type Change =
   | open_edition(id: Int, edition: Edition)
   | amend_edition(id: Int, name: Text?, limit: Number?)
   | add_sheet(id: Int, place: Place, reworking: Int)
+  | on_sheet(id: Int, action: Action)
 
-pub fn Book.apply(edit self, change: Change) {
+pub type Action = consign(gallery_id: Int) | return_to_studio | set_damaged(Bool)
+
+fn Action.is_open_to_galleries(self) -> Bool { self is :return_to_studio | :set_damaged(_) }
+
+// Every change to an edition or a sheet is made here, so these claims cover all routes. If it
+// fails, the Book is thrown away.
+pub fn Book.apply(edit self, actor: Actor, change: Change) {
   claim if succeeds and promises.live_numbers_differ(old self) {
     promises.live_numbers_differ(self)
   }
@@ -55,11 +70,24 @@ pub fn Book.apply(edit self, change: Change) {
     promises.reworkings_stay_apart(self)
   }
 
+  claim if succeeds and actor is :gallery(gallery_id) {
+    promises.only_held_sheets_change(old self, self, gallery_id)
+  }
+
+  if actor is :gallery(gallery_id) { @check_gallery(gallery_id, change) }
   match change {
     :open_edition(id, edition) => @open_edition(id, edition)
     :amend_edition(id, name, limit) => @amend_edition(id, name, limit)
     :add_sheet(id, place, reworking) => @add_sheet(id, place, reworking)
+    :on_sheet(id, action) => @act_on_sheet(id, action)
   }
+}
+
+// The routes check this too, but before they have the plate's lock, so the sheet may have left.
+fn Book.check_gallery(self, gallery_id: Int, change: Change) {
+  :on_sheet(id, action) = change else fail Refusal.etcher_only
+  if not action.is_open_to_galleries() { fail Refusal.etcher_only }
+  if @sheet(id).gallery_id != gallery_id { fail Refusal.no_such_sheet }
 }
 
 // ## Editions
@@ -89,6 +117,12 @@ fn Book.amend_edition(edit self, id: Int, name: Text?, limit: Number?) {
 
 // ## Sheets
 
+fn Book.sheet(self, id: Int) -> Sheet { @sheets.get(id) else fail Refusal.no_such_sheet }
+
+fn Sheet.check_live(self) {
+  if @status is not :live { fail Refusal.not_live }
+}
+
 // Refuses unless the sheet with this id, pulled from this reworking, may take this place.
 fn Book.check_place(self, id: Int, reworking: Int, place: Place) {
   edition = @editions.get(place.edition_id) else fail Refusal.no_such_edition
@@ -111,4 +145,32 @@ fn Book.enter(edit self, id: Int, sheet: Sheet) {
 
   if @sheets.size >= max_sheets { fail Refusal.plate_is_full }
   @sheets[id] = sheet
+}
+
+fn Book.act_on_sheet(edit self, id: Int, action: Action) {
+  sheet = @sheet(id)
+  match action {
+    :consign(gallery_id) => @sheets[id] = sheet.consigned_to(gallery_id)
+    :return_to_studio => @sheets[id] = sheet.returned_to_studio()
+    :set_damaged(is_damaged) => @sheets[id] = sheet.with_damage(is_damaged)
+  }
+}
+
+// ## Galleries and sales
+
+fn Sheet.consigned_to(self, gallery_id: Int) -> Sheet {
+  @check_live()
+  Sheet { ..self, gallery_id }
+}
+
+fn Sheet.returned_to_studio(self) -> Sheet {
+  if @gallery_id is none { fail Refusal.not_consigned }
+  Sheet { ..self, gallery_id: none }
+}
+
+// ## Damage
+
+fn Sheet.with_damage(self, is_damaged: Bool) -> Sheet {
+  @check_live()
+  Sheet { ..self, is_damaged }
 }

@@ -57,3 +57,11 @@ pub fn conflict(reply: Reply) -> Text {
   expect reply.status() == 409
   reply.text_at("code")
 }
+
+pub fn consign(sheet: Int, gallery: Person, by: TestClient = etcher()) -> Reply {
+  by.post("/sheets/{sheet}/consign", json.object().put("gallery_id", gallery.id).finish())
+}
+
+pub fn damage(sheet: Int, by: TestClient = etcher()) -> Reply {
+  by.post("/sheets/{sheet}/condition", `{"is_damaged":true}`)
+}

@@ -83,5 +83,14 @@ pub Migrations is db.Schema {
           where edition_id = edition.id and status = 'live' and number > edition.size_limit)
         """,
     ),
+    db.step(
+      "add_sheet_gallery",
+      """
+        alter table sheet
+          add column is_damaged boolean not null default false,
+          add column gallery_id bigint references account;
+        create index sheet_by_gallery on sheet (gallery_id, id)
+        """,
+    ),
   ]
 }

@@ -39,7 +39,7 @@ fn open_edition(etcher: Etcher, edit tx: Tx, id: Int, new: NewEdition) -> Create
 
   edition_id = db_group.next_id(edit tx, "edition (id)")
   edition = Edition { name: new.name, reworking: new.reworking, limit: new.limit }
-  register.record(edit tx, id, :open_edition(edition_id, edition))
+  register.record(edit tx, access.as_dealer(etcher), id, :open_edition(edition_id, edition))
   Created(show_edition(etcher, edit tx, edition_id))
 }
 
@@ -48,6 +48,11 @@ Amendment is Json { null_is_none = false }
 
 fn amend_edition(etcher: Etcher, edit tx: Tx, id: Int, wanted: Amendment) -> EditionView {
   plate_id = show_edition(etcher, edit tx, id).plate_id
-  register.record(edit tx, plate_id, :amend_edition(id, wanted.name, wanted.limit))
+  register.record(
+    edit tx,
+    access.as_dealer(etcher),
+    plate_id,
+    :amend_edition(id, wanted.name, wanted.limit),
+  )
   show_edition(etcher, edit tx, id)
 }

@@ -5,8 +5,8 @@ import server/db { Schema }
 import server/scenarios { anonymous }
 import server/test_db
 import ./clients {
-  add_account, add_person, add_plate, add_sheet, conflict, etcher, etcher_token, open_edition,
-  rework, set_limit, seven_of_twenty, with_token,
+  add_account, add_person, add_plate, add_sheet, conflict, consign, damage, etcher, etcher_token,
+  open_edition, rework, set_limit, seven_of_twenty, with_token,
 }
 
 with scenarios
@@ -145,5 +145,35 @@ test "when one number is entered three times at once, only one entry is made" {
   with_server(() => {
     (edition, _) = seven_of_twenty()
     expect tasks.map_index(3, _ => add_sheet(edition, 8).status()).sorted() == [201, 409, 409]
+  })
+}
+
+// ## Galleries and sales
+
+test "a gallery sees and updates a sheet only while it holds it" {
+  with_server(() => {
+    (north, south) = (add_person("North", "gallery"), add_person("South", "gallery"))
+    (_, seven) = seven_of_twenty()
+    expect damage(seven, north.client).status() == 404
+
+    expect consign(seven, north).int_at("gallery_id") == north.id
+    expect north.client.get("/sheets").int_at("items.0.id") == seven
+    expect damage(seven, north.client).json_at("is_damaged") == "true"
+    expect consign(seven, south, north.client).status() == 403
+
+    expect south.client.get("/sheets?gallery_id={north.id}").int_at("items.size") == 0
+    expect south.client.get("/sheets/{seven}").status() == 404
+    expect south.client.post("/sheets/{seven}/return", "").status() == 404
+
+    expect north.client.post("/sheets/{seven}/return", "").json_at("gallery_id") == "null"
+    expect damage(seven, north.client).status() == 404
+    expect conflict(etcher().post("/sheets/{seven}/return", "")) == "not_consigned"
+  })
+}
+
+test "a sheet can only be consigned to a gallery" {
+  with_server(() => {
+    (_, seven) = seven_of_twenty()
+    expect consign(seven, add_person("Ann", "buyer")).status() == 404
   })
 }

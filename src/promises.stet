@@ -28,3 +28,10 @@ pub spec fn reworkings_stay_apart(pages: Book) -> Bool {
     pages.editions.get(sheet.edition_id) is some(edition) and sheet.reworking == edition.reworking
   }
 }
+
+pub spec fn only_held_sheets_change(was: Book, now: Book, gallery_id: Int) -> Bool {
+  identical(now.editions, was.editions) and every id: Int {
+    now.sheets.get(id) == was.sheets.get(id)
+      or (was.sheets.get(id) is some(sheet) and sheet.gallery_id == gallery_id)
+  }
+}

@@ -2,6 +2,7 @@
 // before.
 import server/db { Tx }
 import server/db_group
+import ./access { Dealer }
 import ./book { Book, Change }
 
 fn book_tables(edit pages: Book, edit tables: db_group.Tables) {
@@ -9,7 +10,7 @@ fn book_tables(edit pages: Book, edit tables: db_group.Tables) {
   tables.rows("sheet (plate_id, id)", edit pages.sheets)
 }
 
-pub fn record(edit tx: Tx, plate_id: Int, change: Change) {
+pub fn record(edit tx: Tx, dealer: Dealer, plate_id: Int, change: Change) {
   _ = db_group.update(
     edit tx,
     db_group.key(["{plate_id}"]),
@@ -17,7 +18,7 @@ pub fn record(edit tx: Tx, plate_id: Int, change: Change) {
     book_tables,
     _ => true,
     pages => {
-      pages.apply(change) catch refusal { fail refusal.error() }
+      pages.apply(dealer.actor, change) catch refusal { fail refusal.error() }
     },
   )
 }

@@ -5,8 +5,9 @@ import server/db { Page, Tx }
 import server/db_group
 import server/http { Created }
 import server/verbs { Verbs }
-import ./access { Etcher }
-import ./book { Number, Place, Status }
+import ./access { Dealer, Etcher }
+import ./accounts
+import ./book { Action, Number, Place, Status }
 import ./editions
 import ./fields { Paging }
 import ./register
@@ -16,19 +17,27 @@ pub fn add_routes(edit router: http.Router<Text>) {
   router.read("GET /sheets", list_sheets)
   router.query("GET /sheets/:id", show_sheet)
   router.change("POST /editions/:id/sheets", add_sheet)
+  router.change("POST /sheets/:id/consign", consign)
+  router.change("POST /sheets/:id/return", return_to_studio)
+  router.change("POST /sheets/:id/condition", set_condition)
 }
 
-data Filter is http.Query { edition_id: Int? = none, status: Status? = none }
+data Filter is http.Query {
+  edition_id: Int? = none,
+  gallery_id: Int? = none,
+  status: Status? = none,
+}
 
-fn list_sheets(etcher: Etcher, filter: Filter, paging: Paging) -> Page<SheetView> {
-  var rows = access.sheets(etcher)
+fn list_sheets(dealer: Dealer, filter: Filter, paging: Paging) -> Page<SheetView> {
+  var rows = access.sheets(dealer)
   if filter.edition_id is some(id) { rows = rows.where("edition_id = {id}") }
+  if filter.gallery_id is some(id) { rows = rows.where("gallery_id = {id}") }
   if filter.status is some(status) { rows = rows.where("status = {status}") }
   db.page<SheetView>(rows, "id", paging.page())
 }
 
-fn show_sheet(etcher: Etcher, edit tx: Tx, id: Int) -> SheetView {
-  error.found(tx.find<SheetView>(access.sheets(etcher), id))
+fn show_sheet(dealer: Dealer, edit tx: Tx, id: Int) -> SheetView {
+  error.found(tx.find<SheetView>(access.sheets(dealer), id))
 }
 
 // The etcher says which reworking she pulled the sheet from, so that the book can check it.
@@ -38,6 +47,39 @@ fn add_sheet(etcher: Etcher, edit tx: Tx, id: Int, new: NewSheet) -> Created<She
   plate_id = editions.show_edition(etcher, edit tx, id).plate_id
   sheet_id = db_group.next_id(edit tx, "sheet (id)")
   place = Place { edition_id: id, number: new.number }
-  register.record(edit tx, plate_id, :add_sheet(sheet_id, place, new.reworking))
-  Created(show_sheet(etcher, edit tx, sheet_id))
+  register.record(
+    edit tx,
+    access.as_dealer(etcher),
+    plate_id,
+    :add_sheet(sheet_id, place, new.reworking),
+  )
+  Created(show_sheet(access.as_dealer(etcher), edit tx, sheet_id))
+}
+
+fn act(edit tx: Tx, dealer: Dealer, id: Int, action: Action) -> SheetView {
+  sheet = access.find_sheet(edit tx, dealer, id)
+  register.record(edit tx, dealer, sheet.plate_id, :on_sheet(id, action))
+  sheet.view(edit tx)
+}
+
+// ## Galleries and sales
+
+data Consignment is Json { gallery_id: Int }
+
+fn consign(etcher: Etcher, edit tx: Tx, id: Int, to: Consignment) -> SheetView {
+  dealer = access.as_dealer(etcher)
+  accounts.check_known(edit tx, dealer, to.gallery_id, :gallery)
+  act(edit tx, dealer, id, :consign(to.gallery_id))
+}
+
+fn return_to_studio(dealer: Dealer, edit tx: Tx, id: Int) -> SheetView {
+  act(edit tx, dealer, id, :return_to_studio)
+}
+
+// ## Damage
+
+data Condition is Json { is_damaged: Bool }
+
+fn set_condition(dealer: Dealer, edit tx: Tx, id: Int, condition: Condition) -> SheetView {
+  act(edit tx, dealer, id, :set_damaged(condition.is_damaged))
 }

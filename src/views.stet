@@ -29,6 +29,8 @@ pub data SheetView {
   edition: EditionLabel,
   number: Int,
   status: Status,
+  is_damaged: Bool,
+  gallery_id: Int?,
 }
 
 pub SheetView is Json { writes_null = true }
