@@ -27,6 +27,8 @@ pub data Sheet {
   status: Status = :live,
   is_damaged: Bool = false,
   gallery_id: Int? = none,  // the gallery that holds it
+  buyer_id: Int? = none,
+  was_sold: Bool = false,  // This stays true if the sale is canceled.
 }
 
 pub Sheet is Row
@@ -51,9 +53,16 @@ pub type Change =
   | add_sheet(id: Int, place: Place, reworking: Int)
   | on_sheet(id: Int, action: Action)
 
-pub type Action = consign(gallery_id: Int) | return_to_studio | set_damaged(Bool)
+pub type Action =
+  | consign(gallery_id: Int)
+  | return_to_studio
+  | sell(buyer_id: Int)
+  | cancel_sale
+  | set_damaged(Bool)
 
-fn Action.is_open_to_galleries(self) -> Bool { self is :return_to_studio | :set_damaged(_) }
+fn Action.is_open_to_galleries(self) -> Bool {
+  self is :return_to_studio | :sell(_) | :set_damaged(_)
+}
 
 // Every change to an edition or a sheet is made here, so these claims cover all routes. If it
 // fails, the Book is thrown away.
@@ -70,6 +79,12 @@ pub fn Book.apply(edit self, actor: Actor, change: Change) {
     promises.reworkings_stay_apart(self)
   }
 
+  claim if succeeds and promises.owned_sheets_are_sold(old self) {
+    promises.owned_sheets_are_sold(self)
+  }
+
+  claim if succeeds { promises.sales_are_remembered(old self, self) }
+  claim if succeeds { promises.promised_limits_never_rise(old self, self) }
   claim if succeeds and actor is :gallery(gallery_id) {
     promises.only_held_sheets_change(old self, self, gallery_id)
   }
@@ -99,10 +114,15 @@ fn Book.open_edition(edit self, id: Int, edition: Edition) {
   @editions[id] = edition
 }
 
+fn Book.has_sold_from(self, edition_id: Int) -> Bool {
+  @sheets.any((_, sheet) => sheet.edition_id == edition_id and sheet.was_sold)
+}
+
 fn Book.amend_edition(edit self, id: Int, name: Text?, limit: Number?) {
   var edition = @editions.get(id) else fail Refusal.no_such_edition
   if name is some(new_name) { edition.name = new_name }
   if limit is some(new_limit) {
+    if new_limit > edition.limit and @has_sold_from(id) { fail Refusal.limit_is_promised }
     if @sheets.any(
       (_, sheet) => sheet.edition_id == id and sheet.holds_number() and sheet.number > new_limit
     ) {
@@ -152,20 +172,37 @@ fn Book.act_on_sheet(edit self, id: Int, action: Action) {
   match action {
     :consign(gallery_id) => @sheets[id] = sheet.consigned_to(gallery_id)
     :return_to_studio => @sheets[id] = sheet.returned_to_studio()
+    :sell(buyer_id) => @sheets[id] = sheet.sold_to(buyer_id)
+    :cancel_sale => @sheets[id] = sheet.taken_back()
     :set_damaged(is_damaged) => @sheets[id] = sheet.with_damage(is_damaged)
   }
 }
 
 // ## Galleries and sales
 
-fn Sheet.consigned_to(self, gallery_id: Int) -> Sheet {
+fn Sheet.check_for_sale(self) {
   @check_live()
+  if @buyer_id is not none { fail Refusal.already_sold }
+}
+
+fn Sheet.consigned_to(self, gallery_id: Int) -> Sheet {
+  @check_for_sale()
   Sheet { ..self, gallery_id }
 }
 
 fn Sheet.returned_to_studio(self) -> Sheet {
   if @gallery_id is none { fail Refusal.not_consigned }
   Sheet { ..self, gallery_id: none }
+}
+
+fn Sheet.sold_to(self, buyer_id: Int) -> Sheet {
+  @check_for_sale()
+  Sheet { ..self, gallery_id: none, buyer_id, was_sold: true }
+}
+
+fn Sheet.taken_back(self) -> Sheet {
+  if @buyer_id is none { fail Refusal.not_sold }
+  Sheet { ..self, buyer_id: none }
 }
 
 // ## Damage

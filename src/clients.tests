@@ -62,6 +62,10 @@ pub fn consign(sheet: Int, gallery: Person, by: TestClient = etcher()) -> Reply 
   by.post("/sheets/{sheet}/consign", json.object().put("gallery_id", gallery.id).finish())
 }
 
+pub fn sell(sheet: Int, buyer: Person, by: TestClient = etcher()) -> Reply {
+  by.post("/sheets/{sheet}/sell", json.object().put("buyer_id", buyer.id).finish())
+}
+
 pub fn damage(sheet: Int, by: TestClient = etcher()) -> Reply {
   by.post("/sheets/{sheet}/condition", `{"is_damaged":true}`)
 }

@@ -92,5 +92,32 @@ pub Migrations is db.Schema {
         create index sheet_by_gallery on sheet (gallery_id, id)
         """,
     ),
+    db.step(
+      "add_sheet_buyer",
+      """
+        alter table sheet
+          add column buyer_id bigint references account,
+          add column was_sold boolean not null default false,
+          add constraint owned_is_sold check (buyer_id is null or (was_sold and gallery_id is null));
+        create index sheet_by_buyer on sheet (buyer_id, id)
+        """,
+    ),
+    db_rules.on_update(
+      "sales_are_remembered",
+      "sheet",
+      """
+        not old.was_sold
+          or (new.was_sold and new.edition_id = old.edition_id and new.number = old.number)
+        """,
+    ),
+    db_rules.on_delete("sheets_are_kept", "sheet", "false"),
+    db_rules.on_update(
+      "promised_limit_never_rises",
+      "edition",
+      """
+        new.size_limit <= old.size_limit
+          or not exists (select 1 from sheet where edition_id = new.id and was_sold)
+        """,
+    ),
   ]
 }

@@ -6,7 +6,7 @@ import server/scenarios { anonymous }
 import server/test_db
 import ./clients {
   add_account, add_person, add_plate, add_sheet, conflict, consign, damage, etcher, etcher_token,
-  open_edition, rework, set_limit, seven_of_twenty, with_token,
+  open_edition, rework, sell, set_limit, seven_of_twenty, with_token,
 }
 
 with scenarios
@@ -175,5 +175,54 @@ test "a sheet can only be consigned to a gallery" {
   with_server(() => {
     (_, seven) = seven_of_twenty()
     expect consign(seven, add_person("Ann", "buyer")).status() == 404
+  })
+}
+
+test "a gallery sells a sheet once, to a buyer of its own, and then no longer holds it" {
+  with_server(() => {
+    north = add_person("North", "gallery")
+    (ann, bo) = (add_person("Ann", "buyer", north.client), add_person("Bo", "buyer"))
+    (_, seven) = seven_of_twenty()
+    _ = consign(seven, north)
+    expect sell(seven, bo, north.client).status() == 404 and sell(seven, north).status() == 404
+    expect sell(seven, ann, north.client).int_at("buyer_id") == ann.id
+
+    expect north.client.get("/sheets/{seven}").status() == 404
+    expect north.client.post("/sheets/{seven}/cancel-sale", "").status() == 403
+    expect conflict(sell(seven, bo)) == "already_sold"
+    expect conflict(consign(seven, north)) == "already_sold"
+  })
+}
+
+test "a limit can't rise after the first sale, even if that's canceled" {
+  with_server(() => {
+    (edition, seven) = seven_of_twenty()
+    expect set_limit(edition, 25).status() == 200
+    _ = sell(seven, add_person("Ann", "buyer"))
+    expect conflict(set_limit(edition, 26)) == "limit_is_promised"
+    expect set_limit(edition, 25).status() == 200 and set_limit(edition, 10).status() == 200
+
+    expect etcher().post("/sheets/{seven}/cancel-sale", "").json_at("buyer_id") == "null"
+    expect conflict(etcher().post("/sheets/{seven}/cancel-sale", "")) == "not_sold"
+    expect conflict(set_limit(edition, 11)) == "limit_is_promised"
+    expect sell(seven, add_person("Bo", "buyer")).status() == 200
+  })
+}
+
+test "when two sales and a rise in the limit race, one buyer gets the limit that they were shown" {
+  with_server(() => {
+    buyers = [add_person("Ann", "buyer"), add_person("Bo", "buyer"), add_person("Cy", "buyer")]
+    (edition, seven) = seven_of_twenty()
+    rise = each(0..3)
+    replies = tasks.map_index(3, i => if i == rise {
+      set_limit(edition, 30)
+    } else {
+      sell(seven, buyers[i])
+    })
+
+    sales = replies.filter(reply => reply.status() == 200 and reply.contains("buyer_id"))
+    limit = etcher().get("/editions/{edition}").int_at("limit")
+    expect sales.size == 1 and sales[0].int_at("edition.limit") == limit
+    expect replies[rise].status() == if limit == 30 { 200 } else { 409 }
   })
 }

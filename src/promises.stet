@@ -29,6 +29,29 @@ pub spec fn reworkings_stay_apart(pages: Book) -> Bool {
   }
 }
 
+// The rules below go by `was_sold`. This one says that no sheet gets a buyer without it.
+pub spec fn owned_sheets_are_sold(pages: Book) -> Bool {
+  every _, sheet in pages.sheets { sheet.buyer_id is none or sheet.was_sold }
+}
+
+// A sheet that has been sold stays in the book as one, in the same edition and with the same
+// number.
+pub spec fn sales_are_remembered(was: Book, now: Book) -> Bool {
+  every id, sold in was.sheets {
+    if sold.was_sold {
+      now.sheets.get(id) is some(kept) and kept.was_sold and have_one_number(kept, sold)
+    }
+  }
+}
+
+pub spec fn promised_limits_never_rise(was: Book, now: Book) -> Bool {
+  every _, sheet in was.sheets {
+    if sheet.was_sold and was.editions.get(sheet.edition_id) is some(promised) {
+      now.editions.get(sheet.edition_id) is some(edition) and edition.limit <= promised.limit
+    }
+  }
+}
+
 pub spec fn only_held_sheets_change(was: Book, now: Book, gallery_id: Int) -> Bool {
   identical(now.editions, was.editions) and every id: Int {
     now.sheets.get(id) == was.sheets.get(id)

@@ -19,6 +19,8 @@ pub fn add_routes(edit router: http.Router<Text>) {
   router.change("POST /editions/:id/sheets", add_sheet)
   router.change("POST /sheets/:id/consign", consign)
   router.change("POST /sheets/:id/return", return_to_studio)
+  router.change("POST /sheets/:id/sell", sell)
+  router.change("POST /sheets/:id/cancel-sale", cancel_sale)
   router.change("POST /sheets/:id/condition", set_condition)
 }
 
@@ -74,6 +76,17 @@ fn consign(etcher: Etcher, edit tx: Tx, id: Int, to: Consignment) -> SheetView {
 
 fn return_to_studio(dealer: Dealer, edit tx: Tx, id: Int) -> SheetView {
   act(edit tx, dealer, id, :return_to_studio)
+}
+
+data Sale is Json { buyer_id: Int }
+
+fn sell(dealer: Dealer, edit tx: Tx, id: Int, sale: Sale) -> SheetView {
+  accounts.check_known(edit tx, dealer, sale.buyer_id, :buyer)
+  act(edit tx, dealer, id, :sell(sale.buyer_id))
+}
+
+fn cancel_sale(etcher: Etcher, edit tx: Tx, id: Int) -> SheetView {
+  act(edit tx, access.as_dealer(etcher), id, :cancel_sale)
 }
 
 // ## Damage

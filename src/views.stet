@@ -31,6 +31,8 @@ pub data SheetView {
   status: Status,
   is_damaged: Bool,
   gallery_id: Int?,
+  buyer_id: Int?,
+  was_sold: Bool,
 }
 
 pub SheetView is Json { writes_null = true }
