@@ -15,8 +15,9 @@ pub type Number = Int where 1 <= it <= max_sheets
 pub data Edition { name: Text, reworking: Int, limit: Number }
 pub Edition is Row { limit as "size_limit" }
 
-// Only a live sheet counts as one of its edition.
-pub type Status = live | destroyed
+// Only a live sheet counts as one of its edition. A withdrawn one may still exist, but can't be
+// sold.
+pub type Status = live | withdrawn | destroyed
 pub Status is Json
 pub Status is Row
 
@@ -29,6 +30,7 @@ pub data Sheet {
   gallery_id: Int? = none,  // the gallery that holds it
   buyer_id: Int? = none,
   was_sold: Bool = false,  // This stays true if the sale is canceled.
+  replaced_by: Int? = none,
 }
 
 pub Sheet is Row
@@ -37,7 +39,8 @@ pub data Place { edition_id: Int, number: Number }
 
 fn Sheet.place(self) -> Place { Place { edition_id: @edition_id, number: @number } }
 
-fn Sheet.holds_number(self) -> Bool { @status is :live }
+// A sold sheet holds its number even once it's destroyed, so that its buyer can have a replacement.
+fn Sheet.holds_number(self) -> Bool { @status is :live or (@was_sold and @replaced_by is none) }
 
 pub data Book { editions: Map<Int, Edition> = Map(), sheets: Map<Int, Sheet> = Map() }
 
@@ -59,9 +62,12 @@ pub type Action =
   | sell(buyer_id: Int)
   | cancel_sale
   | set_damaged(Bool)
+  | withdraw
+  | destroy
+  | replace(new_id: Int, reworking: Int)
 
 fn Action.is_open_to_galleries(self) -> Bool {
-  self is :return_to_studio | :sell(_) | :set_damaged(_)
+  self is :return_to_studio | :sell(_) | :set_damaged(_) | :destroy
 }
 
 // Every change to an edition or a sheet is made here, so these claims cover all routes. If it
@@ -85,6 +91,11 @@ pub fn Book.apply(edit self, actor: Actor, change: Change) {
 
   claim if succeeds { promises.sales_are_remembered(old self, self) }
   claim if succeeds { promises.promised_limits_never_rise(old self, self) }
+  claim if succeeds { promises.ended_sheets_stay_ended(old self, self) }
+  claim if succeeds and promises.statuses_fit(old self) {
+    promises.statuses_fit(self) and promises.sold_numbers_wait_for_destruction(old self, self)
+  }
+
   claim if succeeds and actor is :gallery(gallery_id) {
     promises.only_held_sheets_change(old self, self, gallery_id)
   }
@@ -143,6 +154,11 @@ fn Sheet.check_live(self) {
   if @status is not :live { fail Refusal.not_live }
 }
 
+fn Sheet.check_may_give_up_number(self) {
+  @check_live()
+  if @was_sold { fail Refusal.number_is_sold }
+}
+
 // Refuses unless the sheet with this id, pulled from this reworking, may take this place.
 fn Book.check_place(self, id: Int, reworking: Int, place: Place) {
   edition = @editions.get(place.edition_id) else fail Refusal.no_such_edition
@@ -175,6 +191,9 @@ fn Book.act_on_sheet(edit self, id: Int, action: Action) {
     :sell(buyer_id) => @sheets[id] = sheet.sold_to(buyer_id)
     :cancel_sale => @sheets[id] = sheet.taken_back()
     :set_damaged(is_damaged) => @sheets[id] = sheet.with_damage(is_damaged)
+    :withdraw => @sheets[id] = sheet.withdrawn()
+    :destroy => @sheets[id] = sheet.destroyed()
+    :replace(new_id, reworking) => @replace_sheet(id, new_id, reworking)
   }
 }
 
@@ -202,6 +221,7 @@ fn Sheet.sold_to(self, buyer_id: Int) -> Sheet {
 
 fn Sheet.taken_back(self) -> Sheet {
   if @buyer_id is none { fail Refusal.not_sold }
+  if @replaced_by is not none { fail Refusal.already_replaced }
   Sheet { ..self, buyer_id: none }
 }
 
@@ -210,4 +230,37 @@ fn Sheet.taken_back(self) -> Sheet {
 fn Sheet.with_damage(self, is_damaged: Bool) -> Sheet {
   @check_live()
   Sheet { ..self, is_damaged }
+}
+
+fn Sheet.withdrawn(self) -> Sheet {
+  @check_may_give_up_number()
+  Sheet { ..self, status: :withdrawn }
+}
+
+fn Sheet.destroyed(self) -> Sheet {
+  if @status is not :withdrawn { @check_live() }
+  Sheet { ..self, status: :destroyed, gallery_id: none }
+}
+
+// The new sheet takes the original's number, and its buyer if it has one.
+fn Book.replace_sheet(edit self, id: Int, new_id: Int, reworking: Int) {
+  var original = @sheet(id)
+  if original.replaced_by is not none { fail Refusal.already_replaced }
+  if original.status is not :destroyed {
+    original.check_live()
+    if original.was_sold { fail Refusal.not_destroyed }
+    if not original.is_damaged { fail Refusal.not_damaged }
+    original.status = :withdrawn
+  }
+
+  @check_place(id, reworking, original.place())
+  @enter(new_id, Sheet {
+    edition_id: original.edition_id,
+    number: original.number,
+    reworking,
+    buyer_id: original.buyer_id,
+    was_sold: original.buyer_id is not none,
+  })
+
+  @sheets[id] = Sheet { ..original, replaced_by: new_id }
 }

@@ -69,3 +69,11 @@ pub fn sell(sheet: Int, buyer: Person, by: TestClient = etcher()) -> Reply {
 pub fn damage(sheet: Int, by: TestClient = etcher()) -> Reply {
   by.post("/sheets/{sheet}/condition", `{"is_damaged":true}`)
 }
+
+pub fn destroy(sheet: Int, by: TestClient = etcher()) -> Reply {
+  by.post("/sheets/{sheet}/destroy", "")
+}
+
+pub fn replace_sheet(sheet: Int, reworking: Int = 0, by: TestClient = etcher()) -> Reply {
+  by.post("/sheets/{sheet}/replace", json.object().put("reworking", reworking).finish())
+}

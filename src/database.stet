@@ -119,5 +119,15 @@ pub Migrations is db.Schema {
           or not exists (select 1 from sheet where edition_id = new.id and was_sold)
         """,
     ),
+    db.step(
+      "add_sheet_replaced_by",
+      """
+        alter table sheet
+          add column replaced_by bigint unique references sheet deferrable initially deferred,
+          add constraint sold_ends_by_destruction check (
+            not was_sold or status in ('live', 'destroyed')),
+          add constraint replaced_is_not_live check (replaced_by is null or status <> 'live')
+        """,
+    ),
   ]
 }

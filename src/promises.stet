@@ -52,6 +52,43 @@ pub spec fn promised_limits_never_rise(was: Book, now: Book) -> Bool {
   }
 }
 
+// A sheet that has left its edition never comes back beside the one that took its number.
+pub spec fn ended_sheets_stay_ended(was: Book, now: Book) -> Bool {
+  every id, ended in was.sheets {
+    if ended.status is not :live {
+      now.sheets.get(id) is some(kept) and kept.status is not :live
+    }
+  }
+}
+
+// A sheet that has been replaced isn't live, and a sold one only leaves its edition by destruction.
+pub spec fn statuses_fit(pages: Book) -> Bool {
+  every _, sheet in pages.sheets {
+    if sheet.status is :live {
+      sheet.replaced_by is none
+    } else {
+      sheet.status is :destroyed or not sheet.was_sold
+    }
+  }
+}
+
+spec fn is_live_with_number_of(pages: Book, id: Int, sold: Sheet) -> Bool {
+  pages.sheets.get(id) is some(sheet) and sheet.status is :live and have_one_number(sheet, sold)
+}
+
+// However a sheet comes by a sold number, the original was destroyed in an earlier change.
+pub spec fn sold_numbers_wait_for_destruction(was: Book, now: Book) -> Bool {
+  every _, sold in was.sheets {
+    every id, _ in now.sheets {
+      if sold.was_sold
+          and is_live_with_number_of(now, id, sold)
+          and not is_live_with_number_of(was, id, sold) {
+        sold.status is :destroyed
+      }
+    }
+  }
+}
+
 pub spec fn only_held_sheets_change(was: Book, now: Book, gallery_id: Int) -> Bool {
   identical(now.editions, was.editions) and every id: Int {
     now.sheets.get(id) == was.sheets.get(id)

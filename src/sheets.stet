@@ -22,6 +22,9 @@ pub fn add_routes(edit router: http.Router<Text>) {
   router.change("POST /sheets/:id/sell", sell)
   router.change("POST /sheets/:id/cancel-sale", cancel_sale)
   router.change("POST /sheets/:id/condition", set_condition)
+  router.change("POST /sheets/:id/withdraw", withdraw)
+  router.change("POST /sheets/:id/destroy", destroy)
+  router.change("POST /sheets/:id/replace", replace_sheet)
 }
 
 data Filter is http.Query {
@@ -95,4 +98,19 @@ data Condition is Json { is_damaged: Bool }
 
 fn set_condition(dealer: Dealer, edit tx: Tx, id: Int, condition: Condition) -> SheetView {
   act(edit tx, dealer, id, :set_damaged(condition.is_damaged))
+}
+
+fn withdraw(etcher: Etcher, edit tx: Tx, id: Int) -> SheetView {
+  act(edit tx, access.as_dealer(etcher), id, :withdraw)
+}
+
+fn destroy(dealer: Dealer, edit tx: Tx, id: Int) -> SheetView { act(edit tx, dealer, id, :destroy) }
+
+data Replacement is Json { reworking: Int }
+
+fn replace_sheet(etcher: Etcher, edit tx: Tx, id: Int, new: Replacement) -> Created<SheetView> {
+  dealer = access.as_dealer(etcher)
+  new_id = db_group.next_id(edit tx, "sheet (id)")
+  _ = act(edit tx, dealer, id, :replace(new_id, new.reworking))
+  Created(show_sheet(dealer, edit tx, new_id))
 }

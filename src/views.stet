@@ -33,6 +33,7 @@ pub data SheetView {
   gallery_id: Int?,
   buyer_id: Int?,
   was_sold: Bool,
+  replaced_by: Int?,
 }
 
 pub SheetView is Json { writes_null = true }
