@@ -35,7 +35,7 @@ pub data Sheet {
 
 pub Sheet is Row
 
-pub data Place { edition_id: Int, number: Number }
+pub data Place is Json { edition_id: Int, number: Number }
 
 fn Sheet.place(self) -> Place { Place { edition_id: @edition_id, number: @number } }
 
@@ -65,6 +65,8 @@ pub type Action =
   | withdraw
   | destroy
   | replace(new_id: Int, reworking: Int)
+  | renumber(Number)
+  | move(Place)
 
 fn Action.is_open_to_galleries(self) -> Bool {
   self is :return_to_studio | :sell(_) | :set_damaged(_) | :destroy
@@ -194,6 +196,8 @@ fn Book.act_on_sheet(edit self, id: Int, action: Action) {
     :withdraw => @sheets[id] = sheet.withdrawn()
     :destroy => @sheets[id] = sheet.destroyed()
     :replace(new_id, reworking) => @replace_sheet(id, new_id, reworking)
+    :renumber(number) => @move_sheet(id, Place { edition_id: sheet.edition_id, number })
+    :move(place) => @move_sheet(id, place)
   }
 }
 
@@ -263,4 +267,13 @@ fn Book.replace_sheet(edit self, id: Int, new_id: Int, reworking: Int) {
   })
 
   @sheets[id] = Sheet { ..original, replaced_by: new_id }
+}
+
+// ## Corrections
+
+fn Book.move_sheet(edit self, id: Int, place: Place) {
+  sheet = @sheet(id)
+  sheet.check_may_give_up_number()
+  @check_place(id, sheet.reworking, place)
+  @sheets[id] = Sheet { ..sheet, edition_id: place.edition_id, number: place.number }
 }

@@ -77,3 +77,12 @@ pub fn destroy(sheet: Int, by: TestClient = etcher()) -> Reply {
 pub fn replace_sheet(sheet: Int, reworking: Int = 0, by: TestClient = etcher()) -> Reply {
   by.post("/sheets/{sheet}/replace", json.object().put("reworking", reworking).finish())
 }
+
+pub fn renumber(sheet: Int, number: Int, by: TestClient = etcher()) -> Reply {
+  by.post("/sheets/{sheet}/renumber", json.object().put("number", number).finish())
+}
+
+pub fn move_sheet(sheet: Int, edition: Int, number: Int) -> Reply {
+  body = json.object().put("edition_id", edition).put("number", number).finish()
+  etcher().post("/sheets/{sheet}/move", body)
+}

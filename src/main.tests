@@ -6,7 +6,8 @@ import server/scenarios { anonymous }
 import server/test_db
 import ./clients {
   add_account, add_person, add_plate, add_sheet, conflict, consign, damage, destroy, etcher,
-  etcher_token, open_edition, replace_sheet, rework, sell, set_limit, seven_of_twenty, with_token,
+  etcher_token, move_sheet, open_edition, renumber, replace_sheet, rework, sell, set_limit,
+  seven_of_twenty, with_token,
 }
 
 with scenarios
@@ -301,5 +302,62 @@ test "an unsold number is free again once its sheet is withdrawn or destroyed" {
     _ = destroy(second)
     expect add_sheet(edition, 7).status() == 201
     expect conflict(replace_sheet(second)) == "number_taken"
+  })
+}
+
+// ## Corrections
+
+test "renumbering takes a free number within the limit, and frees the old one" {
+  with_server(() => {
+    (edition, seven) = seven_of_twenty()
+    _ = add_sheet(edition, 8)
+    expect conflict(renumber(seven, 8)) == "number_taken"
+    expect conflict(renumber(seven, 21)) == "over_limit"
+    expect renumber(seven, 7).status() == 200 and renumber(seven, 9).int_at("number") == 9
+    expect add_sheet(edition, 7).status() == 201
+
+    north = add_person("North", "gallery")
+    _ = consign(seven, north)
+    expect renumber(seven, 10, north.client).status() == 403
+  })
+}
+
+test "a sheet moves only to an edition of its own plate and reworking" {
+  with_server(() => {
+    plate = add_plate()
+    _ = rework(plate)
+    (black, sepia) = (open_edition(plate, 20).int_at("id"), open_edition(plate, 2).int_at("id"))
+    reworked = open_edition(plate, 20, reworking: 1).int_at("id")
+    of_other_plate = open_edition(add_plate("Quay"), 20).int_at("id")
+    seven = add_sheet(black, 7).int_at("id")
+    _ = add_sheet(sepia, 1)
+
+    expect conflict(move_sheet(seven, reworked, 7)) == "other_reworking"
+    expect move_sheet(seven, of_other_plate, 7).text_at("code") == "no_such_edition"
+    expect conflict(move_sheet(seven, sepia, 7)) == "over_limit"
+    expect conflict(move_sheet(seven, sepia, 1)) == "number_taken"
+    expect move_sheet(seven, sepia, 2).int_at("edition.id") == sepia
+    expect add_sheet(black, 7).status() == 201
+  })
+}
+
+test "a sold sheet can't be renumbered or moved" {
+  with_server(() => {
+    plate = add_plate()
+    (black, sepia) = (open_edition(plate, 20).int_at("id"), open_edition(plate, 50).int_at("id"))
+    seven = add_sheet(black, 7).int_at("id")
+    _ = sell(seven, add_person("Ann", "buyer"))
+    expect conflict(renumber(seven, 8)) == "number_is_sold"
+    expect conflict(move_sheet(seven, sepia, 7)) == "number_is_sold"
+  })
+}
+
+test "when a new entry and a renumbering race for a number, only one gets it" {
+  with_server(() => {
+    (edition, seven) = seven_of_twenty()
+    replies = tasks
+      .map_index(2, i => if i == 0 { add_sheet(edition, 8) } else { renumber(seven, 8) })
+      .sorted_by(reply => reply.status())
+    expect replies[0].int_at("number") == 8 and conflict(replies[1]) == "number_taken"
   })
 }

@@ -25,6 +25,8 @@ pub fn add_routes(edit router: http.Router<Text>) {
   router.change("POST /sheets/:id/withdraw", withdraw)
   router.change("POST /sheets/:id/destroy", destroy)
   router.change("POST /sheets/:id/replace", replace_sheet)
+  router.change("POST /sheets/:id/renumber", renumber)
+  router.change("POST /sheets/:id/move", move_sheet)
 }
 
 data Filter is http.Query {
@@ -113,4 +115,16 @@ fn replace_sheet(etcher: Etcher, edit tx: Tx, id: Int, new: Replacement) -> Crea
   new_id = db_group.next_id(edit tx, "sheet (id)")
   _ = act(edit tx, dealer, id, :replace(new_id, new.reworking))
   Created(show_sheet(dealer, edit tx, new_id))
+}
+
+// ## Corrections
+
+data NewNumber is Json { number: Number }
+
+fn renumber(etcher: Etcher, edit tx: Tx, id: Int, new: NewNumber) -> SheetView {
+  act(edit tx, access.as_dealer(etcher), id, :renumber(new.number))
+}
+
+fn move_sheet(etcher: Etcher, edit tx: Tx, id: Int, place: Place) -> SheetView {
+  act(edit tx, access.as_dealer(etcher), id, :move(place))
 }
