@@ -16,8 +16,8 @@ pub data Edition { name: Text, reworking: Int, limit: Number }
 pub Edition is Row { limit as "size_limit" }
 
 // Only a live sheet counts as one of its edition. A withdrawn one may still exist, but can't be
-// sold.
-pub type Status = live | withdrawn | destroyed
+// sold. A merged one never existed, and was a second entry for another sheet.
+pub type Status = live | withdrawn | destroyed | merged
 pub Status is Json
 pub Status is Row
 
@@ -31,6 +31,7 @@ pub data Sheet {
   buyer_id: Int? = none,
   was_sold: Bool = false,  // This stays true if the sale is canceled.
   replaced_by: Int? = none,
+  merged_into: Int? = none,
 }
 
 pub Sheet is Row
@@ -67,6 +68,7 @@ pub type Action =
   | replace(new_id: Int, reworking: Int)
   | renumber(Number)
   | move(Place)
+  | merge(kept_id: Int)
 
 fn Action.is_open_to_galleries(self) -> Bool {
   self is :return_to_studio | :sell(_) | :set_damaged(_) | :destroy
@@ -198,6 +200,7 @@ fn Book.act_on_sheet(edit self, id: Int, action: Action) {
     :replace(new_id, reworking) => @replace_sheet(id, new_id, reworking)
     :renumber(number) => @move_sheet(id, Place { edition_id: sheet.edition_id, number })
     :move(place) => @move_sheet(id, place)
+    :merge(kept_id) => @merge_entries(id, kept_id)
   }
 }
 
@@ -276,4 +279,29 @@ fn Book.move_sheet(edit self, id: Int, place: Place) {
   sheet.check_may_give_up_number()
   @check_place(id, sheet.reworking, place)
   @sheets[id] = Sheet { ..sheet, edition_id: place.edition_id, number: place.number }
+}
+
+// The entry that's kept takes on the duplicate's damage, and its gallery unless a buyer has the
+// sheet.
+fn Book.merge_entries(edit self, duplicate_id: Int, kept_id: Int) {
+  if duplicate_id == kept_id { fail Refusal.same_sheet }
+  duplicate = @sheet(duplicate_id)
+  var kept = @sheet(kept_id)
+  duplicate.check_may_give_up_number()
+  kept.check_live()
+  if duplicate.reworking != kept.reworking { fail Refusal.other_reworking }
+
+  if duplicate.gallery_id is some(holder) and kept.buyer_id is none {
+    if kept.gallery_id is some(other) and other != holder { fail Refusal.galleries_differ }
+    kept.gallery_id = holder
+  }
+
+  if duplicate.is_damaged { kept.is_damaged = true }
+  @sheets[kept_id] = kept
+  @sheets[duplicate_id] = Sheet {
+    ..duplicate,
+    status: :merged,
+    gallery_id: none,
+    merged_into: kept_id,
+  }
 }

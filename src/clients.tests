@@ -86,3 +86,7 @@ pub fn move_sheet(sheet: Int, edition: Int, number: Int) -> Reply {
   body = json.object().put("edition_id", edition).put("number", number).finish()
   etcher().post("/sheets/{sheet}/move", body)
 }
+
+pub fn merge(duplicate: Int, into: Int) -> Reply {
+  etcher().post("/sheets/{duplicate}/merge", json.object().put("into", into).finish())
+}

@@ -129,5 +129,13 @@ pub Migrations is db.Schema {
           add constraint replaced_is_not_live check (replaced_by is null or status <> 'live')
         """,
     ),
+    db.step(
+      "add_sheet_merged_into",
+      """
+        alter table sheet
+          add column merged_into bigint references sheet,
+          add constraint merged_names_kept check ((status = 'merged') = (merged_into is not null))
+        """,
+    ),
   ]
 }

@@ -6,7 +6,7 @@ import server/scenarios { anonymous }
 import server/test_db
 import ./clients {
   add_account, add_person, add_plate, add_sheet, conflict, consign, damage, destroy, etcher,
-  etcher_token, move_sheet, open_edition, renumber, replace_sheet, rework, sell, set_limit,
+  etcher_token, merge, move_sheet, open_edition, renumber, replace_sheet, rework, sell, set_limit,
   seven_of_twenty, with_token,
 }
 
@@ -359,5 +359,56 @@ test "when a new entry and a renumbering race for a number, only one gets it" {
       .map_index(2, i => if i == 0 { add_sheet(edition, 8) } else { renumber(seven, 8) })
       .sorted_by(reply => reply.status())
     expect replies[0].int_at("number") == 8 and conflict(replies[1]) == "number_taken"
+  })
+}
+
+test "merging a double entry keeps what it knew, and frees its number" {
+  with_server(() => {
+    north = add_person("North", "gallery")
+    (edition, seven) = seven_of_twenty()
+    duplicate = add_sheet(edition, 1).int_at("id")
+    _ = consign(duplicate, north)
+    _ = damage(duplicate)
+
+    kept = merge(duplicate, into: seven)
+    expect kept.int_at("id") == seven and kept.int_at("number") == 7
+    expect kept.int_at("gallery_id") == north.id and kept.json_at("is_damaged") == "true"
+    expect etcher().get("/sheets/{duplicate}").int_at("merged_into") == seven
+    expect north.client.get("/sheets").int_at("items.size") == 1
+
+    expect conflict(merge(seven, into: duplicate)) == "not_live"
+    expect conflict(destroy(duplicate)) == "not_live"
+    expect conflict(replace_sheet(duplicate)) == "not_live"
+    expect add_sheet(edition, 1).status() == 201
+  })
+}
+
+test "of a double entry, the sold one has to be kept" {
+  with_server(() => {
+    ann = add_person("Ann", "buyer")
+    (edition, seven) = seven_of_twenty()
+    duplicate = add_sheet(edition, 1).int_at("id")
+    _ = consign(duplicate, add_person("North", "gallery"))
+    _ = sell(seven, ann)
+    expect conflict(merge(seven, into: duplicate)) == "number_is_sold"
+
+    kept = merge(duplicate, into: seven)
+    expect kept.int_at("buyer_id") == ann.id and kept.json_at("gallery_id") == "null"
+  })
+}
+
+test "entries that can't be of one sheet aren't merged" {
+  with_server(() => {
+    plate = add_plate()
+    _ = rework(plate)
+    (early, late) = (open_edition(plate, 9).int_at("id"), open_edition(plate, 9, 1).int_at("id"))
+    (one, two) = (add_sheet(early, 1).int_at("id"), add_sheet(early, 2).int_at("id"))
+    _ = consign(one, add_person("North", "gallery"))
+    _ = consign(two, add_person("South", "gallery"))
+
+    expect conflict(merge(one, into: one)) == "same_sheet"
+    expect conflict(merge(one, into: two)) == "galleries_differ"
+    expect conflict(merge(one, into: add_sheet(late, 1, 1).int_at("id"))) == "other_reworking"
+    expect merge(one, into: seven_of_twenty().1).status() == 404
   })
 }

@@ -27,6 +27,7 @@ pub fn add_routes(edit router: http.Router<Text>) {
   router.change("POST /sheets/:id/replace", replace_sheet)
   router.change("POST /sheets/:id/renumber", renumber)
   router.change("POST /sheets/:id/move", move_sheet)
+  router.change("POST /sheets/:id/merge", merge_entries)
 }
 
 data Filter is http.Query {
@@ -127,4 +128,13 @@ fn renumber(etcher: Etcher, edit tx: Tx, id: Int, new: NewNumber) -> SheetView {
 
 fn move_sheet(etcher: Etcher, edit tx: Tx, id: Int, place: Place) -> SheetView {
   act(edit tx, access.as_dealer(etcher), id, :move(place))
+}
+
+data Merge is Json { into: Int }
+
+// The path names the duplicate, and the reply is the entry that's kept.
+fn merge_entries(etcher: Etcher, edit tx: Tx, id: Int, merge: Merge) -> SheetView {
+  dealer = access.as_dealer(etcher)
+  _ = act(edit tx, dealer, id, :merge(merge.into))
+  show_sheet(dealer, edit tx, merge.into)
 }

@@ -34,6 +34,7 @@ pub data SheetView {
   buyer_id: Int?,
   was_sold: Bool,
   replaced_by: Int?,
+  merged_into: Int?,
 }
 
 pub SheetView is Json { writes_null = true }
