@@ -13,7 +13,7 @@ import server/row_ids
 import server/tables
 import server/verbs
 import ./book { Actor }
-import ./views { EditionView, SheetView }
+import ./views { EditionView, PrintView, SheetView }
 
 // ## Callers
 
@@ -163,4 +163,15 @@ pub fn find_sheet(edit tx: Tx, dealer: Dealer, id: Int) -> SeenSheet {
 // A gallery is shown the outcome of its own change, even one that takes the sheet out of its hands.
 pub fn SeenSheet.view(self, edit tx: Tx) -> SheetView {
   row.required(tx.find<SheetView>(all_sheets(), @id))
+}
+
+pub fn own_prints(buyer: http.SignedIn<Text>) -> sql.Rows<PrintView> {
+  """
+    select own.*, (
+      select count(*) from {Sheets.rows()} other
+      where other.edition_id = own.edition_id and other.status = 'live' and other.id <> own.id
+    ) as others
+    from {all_sheets()} own
+    where own.buyer_id = {account_id(buyer)}
+    """
 }

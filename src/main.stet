@@ -10,6 +10,7 @@ import server/http
 import ./access { Role }
 import ./accounts
 import ./database
+import ./prints
 import ./sheets
 import ./editions
 import ./plates
@@ -19,6 +20,7 @@ fn add_routes(edit router: http.Router<Text>) {
   plates.add_routes(edit router)
   editions.add_routes(edit router)
   sheets.add_routes(edit router)
+  prints.add_routes(edit router)
   router.health("/healthz", () => true)
 }
 

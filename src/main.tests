@@ -412,3 +412,45 @@ test "entries that can't be of one sheet aren't merged" {
     expect merge(one, into: seven_of_twenty().1).status() == 404
   })
 }
+
+// ## Buyers
+
+test "a buyer sees their own print, and how many other live sheets its edition has" {
+  with_server(() => {
+    (ann, bo) = (add_person("Ann", "buyer"), add_person("Bo", "buyer"))
+    (edition, seven) = seven_of_twenty()
+    _ = seven_of_twenty()
+    others = [1, 2, 3, 4].map(number => add_sheet(edition, number).int_at("id"))
+    _ = sell(seven, ann)
+    _ = sell(others[0], bo)
+
+    print = ann.client.get("/prints/{seven}")
+    expect print.text_at("plate.title") == "Heron" and print.int_at("others") == 4
+    expect print.int_at("number") == 7 and print.int_at("edition.limit") == 20
+    _ = destroy(others[1])
+    _ = merge(others[2], into: others[3])
+    expect ann.client.get("/prints/{seven}").int_at("others") == 2
+
+    expect ann.client.get("/prints").int_at("items.size") == 1
+    expect others.all(id => ann.client.get("/prints/{id}").status() == 404)
+    expect ann.client.get("/sheets").status() == 403 and destroy(seven, ann.client).status() == 403
+
+    _ = etcher().post("/sheets/{seven}/cancel-sale", "")
+    expect ann.client.get("/prints/{seven}").status() == 404
+  })
+}
+
+test "a buyer can follow a destroyed print to its replacement" {
+  with_server(() => {
+    ann = add_person("Ann", "buyer")
+    (_, seven) = seven_of_twenty()
+    _ = sell(seven, ann)
+    _ = destroy(seven)
+    _ = replace_sheet(seven)
+
+    original = ann.client.get("/prints/{seven}")
+    new = ann.client.get("/prints/{original.int_at("replaced_by")}")
+    expect original.text_at("status") == "destroyed"
+    expect new.text_at("status") == "live" and new.int_at("others") == 0
+  })
+}

@@ -39,3 +39,19 @@ pub data SheetView {
 
 pub SheetView is Json { writes_null = true }
 pub SheetView is Row
+
+// A sheet, as its buyer sees it.
+pub data PrintView {
+  id: Id<Sheets>,
+  plate: PlateLabel,
+  reworking: Int,
+  edition: EditionLabel,
+  number: Int,
+  status: Status,
+  is_damaged: Bool,
+  replaced_by: Int?,
+  others: Int,  // how many other live sheets its edition has
+}
+
+pub PrintView is Json { writes_null = true }
+pub PrintView is Row
