@@ -14,6 +14,19 @@ import ./prints
 import ./sheets
 import ./editions
 import ./plates
+import ./register
+
+// Only these functions write to the database, and only the first writes editions and sheets. So no
+// route can get around the rules that are proved of `Book.apply`.
+claim never uses Db.write except [
+  register.record,
+  accounts.add_account,
+  accounts.replace_token,
+  accounts.revoke_token,
+  plates.add_plate,
+  plates.retitle_plate,
+  plates.rework,
+]
 
 fn add_routes(edit router: http.Router<Text>) {
   accounts.add_routes(edit router)

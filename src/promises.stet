@@ -22,6 +22,20 @@ pub spec fn live_numbers_fit_limits(pages: Book) -> Bool {
   }
 }
 
+// This is what a buyer cares about: an edition of 20 never has 21 live sheets.
+pub proof fn no_edition_outgrows_its_limit(pages: Book, edition_id: Int) {
+  require live_numbers_differ(pages), live_numbers_fit_limits(pages), pages.editions.has(edition_id)
+  claim pages.sheets.values().count(sheet => is_live_in(sheet, edition_id))
+    <= pages.editions[edition_id].limit
+
+  live = pages.sheets.values().filter(sheet => is_live_in(sheet, edition_id))
+  pigeonhole_in_range(live, sheet => sheet.number, 1, pages.editions[edition_id].limit + 1)
+}
+
+spec fn is_live_in(sheet: Sheet, edition_id: Int) -> Bool {
+  sheet.status is :live and sheet.edition_id == edition_id
+}
+
 // Each sheet has its edition's reworking, so all of an edition's sheets have the same one.
 pub spec fn reworkings_stay_apart(pages: Book) -> Bool {
   every _, sheet in pages.sheets {
