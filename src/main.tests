@@ -1,7 +1,10 @@
 // These tests run the real server beside an empty database, on a simulated network and clock.
 import keys { FakeKeys }
+import sql
 import tasks
+import server/access_test { Customer }
 import server/db { Schema }
+import server/request_search
 import server/scenarios { anonymous }
 import server/test_db
 import ./clients {
@@ -453,4 +456,117 @@ test "a buyer can follow a destroyed print to its replacement" {
     expect original.text_at("status") == "destroyed"
     expect new.text_at("status") == "live" and new.int_at("others") == 0
   })
+}
+
+// ## Failures, and every route at once
+
+test "a retried replacement is made once, whichever reply is lost" {
+  set_time_limit(120s)
+  with_server(() => {
+    (_, seven) = seven_of_twenty()
+    _ = destroy(seven)
+    retrying = etcher().with_header("idempotency-key", "k")
+    _ = simulate(only: [:lost_reply], () => replace_sheet(seven, by: retrying))
+    expect replace_sheet(seven, by: retrying).status() == 201
+    expect etcher().get("/sheets").int_at("items.size") == 2
+  })
+}
+
+test "whatever fails, a replacement is saved whole or not at all" {
+  set_time_limit(120s)
+  with_server(() => {
+    (_, seven) = seven_of_twenty()
+    _ = damage(seven)
+    reply = simulate(() => replace_sheet(seven))
+    saved = test_db.rows("select string_agg(status, ' ' order by id) from sheet")[0][0]
+    expect saved == "withdrawn live" or (saved == "live" and reply.end is not :status(201))
+  })
+}
+
+test "when a gallery sells a sheet as it's sent to another, only one of those happens" {
+  with_server(() => {
+    (north, south) = (add_person("North", "gallery"), add_person("South", "gallery"))
+    ann = add_person("Ann", "buyer", north.client)
+    (_, seven) = seven_of_twenty()
+    _ = consign(seven, north)
+    sale = each(0, 1)
+    statuses = tasks.map_index(2, i => {
+      if i == sale {
+        sell(seven, ann, north.client).status()
+      } else {
+        consign(seven, south).status()
+      }
+    })
+
+    is_sold = ann.client.get("/prints/{seven}").status() == 200
+    expect (statuses[sale], statuses[1 - sale]) == if is_sold { (200, 409) } else { (404, 200) }
+  })
+}
+
+fn send(statement: sql.Statement) {
+  with db.Pool = db.new_pool(), Db = test_db.of_scene() {
+    db.transaction(tx => tx.execute(statement))
+  }
+}
+
+test "the database itself refuses a write that breaks a rule" {
+  with_server(() => {
+    (edition, seven) = seven_of_twenty()
+    _ = add_sheet(edition, 8)
+    _ = sell(seven, add_person("Ann", "buyer"))
+
+    expect send("update sheet set number = 7 where number = 8") fails _
+    expect send("update sheet set number = 21 where number = 8") fails _
+    expect send("update sheet set reworking = 1 where number = 8") fails _
+    expect send("update edition set size_limit = 21") fails _
+    expect send("update edition set size_limit = 7") fails _
+    expect send("update sheet set number = 6 where number = 7") fails _
+    expect send("update sheet set status = 'withdrawn' where number = 7") fails _
+    expect send("update sheet set was_sold = false, buyer_id = null where number = 7") fails _
+    expect send("delete from sheet where number = 7") fails _
+
+    expect send("update sheet set number = 9 where number = 8") succeeds
+    expect send("update edition set size_limit = 9") succeeds
+  })
+}
+
+// A gallery and one of its buyers, with a sheet for each thing that can happen to one.
+fn set_up_gallery(name: Str) -> Customer {
+  gallery = add_person("{name} gallery", "gallery")
+  buyer = add_person("{name} buyer", "buyer", gallery.client)
+  edition = open_edition(add_plate("{name} plate"), 9, name: "{name} edition").int_at("id")
+  ids = [1, 2, 3, 4, 5, 6].map(number => add_sheet(edition, number).int_at("id"))
+  for id in ids { _ = consign(id, gallery) }
+  for id in ids[..2] { _ = sell(id, buyer, gallery.client) }
+  _ = damage(ids[5], gallery.client)
+  _ = damage(ids[2])
+  _ = replace_sheet(ids[2])
+  _ = move_sheet(ids[3], edition, 7)
+  _ = merge(ids[3], into: ids[4])
+  _ = gallery.client.get("/sheets?after={gallery.client.get("/sheets?limit=1").text_at("next")}")
+  _ = buyer.client.get("/prints?after={buyer.client.get("/prints?limit=1").text_at("next")}")
+
+  Customer {
+    people: [gallery.client, buyer.client],
+    staff: [etcher()],
+    staff_only: [
+      "/accounts/:id/token", "/plates/*", "/editions/*", "/sheets/:id/consign",
+      "/sheets/:id/cancel-sale", "/sheets/:id/withdraw", "/sheets/:id/replace",
+      "/sheets/:id/renumber", "/sheets/:id/move", "/sheets/:id/merge",
+    ],
+    refused: [(buyer.client, "/* except /prints/*")],
+  }
+}
+
+test "each route keeps galleries and their buyers apart" {
+  set_time_limit(10m)
+  access_test.run(with_server, set_up_gallery)
+}
+
+// Each seed takes about half a minute on Postgres, and there would otherwise be 128.
+type SearchSeed = u8 where it < 8
+
+test "no sequence of requests breaks one of the database's rules or gets a 500" (seed: SearchSeed) {
+  set_time_limit(10m)
+  request_search.run(with_server, seed, set_up_gallery, requests: 250)
 }
