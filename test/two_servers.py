@@ -1,0 +1,140 @@
+#!/usr/bin/env python3
+"""Runs two copies of the built server on one database. Races them, and then fills a plate."""
+import json
+import os
+import secrets
+import subprocess
+import time
+import urllib.error
+import urllib.request
+from collections import Counter
+from concurrent.futures import ThreadPoolExecutor
+
+MAX_EDITIONS = 1000
+MAX_SHEETS = 10_000
+LONGEST_NAME = "\N{BIRD}" * 200
+TOKEN = secrets.token_hex(16)
+PORTS = [int(os.environ["PORT"]) + copy for copy in range(2)]
+
+
+def call(method, path, body=None, copy=0, token=TOKEN):
+    request = urllib.request.Request(
+        f"http://127.0.0.1:{PORTS[copy % 2]}{path}",
+        method=method,
+        data=None if body is None else json.dumps(body).encode(),
+        headers={"authorization": f"Bearer {token}", "content-type": "application/json"},
+    )
+    try:
+        with urllib.request.urlopen(request, timeout=60) as reply:
+            return reply.status, json.load(reply)
+    except urllib.error.HTTPError as refusal:
+        return refusal.code, json.load(refusal)
+
+
+def ok(method, path, body=None, token=TOKEN):
+    status, reply = call(method, path, body, token=token)
+    assert status in (200, 201), (method, path, status, reply)
+    return reply
+
+
+def wait_until_up(port):
+    for _ in range(600):
+        try:
+            urllib.request.urlopen(f"http://127.0.0.1:{port}/healthz", timeout=5).close()
+            return
+        except OSError:
+            time.sleep(0.1)
+    raise TimeoutError(f"no server started on port {port}")
+
+
+def statuses_at_once(count, send):
+    with ThreadPoolExecutor(32) as pool:
+        return Counter(status for status, _ in pool.map(send, range(count)))
+
+
+def open_edition(plate, limit):
+    body = {"name": LONGEST_NAME, "reworking": 0, "limit": limit}
+    return ok("POST", f"/plates/{plate}/editions", body)["id"]
+
+
+def add_sheet(edition, number, copy=0):
+    return call("POST", f"/editions/{edition}/sheets", {"number": number, "reworking": 0}, copy)
+
+
+def race(buyer):
+    edition = open_edition(ok("POST", "/plates", {"title": "Heron"})["id"], 20)
+
+    # Each of the numbers 1 to 25 is entered four times.
+    assert statuses_at_once(100, lambda i: add_sheet(edition, i // 4 + 1, i)) == {201: 20, 409: 80}
+    sheets = ok("GET", f"/sheets?edition_id={edition}")["items"]
+    assert sorted(sheet["number"] for sheet in sheets) == list(range(1, 21))
+
+    def four_times_each(action, body):
+        return statuses_at_once(
+            80, lambda i: call("POST", f"/sheets/{sheets[i // 4]['id']}/{action}", body, i)
+        )
+
+    assert four_times_each("sell", {"buyer_id": buyer}) == {200: 20, 409: 60}
+    assert four_times_each("replace", {"reworking": 0}) == {409: 80}
+    assert four_times_each("destroy", None) == {200: 20, 409: 60}
+    assert four_times_each("replace", {"reworking": 0}) == {201: 20, 409: 60}
+    live = ok("GET", f"/sheets?edition_id={edition}&status=live")["items"]
+    assert sorted(sheet["number"] for sheet in live) == list(range(1, 21))
+
+
+def fill_a_plate(buyer):
+    plate = ok("POST", "/plates", {"title": LONGEST_NAME})["id"]
+    ok("POST", f"/plates/{plate}/reworkings", {"note": LONGEST_NAME * 10})
+    edition, other_edition = open_edition(plate, MAX_SHEETS), open_edition(plate, MAX_SHEETS)
+
+    # Entering these one request at a time would take minutes.
+    fill = f"""
+        insert into edition (plate_id, reworking, name, size_limit)
+          select plate_id, 0, name, 1 from edition, generate_series(1, {MAX_EDITIONS - 2})
+          where id = {edition};
+        insert into sheet (plate_id, reworking, edition_id, number, status, buyer_id, was_sold)
+          select {plate}, 0, {edition}, n, 'live', {buyer}, true
+          from generate_series(1, {MAX_SHEETS - 3}) n
+    """
+    subprocess.run(["psql", "-Xq", os.environ["DATABASE_URL"], "-c", fill], check=True)
+
+    gallery = ok("POST", "/accounts", {"name": LONGEST_NAME, "role": "gallery"})["id"]
+    sheet = add_sheet(edition, MAX_SHEETS - 1)[1]["id"]
+    duplicate = add_sheet(edition, MAX_SHEETS - 2)[1]["id"]
+    ok("POST", f"/sheets/{sheet}/renumber", {"number": MAX_SHEETS})
+    ok("POST", f"/sheets/{duplicate}/move", {"edition_id": other_edition, "number": 1})
+    ok("POST", f"/sheets/{duplicate}/merge", {"into": sheet})
+    ok("POST", f"/sheets/{sheet}/consign", {"gallery_id": gallery})
+    sale = {"buyer_id": buyer}
+    sales = statuses_at_once(32, lambda i: call("POST", f"/sheets/{sheet}/sell", sale, i))
+    assert sales == {200: 1, 409: 31}, sales
+    ok("POST", f"/sheets/{sheet}/destroy")
+    ok("POST", f"/sheets/{sheet}/replace", {"reworking": 0})
+    ok("PATCH", f"/editions/{edition}", {"name": "Black"})
+    assert add_sheet(other_edition, 2)[1]["code"] == "plate_is_full"
+
+    token = ok("POST", f"/accounts/{buyer}/token")["token"]
+    assert ok("GET", "/prints", token=token)["items"][-1]["others"] == MAX_SHEETS - 3
+    assert len(ok("GET", f"/sheets?edition_id={edition}")["items"]) == 100
+
+
+def main():
+    settings = {**os.environ, "ETCHER_TOKEN": TOKEN}
+    servers = [
+        subprocess.Popen([os.environ["PROGRAM"]], env={**settings, "PORT": str(port)})
+        for port in PORTS
+    ]
+    try:
+        for port in PORTS:
+            wait_until_up(port)
+        buyer = ok("POST", "/accounts", {"name": "Ann", "role": "buyer"})["id"]
+        race(buyer)
+        fill_a_plate(buyer)
+    finally:
+        for server in servers:
+            server.terminate()
+        for server in servers:
+            server.wait()
+
+
+main()
