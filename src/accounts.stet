@@ -11,6 +11,10 @@ import server/verbs { Verbs }
 import ./access { Accounts, Dealer, Etcher, Role }
 import ./fields { Name, Paging }
 
+// This only stops one gallery from filling the database, so it takes no lock, and requests that
+// arrive together may pass it by a few.
+pub const max_buyers_per_gallery = 100_000
+
 pub fn add_routes(edit router: http.Router<Text>) {
   router.read("GET /accounts", list_accounts)
   router.change("POST /accounts", add_account)
@@ -37,8 +41,16 @@ pub fn check_known(edit tx: Tx, dealer: Dealer, id: Int, role: Role) {
 fn add_account(dealer: Dealer, edit tx: Tx, new: NewAccount) -> Created<Account> {
   if new.role is :etcher { fail error.forbidden("the book has only one etcher") }
 
+  known = access.accounts_known_to(dealer)
+  if dealer.actor is :gallery(_) {
+    count = row.required(tx.one<Int>("select count(*) from {known}"))
+    if count >= max_buyers_per_gallery {
+      fail error.conflict("this gallery has as many buyers as it may add", code: "too_many_buyers")
+    }
+  }
+
   Created(row.required(tx.execute_one<Account>("""
-    insert into {access.accounts_known_to(dealer)} (name, role, added_by)
+    insert into {known} (name, role, added_by)
     values ({new.name}, {new.role}, {dealer.actor.gallery_id()})
     returning *
     """)))

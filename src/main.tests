@@ -62,6 +62,20 @@ test "a gallery adds and sees only its own buyers" {
   })
 }
 
+test "a gallery can't add buyers without end" {
+  set_time_limit(120s)
+  with_server(() => {
+    north = add_person("North", "gallery")
+    send("""
+      insert into account (name, role, added_by)
+      select 'Ann', 'buyer', {north.id} from generate_series(2, {accounts.max_buyers_per_gallery})
+      """)
+    expect add_account(north.client, "Bo", "buyer").status() == 201
+    expect conflict(add_account(north.client, "Cy", "buyer")) == "too_many_buyers"
+    expect add_account(etcher(), "Cy", "buyer").status() == 201
+  })
+}
+
 // ## Plates
 
 test "each plate's reworkings are numbered in turn, even if they're recorded at once" {
