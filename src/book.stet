@@ -93,6 +93,8 @@ pub fn Book.apply(edit self, actor: Actor, change: Change) {
     promises.owned_sheets_are_sold(self)
   }
 
+  claim if succeeds { promises.sheets_keep_their_reworking(old self, self) }
+  claim if succeeds { promises.buyers_keep_their_sheets(old self, self, change) }
   claim if succeeds { promises.sales_are_remembered(old self, self) }
   claim if succeeds { promises.promised_limits_never_rise(old self, self) }
   claim if succeeds { promises.ended_sheets_stay_ended(old self, self) }

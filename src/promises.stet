@@ -1,6 +1,6 @@
 // The rules of NOTES.md, in the terms that `Book.apply` claims them. They call none of book.stet's
 // helpers, so that a slip in one of those can't change a rule too.
-import ./book { Book, Sheet }
+import ./book { Book, Change, Sheet }
 
 spec fn have_one_number(a: Sheet, b: Sheet) -> Bool {
   a.edition_id == b.edition_id and a.number == b.number
@@ -40,6 +40,22 @@ spec fn is_live_in(sheet: Sheet, edition_id: Int) -> Bool {
 pub spec fn reworkings_stay_apart(pages: Book) -> Bool {
   every _, sheet in pages.sheets {
     pages.editions.get(sheet.edition_id) is some(edition) and sheet.reworking == edition.reworking
+  }
+}
+
+// Without this, a move could keep the rule above by rewriting which reworking a sheet came from.
+pub spec fn sheets_keep_their_reworking(was: Book, now: Book) -> Bool {
+  every id, sheet in was.sheets {
+    now.sheets.get(id) is some(kept) and kept.reworking == sheet.reworking
+  }
+}
+
+// Nobody's print is sold to someone else, or taken from them by a correction.
+pub spec fn buyers_keep_their_sheets(was: Book, now: Book, change: Change) -> Bool {
+  every id, sheet in was.sheets {
+    if sheet.buyer_id is not none and change != :on_sheet(id, :cancel_sale) {
+      now.sheets.get(id) is some(kept) and kept.buyer_id == sheet.buyer_id
+    }
   }
 }
 

@@ -16,7 +16,7 @@ pub fn record(edit tx: Tx, dealer: Dealer, plate_id: Int, change: Change) {
     db_group.key(["{plate_id}"]),
     Book {},
     book_tables,
-    _ => true,
+    _ => true,  // `apply` is proved to keep the rules, and the database checks them again.
     pages => {
       pages.apply(dealer.actor, change) catch refusal { fail refusal.error() }
     },
