@@ -12,9 +12,33 @@
 ## Rules that must always hold
 
 1. An edition never has two live sheets with one number.
-2. An edition never has more live sheets than its limit, and nobody owns number 21 of 20.
+2. An edition never has more live sheets than its limit, and none of them is number 21 of 20.
 3. Once a sheet of an edition has been sold, its limit never rises.
 4. My sold number goes to another sheet only after mine is recorded as destroyed.
 5. Sheets from different reworkings of a plate never share an edition.
 6. A gallery sees and updates only the sheets that it holds.
 7. A buyer sees only their own prints, and a count of the others, and changes nothing.
+
+## Other rules
+
+- Every sheet has a number and an edition. Artist's proofs go in an edition of their own.
+- A reworking may have several editions, each with its own limit.
+- Editions and sheets of an earlier reworking can still be entered after the plate is reworked, since
+  they may have been pulled before. The book takes the etcher's word for a sheet's reworking.
+- Nothing is deleted, and no reworking of a sheet or an edition changes. An unsold sheet that was
+  entered under the wrong plate or reworking is withdrawn, and entered again.
+- A canceled sale still counts as a sale, for the limit and for the number. The sheet can be resold.
+- A gallery stops holding a sheet, and seeing it, once it's sold, returned, destroyed, merged away or
+  consigned elsewhere. It holds a withdrawn one until that's returned or destroyed.
+- A gallery sells only to buyers that it added. The etcher sells to any buyer.
+- A damaged sheet is still live, and can be sold.
+- An unsold sheet can be replaced once it's damaged or destroyed. Replacing a damaged one withdraws it.
+- Destroying, withdrawing and merging are final, and free an unsold sheet's number. A destroyed
+  sheet's sold number is kept for its replacement. Each sheet is replaced at most once.
+- Two entries merge only if both are live, they're of one plate and reworking, and different
+  galleries don't hold them. The kept one takes the other's damage, and its gallery unless a buyer
+  has the sheet.
+- A buyer's `others` counts the edition's other live sheets, sold or not. They go on seeing a print
+  of theirs that was destroyed.
+- A plate has at most 1,000 editions and 10,000 sheets, live or not, and a limit is 1 to 10,000. A
+  gallery adds up to about 100,000 buyers. A name has at most 200 characters, and a note 2,000.

@@ -1,4 +1,86 @@
 # Etcher's Edition Book
 
 An HTTP service, on Postgres, that keeps a printmaker's register of plates, editions and numbered
-sheets.
+sheets. The etcher corrects mistakes and replaces damaged sheets, and the book refuses any change
+that would break a promised limit. Galleries update the sheets that they hold. Buyers see their own
+prints, and how many others exist.
+
+## Running it
+
+`stet release` builds out/main. It needs Postgres 14 or later, and creates its own tables in the
+database that DATABASE_URL names.
+
+    export ETCHER_TOKEN=$(openssl rand -hex 16)
+    DATABASE_URL=postgres://etcher@localhost/book out/main &
+
+It listens on 127.0.0.1:8080, unless HOST and PORT say otherwise. Several copies can share a
+database. On a new one, this sells number 7 of 20, and later replaces it:
+
+```sh
+book() { curl -s -w '\n' -H "Authorization: Bearer $ETCHER_TOKEN" "127.0.0.1:${PORT:-8080}$@"; }
+
+book /plates --json '{"title": "Heron at Dusk"}'
+book /plates/1/editions --json '{"name": "Black on cream", "reworking": 0, "limit": 20}'
+book /editions/1/sheets --json '{"number": 7, "reworking": 0}'
+book /accounts --json '{"name": "Ann", "role": "buyer"}'
+book /sheets/1/sell --json '{"buyer_id": 2}'
+
+book /editions/1 -X PATCH --json '{"limit": 30}'  # 409 limit_is_promised
+book /sheets/1/replace --json '{"reworking": 0}'  # 409 not_destroyed
+book /sheets/1/destroy -X POST
+book /sheets/1/replace --json '{"reworking": 0}'  # a new 7/20, which is Ann's
+book /accounts/2/token -X POST                    # Ann's token, for GET /prints
+```
+
+## Routes
+
+| Route | Body | Who | What it does |
+|-|-|-|-|
+| `GET`, `POST /accounts` | `name`, `role` | etcher, gallery | Lists or adds a `gallery` or a `buyer`. A gallery has only its own buyers |
+| `POST`, `DELETE /accounts/:id/token` | | etcher | Replaces or revokes a token, which is shown once |
+| `GET`, `POST /plates` | `title` | etcher | Lists or adds plates |
+| `PATCH /plates/:id` | `title` | etcher | Corrects a title |
+| `GET`, `POST /plates/:id/reworkings` | `note` | etcher | Lists or adds reworkings. Number 0 is the plate as first etched |
+| `POST /plates/:id/editions` | `name`, `reworking`, `limit` | etcher | Opens an edition of the reworking with that number |
+| `GET /editions`, `/editions/:id` | | etcher | Shows editions. Filter by `plate_id` |
+| `PATCH /editions/:id` | `name`, `limit` or both | etcher | Corrects an edition |
+| `POST /editions/:id/sheets` | `number`, `reworking` | etcher | Enters a sheet that was pulled from that reworking |
+| `GET /sheets`, `/sheets/:id` | | etcher, holder | Shows sheets. Filter by `edition_id`, `gallery_id` or `status` |
+| `POST /sheets/:id/consign` | `gallery_id` | etcher | Makes a gallery its holder |
+| `POST /sheets/:id/return` | | etcher, holder | Brings it back to the studio |
+| `POST /sheets/:id/sell` | `buyer_id` | etcher, holder | Records its sale |
+| `POST /sheets/:id/cancel-sale` | | etcher | Takes it back from its buyer |
+| `POST /sheets/:id/condition` | `is_damaged` | etcher, holder | Records damage or a repair |
+| `POST /sheets/:id/destroy` | | etcher, holder | Records it as destroyed |
+| `POST /sheets/:id/withdraw` | | etcher | Takes an unsold sheet out of its edition |
+| `POST /sheets/:id/replace` | `reworking` | etcher | Returns a new sheet with its number and its buyer |
+| `POST /sheets/:id/renumber` | `number` | etcher | Corrects its number |
+| `POST /sheets/:id/move` | `edition_id`, `number` | etcher | Moves it to another edition of its reworking |
+| `POST /sheets/:id/merge` | `into` | etcher | Merges this double entry into the sheet with that id, and returns that |
+| `GET /prints`, `/prints/:id` | | buyer | Shows their prints, each with a count of `others` |
+| `GET /healthz` | | anyone | Says whether the server is ready |
+
+A sheet's `status` is `live`, `withdrawn`, `destroyed` or `merged`. A list has up to 100 `items`, and
+a `next` to pass as `?after=`. A refusal has an `error`, and if it's by one of the book's rules, a
+`code` from src/refusals.stet. To retry a change safely, send it with an `Idempotency-Key` header.
+NOTES.md has the decisions that the spec left open.
+
+## What's proved, and what's tested
+
+One function makes every change to editions and sheets (src/book.stet). Starting from an empty book,
+it's proved to keep these promises (src/promises.stet):
+
+- An edition never has two live sheets with one number, a live sheet numbered above its limit, or
+  more live sheets than its limit.
+- Once one of its sheets has had a buyer, an edition's limit never rises.
+- A sold sheet keeps its edition and its number. No other sheet goes live with that number until an
+  earlier change has recorded the sold one as destroyed, and no sheet ever comes back to life.
+- Sheets from different reworkings never share an edition.
+- A buyer keeps their sheet unless that sale is canceled.
+- A gallery changes no edition, and no sheet but those that it holds.
+
+Postgres also checks the rules on numbers, limits, sold sheets and reworkings at each commit.
+
+The rest is only tested: that fair changes are accepted and do what was asked, that a replacement
+goes to the original's buyer, signing in, who may call each route and see each record, the count of
+others, and loading, locking and saving a plate under races, crashes and lost replies.
