@@ -98,6 +98,7 @@ pub fn Book.apply(edit self, actor: Actor, change: Change) {
   claim if succeeds { promises.sales_are_remembered(old self, self) }
   claim if succeeds { promises.promised_limits_never_rise(old self, self) }
   claim if succeeds { promises.ended_sheets_stay_ended(old self, self) }
+  claim if succeeds { promises.destroyed_only_on_request(old self, self, change) }
   claim if succeeds and promises.statuses_fit(old self) {
     promises.statuses_fit(self) and promises.sold_numbers_wait_for_destruction(old self, self)
   }

@@ -28,6 +28,14 @@ claim never uses Db.write except [
   plates.rework,
 ]
 
+// Only the route that destroys a sheet asks the book to, and only for the sheet in its path. So no
+// other can do it in passing, to get a replacement through.
+claim never uses sheets.asks_to_destroy except [sheets.destroy]
+
+claim before register.record(_, _, _, change) inside db.change {
+  if change is :on_sheet(id, :destroy) { sheets.asks_to_destroy(id) called }
+}
+
 fn add_routes(edit router: http.Router<Text>) {
   accounts.add_routes(edit router)
   plates.add_routes(edit router)

@@ -91,6 +91,18 @@ pub spec fn ended_sheets_stay_ended(was: Book, now: Book) -> Bool {
   }
 }
 
+// The rule on sold numbers rests on the word "destroyed", so no other change may write it, on a new
+// sheet or an old one, and none may take it back.
+pub spec fn destroyed_only_on_request(was: Book, now: Book, change: Change) -> Bool {
+  every id: Int {
+    is_destroyed(now, id) == (is_destroyed(was, id) or change == :on_sheet(id, :destroy))
+  }
+}
+
+spec fn is_destroyed(pages: Book, id: Int) -> Bool {
+  pages.sheets.get(id) is some(sheet) and sheet.status is :destroyed
+}
+
 // A sheet that has been replaced isn't live, and a sold one only leaves its edition by destruction.
 pub spec fn statuses_fit(pages: Book) -> Bool {
   every _, sheet in pages.sheets {

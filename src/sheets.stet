@@ -107,7 +107,13 @@ fn withdraw(etcher: Etcher, edit tx: Tx, id: Int) -> SheetView {
   act(edit tx, access.as_dealer(etcher), id, :withdraw)
 }
 
-fn destroy(dealer: Dealer, edit tx: Tx, id: Int) -> SheetView { act(edit tx, dealer, id, :destroy) }
+fn destroy(dealer: Dealer, edit tx: Tx, id: Int) -> SheetView {
+  asks_to_destroy(id)
+  act(edit tx, dealer, id, :destroy)
+}
+
+// This marks the request for a claim in main.stet, which can only ask about calls that have ended.
+fn asks_to_destroy(_id: Int) {}
 
 data Replacement is Json { reworking: Int }
 
