@@ -103,6 +103,17 @@ pub fn Book.apply(edit self, actor: Actor, change: Change) {
     promises.statuses_fit(self) and promises.sold_numbers_wait_for_destruction(old self, self)
   }
 
+  claim if succeeds and promises.is_sound(old self) { promises.is_sound(self) }
+  claim if succeeds { promises.replaced_only_on_request(old self, self, change) }
+  claim if succeeds and change is :on_sheet(id, :replace(new_id, _)) {
+    promises.is_first_replacement(old self, self, id, new_id)
+  }
+
+  // Nothing that was done in the meantime can stop a buyer's replacement, short of a full plate.
+  claim if promises.is_sound(old self) and promises.asks_for_owed_replacement(old self, change) {
+    succeeds == (actor is :etcher)
+  }
+
   claim if succeeds and actor is :gallery(gallery_id) {
     promises.only_held_sheets_change(old self, self, gallery_id)
   }

@@ -2,6 +2,19 @@
 // helpers, so that a slip in one of those can't change a rule too.
 import ./book { Book, Change, Sheet }
 
+// All the rules that are about one state of the book. `Book.apply` keeps them if they held before,
+// so they hold for any book that began empty.
+pub spec fn is_sound(pages: Book) -> Bool {
+  live_numbers_differ(pages)
+    and live_numbers_fit_limits(pages)
+    and reworkings_stay_apart(pages)
+    and owned_sheets_are_sold(pages)
+    and statuses_fit(pages)
+    and sold_numbers_are_kept(pages)
+}
+
+claim is_sound(Book {})
+
 spec fn have_one_number(a: Sheet, b: Sheet) -> Bool {
   a.edition_id == b.edition_id and a.number == b.number
 }
@@ -130,6 +143,62 @@ pub spec fn sold_numbers_wait_for_destruction(was: Book, now: Book) -> Bool {
     }
   }
 }
+
+// ## Replacements
+
+spec fn awaits_replacement(sheet: Sheet) -> Bool {
+  sheet.was_sold and sheet.status is :destroyed and sheet.replaced_by is none
+}
+
+// Until it's replaced, a destroyed sheet's sold number stays within the limit, and is nobody
+// else's.
+pub spec fn sold_numbers_are_kept(pages: Book) -> Bool {
+  every lost_id, lost in pages.sheets {
+    if awaits_replacement(lost) {
+      pages.editions.get(lost.edition_id) is some(edition)
+        and lost.number <= edition.limit
+        and every id, other in pages.sheets {
+          if id != lost_id and have_one_number(other, lost) {
+            other.status is not :live and not awaits_replacement(other)
+          }
+        }
+    }
+  }
+}
+
+// Without this, a change could free a kept number by marking its sheet as replaced, or allow a
+// second replacement by clearing the mark.
+pub spec fn replaced_only_on_request(was: Book, now: Book, change: Change) -> Bool {
+  every id, sheet in now.sheets {
+    if change is :on_sheet(asked_id, :replace(new_id, _)) and asked_id == id {
+      sheet.replaced_by == new_id
+    } else {
+      sheet.replaced_by == was.sheets.get(id)?.replaced_by
+    }
+  }
+}
+
+// A sheet is replaced only once, by a new, live sheet with its number and its buyer.
+pub spec fn is_first_replacement(was: Book, now: Book, id: Int, new_id: Int) -> Bool {
+  was.sheets.get(id) is some(original)
+    and original.replaced_by is none
+    and not was.sheets.has(new_id)
+    and now.sheets.get(new_id) is some(new)
+    and new.status is :live
+    and have_one_number(new, original)
+    and new.buyer_id == original.buyer_id
+}
+
+// The quota is written out, so that lowering book.stet's would break the claim that uses this.
+pub spec fn asks_for_owed_replacement(pages: Book, change: Change) -> Bool {
+  change is :on_sheet(id, :replace(_, reworking))
+    and pages.sheets.get(id) is some(lost)
+    and awaits_replacement(lost)
+    and reworking == lost.reworking
+    and pages.sheets.size < 10_000
+}
+
+// ## Galleries
 
 pub spec fn only_held_sheets_change(was: Book, now: Book, gallery_id: Int) -> Bool {
   identical(now.editions, was.editions) and every id: Int {
