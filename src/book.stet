@@ -116,6 +116,11 @@ pub fn Book.apply(edit self, actor: Actor, change: Change) {
 
   claim if succeeds and actor is :gallery(gallery_id) {
     promises.only_held_sheets_change(old self, self, gallery_id)
+      and promises.is_gallery_update(old self, self, change)
+  }
+
+  claim if actor is :gallery(gallery_id) and promises.is_sound(old self) {
+    if promises.asks_to_update_live_stock(old self, gallery_id, change) { succeeds }
   }
 
   if actor is :gallery(gallery_id) { @check_gallery(gallery_id, change) }

@@ -11,6 +11,7 @@ pub spec fn is_sound(pages: Book) -> Bool {
     and owned_sheets_are_sold(pages)
     and statuses_fit(pages)
     and sold_numbers_are_kept(pages)
+    and no_gallery_holds_an_owned_sheet(pages)
 }
 
 claim is_sound(Book {})
@@ -205,4 +206,34 @@ pub spec fn only_held_sheets_change(was: Book, now: Book, gallery_id: Int) -> Bo
     now.sheets.get(id) == was.sheets.get(id)
       or (was.sheets.get(id) is some(sheet) and sheet.gallery_id == gallery_id)
   }
+}
+
+// A gallery can only return, sell or destroy a sheet, or record its condition. Each of those
+// changes just the fields that are named here, of just the sheet that was asked for.
+pub spec fn is_gallery_update(was: Book, now: Book, change: Change) -> Bool {
+  change is :on_sheet(id, action)
+    and every other: Int {
+      other == id or now.sheets.get(other) == was.sheets.get(other)
+    }
+    and was.sheets.get(id) is some(held)
+    and now.sheets.get(id) is some(sheet)
+    and match action {
+      :return_to_studio => sheet == Sheet { ..held, gallery_id: none }
+      :sell(buyer_id) => sheet == Sheet { ..held, gallery_id: none, buyer_id, was_sold: true }
+      :destroy => sheet == Sheet { ..held, gallery_id: none, status: :destroyed }
+      :set_damaged(is_damaged) => sheet == Sheet { ..held, is_damaged }
+      else => false
+    }
+}
+
+// A gallery changes only what it holds, so it can't record a print on a buyer's wall as destroyed.
+pub spec fn no_gallery_holds_an_owned_sheet(pages: Book) -> Bool {
+  every _, sheet in pages.sheets { sheet.buyer_id is none or sheet.gallery_id is none }
+}
+
+pub spec fn asks_to_update_live_stock(pages: Book, gallery_id: Int, change: Change) -> Bool {
+  change is :on_sheet(id, :return_to_studio | :sell(_) | :destroy | :set_damaged(_))
+    and pages.sheets.get(id) is some(sheet)
+    and sheet.status is :live
+    and sheet.gallery_id == gallery_id
 }
