@@ -94,9 +94,18 @@ pub fn Book.apply(edit self, actor: Actor, change: Change) {
   }
 
   claim if succeeds { promises.sheets_keep_their_reworking(old self, self) }
+  claim if succeeds {
+    promises.new_sheets_have_given_reworking(old self, self, change)
+  }
+
+  claim if succeeds { promises.sold_only_on_request(old self, self, change) }
   claim if succeeds { promises.buyers_keep_their_sheets(old self, self, change) }
   claim if succeeds { promises.sales_are_remembered(old self, self) }
   claim if succeeds { promises.promised_limits_never_rise(old self, self) }
+  claim if succeeds {
+    promises.editions_amended_only_on_request(old self, self, change)
+  }
+
   claim if succeeds { promises.ended_sheets_stay_ended(old self, self) }
   claim if succeeds { promises.destroyed_only_on_request(old self, self, change) }
   claim if succeeds and promises.statuses_fit(old self) {

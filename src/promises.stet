@@ -64,6 +64,29 @@ pub spec fn sheets_keep_their_reworking(was: Book, now: Book) -> Bool {
   }
 }
 
+// Nor may a new sheet keep it by taking its edition's reworking, in place of the one that was
+// given.
+pub spec fn new_sheets_have_given_reworking(was: Book, now: Book, change: Change) -> Bool {
+  every id, sheet in now.sheets {
+    was.sheets.has(id) or match change {
+      :add_sheet(new_id, _, reworking) | :on_sheet(_, :replace(new_id, reworking)) =>
+        id == new_id and sheet.reworking == reworking
+      else => false
+    }
+  }
+}
+
+// A sale is always recorded, and only a replacement gets a buyer without one.
+pub spec fn sold_only_on_request(was: Book, now: Book, change: Change) -> Bool {
+  every id, sheet in now.sheets {
+    match change {
+      :on_sheet(sold_id, :sell(buyer_id)) if sold_id == id => sheet.buyer_id == buyer_id
+      :on_sheet(_, :replace(new_id, _)) if new_id == id => true  // See `is_first_replacement`.
+      else => sheet.buyer_id is none or sheet.buyer_id == was.sheets.get(id)?.buyer_id
+    }
+  }
+}
+
 // Nobody's print is sold to someone else, or taken from them by a correction.
 pub spec fn buyers_keep_their_sheets(was: Book, now: Book, change: Change) -> Bool {
   every id, sheet in was.sheets {
@@ -93,6 +116,14 @@ pub spec fn promised_limits_never_rise(was: Book, now: Book) -> Bool {
     if sheet.was_sold and was.editions.get(sheet.edition_id) is some(promised) {
       now.editions.get(sheet.edition_id) is some(edition) and edition.limit <= promised.limit
     }
+  }
+}
+
+// The rule above starts after the first sale. This keeps the limit from rising along with that
+// sale, or to make room for a sheet.
+pub spec fn editions_amended_only_on_request(was: Book, now: Book, change: Change) -> Bool {
+  every id, edition in was.editions {
+    now.editions.get(id) == edition or (change is :amend_edition(asked_id, _, _) and asked_id == id)
   }
 }
 
