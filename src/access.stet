@@ -33,6 +33,13 @@ pub Dealer is verbs.Caller<Text> {
   checks = ["dealer"]
   role = Int(Role.gallery)
   fn admit(take by: http.SignedIn<Text>, _given: (), edit _tx: verbs.NoDatabase) -> Dealer {
+    claim if succeeds {
+      match result.actor {
+        :etcher => by.role == Int(Role.etcher)
+        :gallery(id) => by.id.to_int() == id
+      }
+    }
+
     Dealer { actor: if by.role == Int(Role.etcher) { :etcher } else { :gallery(account_id(by)) } }
   }
 }

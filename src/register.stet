@@ -18,6 +18,15 @@ pub fn record(edit tx: Tx, dealer: Dealer, plate_id: Int, change: Change) {
     book_tables,
     _ => true,  // `apply` is proved to keep the rules, and the database checks them again.
     pages => {
+      // What's saved is what was loaded, after one call of `apply` for this dealer and this change.
+      claim before Book.apply(loaded, actor, applied) {
+        identical(loaded, old pages) and actor == dealer.actor and applied == change
+      }
+
+      claim if succeeds {
+        any Book.apply(changed, _, _) returned _ { identical(changed, pages) }
+      }
+
       pages.apply(dealer.actor, change) catch refusal { fail refusal.error() }
     },
   )
