@@ -82,11 +82,11 @@ pub fn renumber(sheet: Int, number: Int, by: TestClient = etcher()) -> Reply {
   by.post("/sheets/{sheet}/renumber", json.object().put("number", number).finish())
 }
 
-pub fn move_sheet(sheet: Int, edition: Int, number: Int) -> Reply {
+pub fn move_sheet(sheet: Int, edition: Int, number: Int, by: TestClient = etcher()) -> Reply {
   body = json.object().put("edition_id", edition).put("number", number).finish()
-  etcher().post("/sheets/{sheet}/move", body)
+  by.post("/sheets/{sheet}/move", body)
 }
 
-pub fn merge(duplicate: Int, into: Int) -> Reply {
-  etcher().post("/sheets/{duplicate}/merge", json.object().put("into", into).finish())
+pub fn merge(duplicate: Int, into: Int, by: TestClient = etcher()) -> Reply {
+  by.post("/sheets/{duplicate}/merge", json.object().put("into", into).finish())
 }

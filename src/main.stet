@@ -14,6 +14,7 @@ import ./prints
 import ./sheets
 import ./editions
 import ./plates
+import ./privacy
 import ./register
 
 // Only these functions write to the database, and only the first writes editions and sheets. So no

@@ -7,6 +7,7 @@ import server/db { Schema }
 import server/request_search
 import server/scenarios { anonymous }
 import server/test_db
+import server/two_worlds
 import ./clients {
   add_account, add_person, add_plate, add_sheet, conflict, consign, damage, destroy, etcher,
   etcher_token, merge, move_sheet, open_edition, renumber, replace_sheet, rework, sell, set_limit,
@@ -469,6 +470,55 @@ test "a buyer can follow a destroyed print to its replacement" {
     new = ann.client.get("/prints/{original.int_at("replaced_by")}")
     expect original.text_at("status") == "destroyed"
     expect new.text_at("status") == "live" and new.int_at("others") == 0
+  })
+}
+
+// ## Privacy
+
+type Secret = consignment | sale | buyer_name | which_sheet_left
+
+test "a gallery and a buyer can't tell what happens to the rest of their edition" {
+  set_time_limit(10m)
+  secret = each(Secret.all)
+  two_worlds.run(with_server, worlds => {
+    (north, south) = (add_person("North", "gallery"), add_person("South", "gallery"))
+    (ann, bo) = (add_person("Ann", "buyer", north.client), add_person("Bo", "buyer", south.client))
+    (edition, seven) = seven_of_twenty()
+    eight = add_sheet(edition, 8).int_at("id")
+    _ = consign(add_sheet(edition, 1).int_at("id"), south)
+    _ = sell(add_sheet(edition, 2).int_at("id"), bo)
+    _ = consign(seven, north)
+
+    outsiders = [south.client, bo.client]
+    _ = match secret {
+      :consignment => worlds.secretly(north.client, outsiders, () => consign(eight, north))
+      :sale => worlds.secretly(ann.client, outsiders, () => sell(seven, ann, north.client))
+      :buyer_name => worlds.secretly_either(
+        north.client,
+        outsiders,
+        () => add_account(north.client, "Cy", "buyer"),
+        () => add_account(north.client, "Di", "buyer"),
+      )
+
+      // Bo's count of others falls by one either way.
+      :which_sheet_left => worlds.secretly_either(
+        etcher(),
+        outsiders,
+        () => destroy(seven, north.client),
+        () => merge(eight, into: seven),
+      )
+    }
+
+    // The outsiders go on to try every route, but can't make up fitting bodies for these.
+    for outsider in outsiders {
+      for sheet in [seven, eight] {
+        _ = sell(sheet, bo, outsider)
+        _ = damage(sheet, outsider)
+        _ = renumber(sheet, 9, outsider)
+        _ = move_sheet(sheet, edition, 9, outsider)
+        _ = merge(sheet, into: seven, by: outsider)
+      }
+    }
   })
 }
 
