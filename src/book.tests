@@ -3,18 +3,23 @@
 // refused, and this shows that fair ones aren't.
 
 type Small = Int where 1 <= it <= 3
-type Pick = Int where 0 <= it <= 5
+type Pick = Int where 0 <= it <= 11
+type Reworking = Int where 0 <= it <= 1
 
 type Step =
   | add(edition: Small, number: Small)
+  | add_from(reworking: Reworking, edition: Small, number: Small)
   | set_limit(edition: Small, limit: Small)
   | consign(sheet: Pick, gallery: Small)
+  | return_to_studio(sheet: Pick)
   | sell(sheet: Pick, buyer: Small)
   | cancel_sale(sheet: Pick)
   | damage(sheet: Pick)
+  | repair(sheet: Pick)
   | withdraw(sheet: Pick)
   | destroy(sheet: Pick)
-  | replace(sheet: Pick)
+  | replace(sheet: Pick, reworking: Reworking)
+  | renumber(sheet: Pick, number: Small)
   | move(sheet: Pick, edition: Small, number: Small)
   | merge(sheet: Pick, into: Pick)
 
@@ -31,17 +36,35 @@ fn Model.change_for(self, step: Step) -> Change {
   match step {
     :add(edition_id, number) =>
       :add_sheet(count, Place { edition_id, number }, reworking_of(edition_id))
+    :add_from(reworking, edition_id, number) =>
+      :add_sheet(count, Place { edition_id, number }, reworking)
     :set_limit(edition, limit) => :amend_edition(edition, none, limit)
     :consign(at, gallery) => :on_sheet(at % count, :consign(gallery))
+    :return_to_studio(at) => :on_sheet(at % count, :return_to_studio)
     :sell(at, buyer) => :on_sheet(at % count, :sell(buyer))
     :cancel_sale(at) => :on_sheet(at % count, :cancel_sale)
     :damage(at) => :on_sheet(at % count, :set_damaged(true))
+    :repair(at) => :on_sheet(at % count, :set_damaged(false))
     :withdraw(at) => :on_sheet(at % count, :withdraw)
     :destroy(at) => :on_sheet(at % count, :destroy)
-    :replace(at) => :on_sheet(at % count, :replace(count, 0))
+    :replace(at, reworking) => :on_sheet(at % count, :replace(count, reworking))
+    :renumber(at, number) => :on_sheet(at % count, :renumber(number))
     :move(at, edition_id, number) => :on_sheet(at % count, :move(Place { edition_id, number }))
     :merge(at, into) => :on_sheet(at % count, :merge(into % count))
   }
+}
+
+// Returns the model as the change leaves it, or none if it should be refused.
+fn Model.changed(self, actor: Actor, change: Change) -> Model? {
+  var next = copy self
+  is_fair = @permits(actor, change) and next.make(change) and next.keeps_rules_since(self)
+  if is_fair { next } else { none }
+}
+
+fn Model.permits(self, actor: Actor, change: Change) -> Bool {
+  :gallery(gallery) = actor else return true
+  change is :on_sheet(id, :return_to_studio | :sell(_) | :set_damaged(_) | :destroy)
+    and @sheets[id].gallery_id == gallery
 }
 
 // Returns whether the change makes sense, with no thought for numbers or limits.
@@ -64,6 +87,10 @@ fn Model.act(edit self, id: Int, action: Action) -> Bool {
     :consign(gallery) => {
       @sheets[id].gallery_id = gallery
       is_live and was.buyer_id is none
+    }
+    :return_to_studio => {
+      @sheets[id].gallery_id = none
+      was.gallery_id is not none
     }
     :sell(buyer_id) => {
       @sheets[id] = Sheet { ..was, buyer_id, was_sold: true, gallery_id: none }
@@ -92,6 +119,10 @@ fn Model.act(edit self, id: Int, action: Action) -> Bool {
       @sheets.push(Sheet { ..blank, buyer_id: was.buyer_id, was_sold: was.buyer_id is not none })
       was.replaced_by is none and (was.status is :destroyed or (is_live and was.is_damaged))
     }
+    :renumber(number) => {
+      @sheets[id].number = number
+      is_live and not was.was_sold
+    }
     :move(Place { edition_id, number }) => {
       @sheets[id] = Sheet { ..was, edition_id, number }
       is_live and not was.was_sold
@@ -111,7 +142,6 @@ fn Model.act(edit self, id: Int, action: Action) -> Bool {
         and was.reworking == kept.reworking
         and not in_two_places
     }
-    else => panic("no step takes this action")
   }
 }
 
@@ -128,12 +158,13 @@ fn Model.keeps_rules_since(self, before: Model) -> Bool {
     and @sheets.all(sheet => sheet.reworking == reworking_of(sheet.edition_id))
 }
 
-fn applied(take pages: Book, change: Change) -> Book? {
-  pages.apply(:etcher, change) catch _ { return none }
+fn applied(take pages: Book, actor: Actor, change: Change) -> Book? {
+  pages.apply(actor, change) catch _ { return none }
   pages
 }
 
-test "the book agrees with a model that checks the rules afterward" (steps: [Step; 60]) {
+// Each gallery tries each step too, but the book goes on from the etcher's outcome.
+fn compare_with_model(steps: [Step]) -> Book {
   var pages = Book {}, model = Model { limits: Map() }
   for id in 1..=3 {
     pages.apply(:etcher, :open_edition(id, Edition {
@@ -149,16 +180,38 @@ test "the book agrees with a model that checks the rules afterward" (steps: [Ste
   all_steps.extend(steps)
   for step in all_steps {
     change = model.change_for(step)
-    var next = copy model
-    is_fair = next.make(change) and next.keeps_rules_since(model)
-    outcome = applied(pages, change)
-    expect (outcome is not none) == is_fair
+    for actor in [Actor.etcher, :gallery(1), :gallery(2), :gallery(3)] {
+      (outcome, expected) = (applied(pages, actor, change), model.changed(actor, change))
+      expect (outcome is none) == (expected is none)
+      if outcome is some(now) and expected is some(next) {
+        expect now.sheets.values() == next.sheets
+        expect now.editions.all((id, edition) => edition.limit == next.limits[id])
+      }
+    }
 
-    pages = outcome else continue
-    model = next
-    expect pages.sheets.values() == model.sheets
-    expect pages.editions.all((id, edition) => edition.limit == model.limits[id])
+    model = model.changed(:etcher, change) else continue
+    pages.apply(:etcher, change)
   }
+
+  pages
+}
+
+test "the book agrees with a model that checks the rules afterward" (steps: [Step; 120]) {
+  _ = compare_with_model(steps)
+}
+
+test "a sheet is replaced from its own reworking, and not from an earlier or a later one" {
+  pages = compare_with_model([
+    :add(3, 1),
+    :destroy(0),
+    :damage(1),
+    :replace(0, 1),
+    :replace(1, 0),
+    :replace(0, 0),
+    :replace(1, 1),
+  ])
+
+  expect pages.sheets.values().map(sheet => sheet.reworking) == [0, 1, 0, 1]
 }
 
 test "a full plate takes no more editions or sheets" {
