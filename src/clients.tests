@@ -37,13 +37,18 @@ pub fn open_edition(plate: Int, limit: Int, reworking: Int = 0, name: Str = "Bla
   etcher().post("/plates/{plate}/editions", body)
 }
 
-pub fn set_limit(edition: Int, limit: Int) -> Reply {
-  etcher().patch("/editions/{edition}", json.object().put("limit", limit).finish())
+pub fn set_limit(edition: Int, limit: Int, by: TestClient = etcher()) -> Reply {
+  by.patch("/editions/{edition}", json.object().put("limit", limit).finish())
 }
 
-pub fn add_sheet(edition: Int, number: Int, reworking: Int = 0) -> Reply {
+pub fn add_sheet(
+  edition: Int,
+  number: Int,
+  reworking: Int = 0,
+  by: TestClient = etcher(),
+) -> Reply {
   body = json.object().put("number", number).put("reworking", reworking).finish()
-  etcher().post("/editions/{edition}/sheets", body)
+  by.post("/editions/{edition}/sheets", body)
 }
 
 // Returns the ids of a new edition of 20, and of its number 7.

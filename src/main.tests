@@ -8,11 +8,13 @@ import server/request_search
 import server/scenarios { anonymous }
 import server/test_db
 import server/two_worlds
+import ./book_model { Step }
 import ./clients {
   add_account, add_person, add_plate, add_sheet, conflict, consign, damage, destroy, etcher,
   etcher_token, merge, move_sheet, open_edition, renumber, replace_sheet, rework, sell, set_limit,
   seven_of_twenty, with_token,
 }
+import ./served_model
 
 with scenarios
 
@@ -592,6 +594,11 @@ test "the database itself refuses a write that breaks a rule" {
     expect send("update sheet set number = 9 where number = 8") succeeds
     expect send("update edition set size_limit = 9") succeeds
   })
+}
+
+test "the server agrees with the model, in what it accepts and what it shows" (steps: [Step; 120]) {
+  set_time_limit(10m)
+  with_server(() => served_model.compare(steps))
 }
 
 // A gallery and one of its buyers, with a sheet for each thing that can happen to one.
