@@ -575,21 +575,44 @@ fn send(statement: sql.Statement) {
   }
 }
 
+// Any other failure, such as a slip in the statement, fails the test.
+fn rule_broken_by(statement: sql.Statement) -> Text? {
+  send(statement) catch e {
+    match e.cause {
+      :constraint(name) | :duplicate(name) | :foreign_key(name) => return name
+      :rejected => return "{e.log_tag()}"  // This is how db_rules names a rule.
+      else => fail e
+    }
+  }
+
+  none
+}
+
 test "the database itself refuses a write that breaks a rule" {
   with_server(() => {
     (edition, seven) = seven_of_twenty()
     _ = add_sheet(edition, 8)
     _ = sell(seven, add_person("Ann", "buyer"))
 
-    expect send("update sheet set number = 7 where number = 8") fails _
-    expect send("update sheet set number = 21 where number = 8") fails _
-    expect send("update sheet set reworking = 1 where number = 8") fails _
-    expect send("update edition set size_limit = 21") fails _
-    expect send("update edition set size_limit = 7") fails _
-    expect send("update sheet set number = 6 where number = 7") fails _
-    expect send("update sheet set status = 'withdrawn' where number = 7") fails _
-    expect send("update sheet set was_sold = false, buyer_id = null where number = 7") fails _
-    expect send("delete from sheet where number = 7") fails _
+    expect rule_broken_by("update sheet set number = 7 where number = 8") == "one_live_number"
+    expect rule_broken_by("update sheet set number = 21 where number = 8")
+      == "live_numbers_fit_limit"
+    expect rule_broken_by("update sheet set reworking = 1 where number = 8") == "one_reworking"
+    expect rule_broken_by("update edition set size_limit = 21") == "promised_limit_never_rises"
+    expect rule_broken_by("update edition set size_limit = 7") == "live_numbers_fit_limit"
+    expect rule_broken_by("update sheet set number = 6 where number = 7") == "sales_are_remembered"
+    expect rule_broken_by("update sheet set status = 'withdrawn' where number = 7")
+      == "sold_ends_by_destruction"
+    expect rule_broken_by("update sheet set was_sold = false, buyer_id = null where number = 7")
+      == "sales_are_remembered"
+    expect rule_broken_by("delete from sheet where number = 7") == "sheets_are_kept"
+    expect rule_broken_by("update sheet set number = 0 where number = 8") == "sheet_number_check"
+    expect rule_broken_by("update sheet set buyer_id = 2 where number = 8") == "owned_is_sold"
+    expect rule_broken_by("update sheet set gallery_id = 2 where number = 7") == "owned_is_sold"
+    expect rule_broken_by("update sheet set replaced_by = {seven} where number = 8")
+      == "replaced_is_not_live"
+    expect rule_broken_by("update sheet set status = 'merged' where number = 8")
+      == "merged_names_kept"
 
     expect send("update sheet set number = 9 where number = 8") succeeds
     expect send("update edition set size_limit = 9") succeeds
