@@ -137,5 +137,31 @@ pub Migrations is db.Schema {
           add constraint merged_names_kept check ((status = 'merged') = (merged_into is not null))
         """,
     ),
+    db.step(
+      "check_sheet_status",
+      """
+        alter table sheet add constraint status_is_known check (
+          status in ('live', 'withdrawn', 'destroyed', 'merged'))
+        """,
+    ).ignorable(),
+    db_rules.on_update(
+      "ended_sheets_stay_ended",
+      "sheet",
+      """
+        old.status = 'live'
+          or new.status = old.status
+          or (old.status = 'withdrawn' and new.status = 'destroyed')
+        """,
+    ).ignorable(),
+    db_rules.on_update(
+      "sheets_keep_their_reworking",
+      "sheet",
+      "new.plate_id = old.plate_id and new.reworking = old.reworking",
+    ).ignorable(),
+    db_rules.on_update(
+      "buyers_keep_their_sheets",
+      "sheet",
+      "old.buyer_id is null or new.buyer_id is null or new.buyer_id = old.buyer_id",
+    ).ignorable(),
   ]
 }

@@ -619,6 +619,51 @@ test "the database itself refuses a write that breaks a rule" {
   })
 }
 
+test "the database itself keeps a sheet's reworking and its buyer" {
+  with_server(() => {
+    (_, seven) = seven_of_twenty()
+    _ = sell(seven, add_person("Ann", "buyer"))
+    (bo, quay) = (add_person("Bo", "buyer"), add_plate("Quay"))
+    _ = rework(1)
+
+    // These change the edition along with its sheet, so the two still agree.
+    expect rule_broken_by(
+      "with e as (update edition set reworking = 1) update sheet set reworking = 1"
+    ) == "sheets_keep_their_reworking"
+    expect rule_broken_by(
+      "with e as (update edition set plate_id = {quay}) update sheet set plate_id = {quay}"
+    ) == "sheets_keep_their_reworking"
+
+    expect rule_broken_by("update sheet set buyer_id = {bo.id}") == "buyers_keep_their_sheets"
+    expect send("update sheet set buyer_id = null") succeeds
+  })
+}
+
+fn rule_against_status(sheet: Int, status: Str) -> Text? {
+  rule_broken_by("update sheet set status = {status}, merged_into = null where id = {sheet}")
+}
+
+test "the database itself brings no sheet back to life" {
+  with_server(() => {
+    (edition, live) = seven_of_twenty()
+    (sold, unsold) = (add_sheet(edition, 1).int_at("id"), add_sheet(edition, 2).int_at("id"))
+    (withdrawn, merged) = (add_sheet(edition, 3).int_at("id"), add_sheet(edition, 4).int_at("id"))
+    _ = sell(sold, add_person("Ann", "buyer"))
+    for sheet in [sold, unsold] { _ = destroy(sheet) }
+    _ = etcher().post("/sheets/{withdrawn}/withdraw", "")
+    _ = merge(merged, into: live)
+
+    for sheet in [sold, unsold, withdrawn, merged] {
+      expect rule_against_status(sheet, "live") == "ended_sheets_stay_ended"
+    }
+
+    expect rule_against_status(unsold, "withdrawn") == "ended_sheets_stay_ended"
+    expect rule_against_status(merged, "destroyed") == "ended_sheets_stay_ended"
+    expect rule_against_status(live, "Live") == "status_is_known"
+    expect rule_against_status(withdrawn, "destroyed") is none
+  })
+}
+
 test "the server agrees with the model, in what it accepts and what it shows" (steps: [Step; 120]) {
   set_time_limit(10m)
   with_server(() => served_model.compare(steps))
