@@ -163,5 +163,50 @@ pub Migrations is db.Schema {
       "sheet",
       "old.buyer_id is null or new.buyer_id is null or new.buyer_id = old.buyer_id",
     ).ignorable(),
+    db.step(
+      "index_kept_numbers",
+      """
+        create unique index concurrently if not exists one_kept_number on sheet (edition_id, number)
+          where (status = 'live' or (was_sold and replaced_by is null))
+        """,
+    ).ignorable(),
+    db_rules.on_update(
+      "kept_numbers_fit_limit",
+      "edition",
+      """
+        not exists (
+          select 1 from sheet
+          where edition_id = new.id and number > new.size_limit
+            and status = 'destroyed' and was_sold and replaced_by is null)
+        """,
+    ).ignorable(),
+    db_rules.on_update(
+      "replaced_once",
+      "sheet",
+      "old.replaced_by is null or new.replaced_by = old.replaced_by",
+    ).ignorable(),
+
+    // As one of db_rules, this would slow every change to a sheet, and not only a replacement.
+    db.step(
+      "check_replacements",
+      """
+        create function check_replacement() returns trigger language plpgsql as $$
+        begin
+          if not exists (
+            select 1 from sheet
+            where id = new.replaced_by and status = 'live'
+              and edition_id = old.edition_id and number = old.number
+              and buyer_id is not distinct from old.buyer_id)
+          then
+            raise check_violation using constraint = 'replacement_fits';
+          end if;
+          return null;
+        end $$;
+        create constraint trigger replacement_fits after update on sheet
+          deferrable initially deferred for each row
+          when (old.replaced_by is null and new.replaced_by is not null)
+          execute function check_replacement()
+        """,
+    ).ignorable(),
   ]
 }

@@ -664,6 +664,49 @@ test "the database itself brings no sheet back to life" {
   })
 }
 
+test "the database itself keeps a sold number for a replacement, which goes to its buyer" {
+  with_server(() => {
+    (ann, bo) = (add_person("Ann", "buyer"), add_person("Bo", "buyer"))
+    (edition, seven) = seven_of_twenty()
+    sepia = open_edition(1, 20).int_at("id")
+    _ = add_sheet(edition, 1)
+    _ = sell(seven, ann)
+    expect rule_against_replacing(seven, edition, 7, ann.id) == "replaced_is_not_live"
+
+    _ = destroy(seven)
+    expect rule_broken_by("update sheet set number = 7 where number = 1") == "one_kept_number"
+    expect rule_broken_by("update edition set size_limit = 6") == "kept_numbers_fit_limit"
+    expect rule_broken_by("update sheet set replaced_by = id where number = 7")
+      == "replacement_fits"
+    expect rule_against_replacing(seven, edition, 7, bo.id) == "replacement_fits"
+    expect rule_against_replacing(seven, edition, 7, none) == "replacement_fits"
+    expect rule_against_replacing(seven, edition, 8, ann.id) == "replacement_fits"
+    expect rule_against_replacing(seven, sepia, 7, ann.id) == "replacement_fits"
+    expect rule_against_replacing(seven, edition, 7, ann.id) is none
+  })
+}
+
+test "the database itself lets a sheet be replaced only once" {
+  with_server(() => {
+    (edition, seven) = seven_of_twenty()
+    _ = destroy(seven)
+    _ = renumber(replace_sheet(seven).int_at("id"), 8)  // so that number 7 is free
+    expect rule_against_replacing(seven, edition, 7, none) == "replaced_once"
+    expect rule_broken_by("update sheet set replaced_by = null") == "replaced_once"
+  })
+}
+
+fn rule_against_replacing(sheet: Int, edition: Int, number: Int, buyer: Int?) -> Text? {
+  rule_broken_by("""
+    with original as (
+      update sheet set replaced_by = nextval('sheet_id_seq') where id = {sheet} returning *)
+    insert into sheet (id, plate_id, reworking, edition_id, number, status, buyer_id, was_sold)
+    select replaced_by, plate_id, reworking, {edition}, {number}, 'live', {buyer},
+      {buyer is not none}
+    from original
+    """)
+}
+
 test "the server agrees with the model, in what it accepts and what it shows" (steps: [Step; 120]) {
   set_time_limit(10m)
   with_server(() => served_model.compare(steps))
