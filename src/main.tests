@@ -524,7 +524,7 @@ test "a gallery and a buyer can't tell what happens to the rest of their edition
   })
 }
 
-// ## Failures, and every route at once
+// ## Failures and races
 
 test "a retried replacement is made once, whichever reply is lost" {
   set_time_limit(120s)
@@ -568,6 +568,8 @@ test "when a gallery sells a sheet as it's sent to another, only one of those ha
     expect (statuses[sale], statuses[1 - sale]) == if is_sold { (200, 409) } else { (404, 200) }
   })
 }
+
+// ## The database's own rules
 
 fn send(statement: sql.Statement) {
   with db.Pool = db.new_pool(), Db = test_db.of_scene() {
@@ -706,6 +708,8 @@ fn rule_against_replacing(sheet: Int, edition: Int, number: Int, buyer: Int?) ->
     from original
     """)
 }
+
+// ## Every route at once
 
 test "the server agrees with the model, in what it accepts and what it shows" (steps: [Step; 120]) {
   set_time_limit(10m)
