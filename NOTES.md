@@ -8,15 +8,22 @@
 - **May a limit fall after the first sale?** The spec only forbids a rise, so it may, down to the
   highest live or sold number. It can't be raised back, and a buyer then sees the lower limit.
 - **Is there more than one etcher?** The spec speaks of one, so a database holds one etcher's book.
+- **Is the size of the etcher's business private?** The spec doesn't say, so ids count up from 1. From
+  the gaps between its own, a gallery can estimate how many accounts others have added, and a gallery
+  or a buyer how many sheets have been entered. Hiding that would take random ids.
+- **Should a buyer's replacement be allowed on a full plate?** It counts toward the plate's 10,000
+  sheets like any other, so once there are that many it's refused, and the number stays kept.
 
 ## Rules that must always hold
 
 1. An edition never has two live sheets with one number.
 2. An edition never has more live sheets than its limit, and none of them is number 21 of 20.
 3. Once a sheet of an edition has been sold, its limit never rises.
-4. My sold number goes to another sheet only after mine is recorded as destroyed.
+4. My sold number goes to another sheet only after mine is recorded as destroyed, by a request to
+   destroy it. It then goes only to its one replacement, which is mine unless my sale was canceled.
 5. Sheets from different reworkings of a plate never share an edition.
-6. A gallery sees and updates only the sheets that it holds.
+6. A gallery sees and updates only the sheets that it holds. It can return, sell or destroy one, or
+   record its condition, and nothing else.
 7. A buyer sees only their own prints, and a count of the others, and changes nothing.
 
 ## Other rules

@@ -68,19 +68,45 @@ NOTES.md has the decisions that the spec left open.
 ## What's proved, and what's tested
 
 One function makes every change to editions and sheets (src/book.stet). Starting from an empty book,
-it's proved to keep these promises (src/promises.stet):
+it's proved to keep these promises (src/promises.stet, src/privacy.stet):
 
 - An edition never has two live sheets with one number, a live sheet numbered above its limit, or
   more live sheets than its limit.
-- Once one of its sheets has had a buyer, an edition's limit never rises.
+- An edition changes only by a request to amend it. Once one of its sheets has had a buyer, its limit
+  never rises.
 - A sold sheet keeps its edition and its number. No other sheet goes live with that number until an
   earlier change has recorded the sold one as destroyed, and no sheet ever comes back to life.
-- Sheets from different reworkings never share an edition.
-- A buyer keeps their sheet unless that sale is canceled.
-- A gallery changes no edition, and no sheet but those that it holds.
+- A sheet is recorded as destroyed only by a request to destroy that sheet, and then stays so.
+- A destroyed sheet's sold number is kept until it's replaced. No other live sheet has it, and the
+  limit can't fall below it. The etcher's replacement, from the same reworking, is accepted unless
+  the plate already has 10,000 sheets.
+- A sheet is replaced at most once, by a new sheet with its edition, its number and its buyer.
+- Sheets from different reworkings never share an edition, and each keeps the reworking that it was
+  entered with.
+- A sheet gets a buyer only by its sale, or as a replacement. They keep it unless that's canceled.
+- A gallery changes no edition, and no sheet but those that it holds, which no buyer owns. It can
+  only return, sell or destroy one, or record its condition. For a live sheet, each is accepted.
+- Whether the book refuses a gallery's change, and why, depends only on the sheets that it holds.
 
-Postgres also checks the rules on numbers, limits, sold sheets and reworkings at each commit.
+Around that function, it's proved that the pages which it left are the ones sent to be saved, that
+only the destroy route asks it to destroy a sheet, and that a gallery is let in under its own id,
+and never as the etcher.
 
-The rest is only tested: that fair changes are accepted and do what was asked, that a replacement
-goes to the original's buyer, signing in, who may call each route and see each record, the count of
-others, and loading, locking and saving a plate under races, crashes and lost replies.
+The proofs stop there. They cover calls that don't panic, and they can't see SQL. They take the
+etcher's word for a reworking, and hers or a gallery's that the paper was really destroyed. A route
+can also refuse a change before the book sees it, as when a gallery names another's buyer.
+
+At each commit, Postgres checks these again, even of plain SQL (src/database.stet): that live and
+kept numbers are unique and within the limit, that a promised limit doesn't rise, that a sold sheet
+keeps its number and doesn't pass straight to another buyer, that a sheet keeps its edition's
+reworking and isn't deleted or revived, and that it's replaced once, with its number and its buyer.
+Postgres doesn't know who asked for a change, or by which request.
+
+The rest is only tested:
+
+- That other fair changes are accepted and do what was asked, what each person's lists show, and the
+  count of others. The book and the running server are both compared with a model.
+- Signing in, and who may call each route.
+- That no reply tells a gallery or a buyer who holds or bought another sheet, which other sheet left
+  the edition, or the name of another gallery's buyer. Ids do give away some counts (NOTES.md).
+- Loading, locking and saving a plate under races, crashes and lost replies.
