@@ -70,3 +70,23 @@ test "a full plate takes no more editions or sheets" {
     :add_sheet(max_sheets, Place { edition_id: 0, number: 2 }, 0),
   ) fails :plate_is_full
 }
+
+test "a sheet of the largest edition can be replaced, though that edition fills its plate" {
+  var pages = Book {}
+  pages.apply(:etcher, :open_edition(1, Edition { name: "Black", reworking: 0, limit: max_sheets }))
+  for number in 1..=max_sheets {
+    pages.sheets[number] = Sheet { edition_id: 1, number, reworking: 0 }
+  }
+
+  buyer_id = each(some(2), none)
+  mishaps: List<Action> = if buyer_id is some(id) {
+    [:sell(id), :destroy]
+  } else {
+    [:set_damaged(true)]
+  }
+
+  for action in mishaps { pages.apply(:etcher, :on_sheet(7, action)) }
+
+  pages.apply(:etcher, :on_sheet(7, :replace(0, 0)))
+  expect pages.sheets[0].number == 7 and pages.sheets[0].buyer_id == buyer_id
+}
