@@ -118,7 +118,7 @@ pub fn Book.apply(edit self, actor: Actor, change: Change) {
     promises.is_first_replacement(old self, self, id, new_id)
   }
 
-  // Nothing that was done in the meantime can stop a buyer's replacement, short of a full plate.
+  // Nothing that was done in the meantime can stop a replacement.
   claim if promises.is_sound(old self) and promises.asks_for_owed_replacement(old self, change) {
     succeeds == (actor is :etcher)
   }

@@ -221,13 +221,15 @@ pub spec fn is_first_replacement(was: Book, now: Book, id: Int, new_id: Int) -> 
     and new.buyer_id == original.buyer_id
 }
 
-// The quota is written out, so that lowering book.stet's would break the claim that uses this.
+spec fn is_damaged_stock(sheet: Sheet) -> Bool {
+  sheet.status is :live and sheet.is_damaged and not sheet.was_sold
+}
+
 pub spec fn asks_for_owed_replacement(pages: Book, change: Change) -> Bool {
   change is :on_sheet(id, :replace(_, reworking))
     and pages.sheets.get(id) is some(lost)
-    and awaits_replacement(lost)
+    and (awaits_replacement(lost) or is_damaged_stock(lost))
     and reworking == lost.reworking
-    and pages.sheets.size < 10_000
 }
 
 // ## Galleries
