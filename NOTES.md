@@ -11,8 +11,6 @@
 - **Is the size of the etcher's business private?** The spec doesn't say, so ids count up from 1. From
   the gaps between its own, a gallery can estimate how many accounts others have added, and a gallery
   or a buyer how many sheets have been entered. Hiding that would take random ids.
-- **Should a buyer's replacement be allowed on a full plate?** It counts toward the plate's 10,000
-  sheets like any other, so once there are that many it's refused, and the number stays kept.
 
 ## Rules that must always hold
 
@@ -47,5 +45,6 @@
   has the sheet.
 - A buyer's `others` counts the edition's other live sheets, sold or not. They go on seeing a print
   of theirs that was destroyed.
-- A plate has at most 1,000 editions and 10,000 sheets, live or not, and a limit is 1 to 10,000. A
-  gallery adds up to about 100,000 buyers. A name has at most 200 characters, and a note 2,000.
+- A plate has at most 1,000 editions. Once it has 10,000 sheets, live or not, it takes only
+  replacements. A limit is 1 to 10,000.
+- A gallery adds up to about 100,000 buyers. A name has at most 200 characters, and a note 2,000.

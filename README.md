@@ -78,8 +78,8 @@ it's proved to keep these promises (src/promises.stet, src/privacy.stet):
   earlier change has recorded the sold one as destroyed, and no sheet ever comes back to life.
 - A sheet is recorded as destroyed only by a request to destroy that sheet, and then stays so.
 - A destroyed sheet's sold number is kept until it's replaced. No other live sheet has it, and the
-  limit can't fall below it. The etcher's replacement, from the same reworking, is accepted unless
-  the plate already has 10,000 sheets.
+  limit can't fall below it. The etcher's replacement, from the same reworking, is always accepted,
+  as is that of a live, damaged sheet that was never sold.
 - A sheet is replaced at most once, by a new sheet with its edition, its number and its buyer.
 - Sheets from different reworkings never share an edition, and each keeps the reworking that it was
   entered with.

@@ -5,7 +5,8 @@ import sql { Row }
 import ./promises
 import ./refusals { Refusal }
 
-// A change loads all of its plate's entries, so these quotas keep it quick.
+// A change loads all of its plate's entries, so these quotas keep it quick. They don't stop a
+// replacement, since a buyer may have destroyed their print to get it.
 pub const max_editions = 1000
 pub const max_sheets = 10_000
 
@@ -205,13 +206,13 @@ fn Book.check_place(self, id: Int, reworking: Int, place: Place) {
 
 fn Book.add_sheet(edit self, id: Int, place: Place, reworking: Int) {
   @check_place(id, reworking, place)
+  if @sheets.size >= max_sheets { fail Refusal.plate_is_full }
   @enter(id, Sheet { edition_id: place.edition_id, number: place.number, reworking })
 }
 
 fn Book.enter(edit self, id: Int, sheet: Sheet) {
   require not @sheets.has(id)
 
-  if @sheets.size >= max_sheets { fail Refusal.plate_is_full }
   @sheets[id] = sheet
 }
 

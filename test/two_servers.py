@@ -109,9 +109,11 @@ def fill_a_plate(buyer):
     sales = statuses_at_once(32, lambda i: call("POST", f"/sheets/{sheet}/sell", sale, i))
     assert sales == {200: 1, 409: 31}, sales
     ok("POST", f"/sheets/{sheet}/destroy")
-    ok("POST", f"/sheets/{sheet}/replace", {"reworking": 0})
+    last = ok("POST", f"/sheets/{sheet}/replace", {"reworking": 0})["id"]
     ok("PATCH", f"/editions/{edition}", {"name": "Black"})
     assert add_sheet(other_edition, 2)[1]["code"] == "plate_is_full"
+    ok("POST", f"/sheets/{last}/destroy")
+    assert ok("POST", f"/sheets/{last}/replace", {"reworking": 0})["buyer_id"] == buyer
 
     token = ok("POST", f"/accounts/{buyer}/token")["token"]
     assert ok("GET", "/prints", token=token)["items"][-1]["others"] == MAX_SHEETS - 3
