@@ -5,7 +5,7 @@ import tasks
 import server/access_test { Customer }
 import server/db { Schema }
 import server/request_search
-import server/scenarios { anonymous }
+import server/scenarios { anonymous, wait }
 import server/test_db
 import server/two_worlds
 import ./book_model { Step }
@@ -566,6 +566,26 @@ test "when a gallery sells a sheet as it's sent to another, only one of those ha
 
     is_sold = ann.client.get("/prints/{seven}").status() == 200
     expect (statuses[sale], statuses[1 - sale]) == if is_sold { (200, 409) } else { (404, 200) }
+  })
+}
+
+test "a gallery can't finish a sale after its token has been revoked" {
+  with_server(() => {
+    north = add_person("North", "gallery")
+    ann = add_person("Ann", "buyer", north.client)
+    (_, seven) = seven_of_twenty()
+    _ = consign(seven, north)
+    statuses = tasks.map_index(2, i => {
+      if i == 0 {
+        return sell(seven, ann, north.client.with_slow_body(2s)).status()
+      }
+
+      wait(1s)
+      etcher().delete("/accounts/{north.id}/token").status()
+    })
+
+    expect statuses == [401, 204]
+    expect etcher().get("/sheets/{seven}").json_at("was_sold") == "false"
   })
 }
 
