@@ -1,6 +1,6 @@
 // The people and the requests that the server's tests share.
 import json
-import server/scenarios { Reply, TestClient, as_user }
+import server/scenarios { Reply, TestClient, as_user, served_routes }
 
 pub const etcher_token: Str = "the etcher's token for tests"
 
@@ -94,4 +94,42 @@ pub fn move_sheet(sheet: Int, edition: Int, number: Int, by: TestClient = etcher
 
 pub fn merge(duplicate: Int, into: Int, by: TestClient = etcher()) -> Reply {
   by.post("/sheets/{duplicate}/merge", json.object().put("into", into).finish())
+}
+
+pub data GalleryChange { gallery: Person, method: Text, path: Text, body: Text }
+
+pub fn GalleryChange.send(self, by: TestClient) -> Reply { by.call(@method, @path, @body) }
+
+// Adds a gallery that holds a sheet, and returns its request to this route.
+fn GalleryChange.new(method: Str, pattern: Str) -> GalleryChange {
+  gallery = add_person("North", "gallery")
+  buyer = add_person("Ann", "buyer", gallery.client)
+  (_, seven) = seven_of_twenty()
+  _ = consign(seven, gallery)
+  body: Text = match pattern {
+    "/accounts" => `{"name":"Bo","role":"buyer"}`
+    "/sheets/:id/sell" => json.object().put("buyer_id", buyer.id).finish()
+    "/sheets/:id/condition" => `{"is_damaged":true}`
+    else => ""
+  }
+
+  GalleryChange { gallery, method, path: pattern.replace(":id", "{seven}"), body }
+}
+
+// Returns a request that would succeed, for each of the server's routes by which a gallery writes.
+pub fn gallery_changes() -> List<GalleryChange> {
+  scout = add_person("Scout", "gallery").client
+  var changes = List<GalleryChange>()
+  for (method, pattern) in served_routes() {
+    if method == "GET" or scout.call(method, pattern.replace(":id", "1"), "").status() == 403 {
+      continue
+    }
+
+    trial = GalleryChange(method, pattern)
+    expect trial.send(trial.gallery.client).status() is 200 | 201
+    changes.push(GalleryChange(method, pattern))
+  }
+
+  expect changes.size >= 5
+  changes
 }

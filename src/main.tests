@@ -589,6 +589,45 @@ test "a gallery can't finish a sale after its token has been revoked" {
   })
 }
 
+fn accounts_and_sheets() -> Text {
+  etcher().get("/accounts").body + etcher().get("/sheets").body
+}
+
+// For two seconds, no sheet or account can be written. Tokens can still be changed.
+fn hold_up_changes() {
+  with db.Pool = db.new_pool(), Db = test_db.of_scene() {
+    db.transaction_no_retry(tx => {
+      tx.execute("lock table sheet in share mode")
+      tx.execute("alter sequence account_id_seq cache 1")  // This locks the sequence.
+      wait(2s)
+    })
+  }
+}
+
+test "once a token has been revoked or replaced, no change that it had begun is saved" {
+  set_time_limit(120s)
+  method = each("DELETE", "POST")
+  with_server(() => {
+    for change in clients.gallery_changes() {
+      (at_reply, _, _) = tasks.all(
+        () => {
+          wait(1s)
+          reply = etcher().call(method, "/accounts/{change.gallery.id}/token", "")
+          expect reply.status() == if method == "POST" { 201 } else { 204 }
+          accounts_and_sheets()
+        },
+        () => {
+          wait(500ms)
+          change.send(change.gallery.client)
+        },
+        hold_up_changes,
+      )
+
+      expect accounts_and_sheets() == at_reply
+    }
+  })
+}
+
 // ## The database's own rules
 
 fn send(statement: sql.Statement) {
