@@ -23,6 +23,7 @@
 6. A gallery sees and updates only the sheets that it holds. It can return, sell or destroy one, or
    record its condition, and nothing else.
 7. A buyer sees only their own prints, and a count of the others, and changes nothing.
+8. Once the etcher has been told that a token is revoked or replaced, nothing more is saved by it.
 
 ## Other rules
 
@@ -35,6 +36,7 @@
 - A canceled sale still counts as a sale, for the limit and for the number. The sheet can be resold.
 - A gallery stops holding a sheet, and seeing it, once it's sold, returned, destroyed, merged away or
   consigned elsewhere. It holds a withdrawn one until that's returned or destroyed.
+- Revoking or replacing a gallery's token waits for the changes that it already has under way.
 - A gallery sells only to buyers that it added. The etcher sells to any buyer.
 - A damaged sheet is still live, and can be sold.
 - An unsold sheet can be replaced once it's damaged or destroyed. Replacing a damaged one withdraws it.
@@ -47,4 +49,4 @@
   of theirs that was destroyed.
 - A plate has at most 1,000 editions. Once it has 10,000 sheets, live or not, it takes only
   replacements. A limit is 1 to 10,000.
-- A gallery adds up to about 100,000 buyers. A name has at most 200 characters, and a note 2,000.
+- A gallery adds up to 100,000 buyers. A name has at most 200 characters, and a note 2,000.

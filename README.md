@@ -106,7 +106,7 @@ The rest is only tested:
 
 - That other fair changes are accepted and do what was asked, what each person's lists show, and the
   count of others. The book and the running server are both compared with a model.
-- Signing in, and who may call each route.
+- Signing in, who may call each route, and that no change outlasts the token that it was sent with.
 - That no reply tells a gallery or a buyer who holds or bought another sheet, which other sheet left
   the edition, or the name of another gallery's buyer. Ids do give away some counts (NOTES.md).
 - Loading, locking and saving a plate under races, crashes and lost replies.

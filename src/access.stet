@@ -22,51 +22,71 @@ pub type Role = buyer | gallery | etcher
 pub Role is Json
 pub Role is Row
 
-pub type Etcher = http.Staff<Text>
+// Whose account a request is from, and by which token. The etcher's token isn't stored.
+pub type Caller { account_id: Int, token_hash: List<u8>? }
+
+pub type Etcher = http.Staff<Caller>
 
 // The etcher or a gallery. A buyer gets 403.
 pub check Dealer { pub readonly actor: Actor }
 
 pub fn as_dealer(_: Etcher) -> Dealer { Dealer { actor: :etcher } }
 
-pub Dealer is verbs.Caller<Text> {
+data Sent { request: http.Request }
+
+pub Dealer is verbs.Caller<Caller> {
   checks = ["dealer"]
   role = Int(Role.gallery)
-  fn admit(take by: http.SignedIn<Text>, _given: (), edit _tx: verbs.NoDatabase) -> Dealer {
+  fn admit(take by: http.SignedIn<Caller>, given: Sent, edit tx: Tx) -> Dealer {
     claim if succeeds {
       match result.actor {
         :etcher => by.role == Int(Role.etcher)
-        :gallery(id) => by.id.to_int() == id
+        :gallery(id) => by.id.account_id == id
       }
     }
 
-    Dealer { actor: if by.role == Int(Role.etcher) { :etcher } else { :gallery(account_id(by)) } }
+    if by.role == Int(Role.etcher) { return Dealer { actor: :etcher } }
+    if given.request.may_write() { hold_token(edit tx, by.id) }
+    Dealer { actor: :gallery(by.id.account_id) }
   }
 }
 
-fn account_id(caller: http.SignedIn<Text>) -> Int {
-  caller.id.to_int() else panic("sign_in names each caller by their account's id")
+// A token may have ended since its request signed in. If it hasn't, this lock makes whoever ends it
+// wait for the commit, so no change is saved after the etcher has been told that it's ended.
+fn hold_token(edit tx: Tx, caller: Caller) {
+  _ = tx.one<Int>("""
+    select id from {Accounts.rows()}
+    where id = {caller.account_id} and token_hash = {caller.token_hash}
+    for no key update
+    """)
+    else fail error.new(401, "the token has been revoked or replaced")
 }
 
 // The first migration adds the etcher's account.
-const etcher_id: Str = "1"
+const etcher_id = 1
 
 data TokenOwner is Row { id: Int, role: Role }
 
 // The etcher's token is a setting. Every other is stored, as its hash.
-pub fn sign_in(request: http.SignInRequest, etcher_token: keys.Key) -> auth.SignIn<Text> {
+pub fn sign_in(request: http.SignInRequest, etcher_token: keys.Key) -> auth.SignIn<Caller> {
   proof = auth.verify_key("ETCHER_TOKEN", request.bearer(), etcher_token) catch e {
     return auth.key_unavailable(e)
   }
 
   if proof is not none {
-    return auth.by_proof_lookup(proof, _ => :found(copy etcher_id, Int(Role.etcher)))
+    return auth.by_proof_lookup_with_id(
+      proof,
+      _ => :found(Caller { account_id: etcher_id, token_hash: none }, Int(Role.etcher)),
+      caller => "{caller.account_id}",
+    )
   }
 
-  auth.by_hash(request.bearer(), hash => {
-    owner = Accounts.whole().find_by_token<TokenOwner>("token_hash", hash) else return :unknown
-    :found("{owner.id}", Int(owner.role))
-  })
+  auth.by_hash_with_id(request.bearer(), find_caller, caller => "{caller.account_id}")
+}
+
+fn find_caller(take hash: [u8; 32]) -> auth.LookupResult<Caller> {
+  owner = Accounts.whole().find_by_token<TokenOwner>("token_hash", hash) else return :unknown
+  :found(Caller { account_id: owner.id, token_hash: copy hash[..] }, Int(owner.role))
 }
 
 // ## Accounts
@@ -172,13 +192,13 @@ pub fn SeenSheet.view(self, edit tx: Tx) -> SheetView {
   row.required(tx.find<SheetView>(all_sheets(), @id))
 }
 
-pub fn own_prints(buyer: http.SignedIn<Text>) -> sql.Rows<PrintView> {
+pub fn own_prints(buyer: http.SignedIn<Caller>) -> sql.Rows<PrintView> {
   """
     select own.*, (
       select count(*) from {Sheets.rows()} other
       where other.edition_id = own.edition_id and other.status = 'live' and other.id <> own.id
     ) as others
     from {all_sheets()} own
-    where own.buyer_id = {account_id(buyer)}
+    where own.buyer_id = {buyer.id.account_id}
     """
 }

@@ -8,14 +8,13 @@ import server/http { Created }
 import server/row
 import server/row_ids { Id }
 import server/verbs { Verbs }
-import ./access { Accounts, Dealer, Etcher, Role }
+import ./access { Accounts, Caller, Dealer, Etcher, Role }
 import ./fields { Name, Paging }
 
-// This only stops one gallery from filling the database, so it takes no lock, and requests that
-// arrive together may pass it by a few.
+// This stops one gallery from filling the database. Its changes take turns (`access.hold_token`).
 pub const max_buyers_per_gallery = 100_000
 
-pub fn add_routes(edit router: http.Router<Text>) {
+pub fn add_routes(edit router: http.Router<Caller>) {
   router.read("GET /accounts", list_accounts)
   router.change("POST /accounts", add_account)
 

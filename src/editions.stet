@@ -5,13 +5,13 @@ import server/db { Page, Tx }
 import server/db_group
 import server/http { Created }
 import server/verbs { Verbs }
-import ./access { Etcher }
+import ./access { Caller, Etcher }
 import ./book { Edition, Number }
 import ./fields { Name, Paging }
 import ./register
 import ./views { EditionView }
 
-pub fn add_routes(edit router: http.Router<Text>) {
+pub fn add_routes(edit router: http.Router<Caller>) {
   router.read("GET /editions", list_editions)
   router.query("GET /editions/:id", show_edition)
   router.change("POST /plates/:id/editions", open_edition)

@@ -7,7 +7,7 @@ import settings
 import server/config
 import server/db { Db }
 import server/http
-import ./access { Role }
+import ./access { Caller, Role }
 import ./accounts
 import ./database
 import ./prints
@@ -37,7 +37,7 @@ claim before register.record(_, _, _, change) inside db.change {
   if change is :on_sheet(id, :destroy) { sheets.asks_to_destroy(id) called }
 }
 
-fn add_routes(edit router: http.Router<Text>) {
+fn add_routes(edit router: http.Router<Caller>) {
   accounts.add_routes(edit router)
   plates.add_routes(edit router)
   editions.add_routes(edit router)

@@ -73,7 +73,8 @@ test "a gallery can't add buyers without end" {
       insert into account (name, role, added_by)
       select 'Ann', 'buyer', {north.id} from generate_series(2, {accounts.max_buyers_per_gallery})
       """)
-    expect add_account(north.client, "Bo", "buyer").status() == 201
+    statuses = tasks.map_index(3, _ => add_account(north.client, "Bo", "buyer").status())
+    expect statuses.sorted() == [201, 409, 409]
     expect conflict(add_account(north.client, "Cy", "buyer")) == "too_many_buyers"
     expect add_account(etcher(), "Cy", "buyer").status() == 201
   })

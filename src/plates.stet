@@ -7,10 +7,10 @@ import server/http { Created }
 import server/row
 import server/row_ids { Id }
 import server/verbs { Verbs }
-import ./access { Etcher, Plates, Reworkings }
+import ./access { Caller, Etcher, Plates, Reworkings }
 import ./fields { Name, Note, Paging }
 
-pub fn add_routes(edit router: http.Router<Text>) {
+pub fn add_routes(edit router: http.Router<Caller>) {
   router.read("GET /plates", list_plates)
   router.change("POST /plates", add_plate)
   router.change("PATCH /plates/:id", retitle_plate)

@@ -3,19 +3,19 @@ import error
 import server/db { Page, Tx }
 import server/http { SignedIn }
 import server/verbs { Verbs }
-import ./access
+import ./access { Caller }
 import ./fields { Paging }
 import ./views { PrintView }
 
-pub fn add_routes(edit router: http.Router<Text>) {
+pub fn add_routes(edit router: http.Router<Caller>) {
   router.read("GET /prints", list_prints)
   router.query("GET /prints/:id", show_print)
 }
 
-fn list_prints(buyer: SignedIn<Text>, paging: Paging) -> Page<PrintView> {
+fn list_prints(buyer: SignedIn<Caller>, paging: Paging) -> Page<PrintView> {
   db.page<PrintView>(access.own_prints(buyer), "id", paging.page())
 }
 
-fn show_print(buyer: SignedIn<Text>, edit tx: Tx, id: Int) -> PrintView {
+fn show_print(buyer: SignedIn<Caller>, edit tx: Tx, id: Int) -> PrintView {
   error.found(tx.find<PrintView>(access.own_prints(buyer), id))
 }

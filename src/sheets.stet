@@ -5,7 +5,7 @@ import server/db { Page, Tx }
 import server/db_group
 import server/http { Created }
 import server/verbs { Verbs }
-import ./access { Dealer, Etcher }
+import ./access { Caller, Dealer, Etcher }
 import ./accounts
 import ./book { Action, Number, Place, Status }
 import ./editions
@@ -13,7 +13,7 @@ import ./fields { Paging }
 import ./register
 import ./views { SheetView }
 
-pub fn add_routes(edit router: http.Router<Text>) {
+pub fn add_routes(edit router: http.Router<Caller>) {
   router.read("GET /sheets", list_sheets)
   router.query("GET /sheets/:id", show_sheet)
   router.change("POST /editions/:id/sheets", add_sheet)
