@@ -1,5 +1,5 @@
 #!/usr/bin/env python3
-"""Runs two copies of the built server on one database. Races them, and then fills a plate."""
+"""Runs two copies of the built server on one database. Races them, and tries their limits."""
 import json
 import os
 import secrets
@@ -12,17 +12,21 @@ from concurrent.futures import ThreadPoolExecutor
 
 MAX_EDITIONS = 1000
 MAX_SHEETS = 10_000
+KEYS_A_DAY = 10_000
 LONGEST_NAME = "\N{BIRD}" * 200
 TOKEN = secrets.token_hex(16)
 PORTS = [int(os.environ["PORT"]) + copy for copy in range(2)]
 
 
-def call(method, path, body=None, copy=0, token=TOKEN):
+def call(method, path, body=None, copy=0, token=TOKEN, key=None):
+    headers = {"authorization": f"Bearer {token}", "content-type": "application/json"}
+    if key is not None:
+        headers["idempotency-key"] = key
     request = urllib.request.Request(
         f"http://127.0.0.1:{PORTS[copy % 2]}{path}",
         method=method,
         data=None if body is None else json.dumps(body).encode(),
-        headers={"authorization": f"Bearer {token}", "content-type": "application/json"},
+        headers=headers,
     )
     try:
         with urllib.request.urlopen(request, timeout=60) as reply:
@@ -120,6 +124,23 @@ def fill_a_plate(buyer):
     assert len(ok("GET", f"/sheets?edition_id={edition}")["items"]) == 100
 
 
+def flood_with_keys():
+    gallery = ok("POST", "/accounts", {"name": "North", "role": "gallery"})["id"]
+    token = ok("POST", f"/accounts/{gallery}/token")["token"]
+    sheet = add_sheet(open_edition(ok("POST", "/plates", {"title": "Quay"})["id"], 20), 7)[1]["id"]
+    ok("POST", f"/sheets/{sheet}/consign", {"gallery_id": gallery})
+
+    def damage(i):
+        body = {"is_damaged": True}
+        return call("POST", f"/sheets/{sheet}/condition", body, token=token, key=f"key-{i}")
+
+    began = time.monotonic()
+    statuses = statuses_at_once(KEYS_A_DAY + 200, damage)
+    regained = (time.monotonic() - began) * KEYS_A_DAY / 86_400
+    assert set(statuses) == {200, 429}, statuses
+    assert KEYS_A_DAY <= statuses[200] <= KEYS_A_DAY + regained, statuses
+
+
 def main():
     settings = {**os.environ, "ETCHER_TOKEN": TOKEN}
     servers = [
@@ -132,6 +153,7 @@ def main():
         buyer = ok("POST", "/accounts", {"name": "Ann", "role": "buyer"})["id"]
         race(buyer)
         fill_a_plate(buyer)
+        flood_with_keys()
     finally:
         for server in servers:
             server.terminate()
