@@ -8,6 +8,7 @@ import sql { Row }
 import server/auth
 import server/db { Tx }
 import server/http
+import server/rate
 import server/row
 import server/row_ids
 import server/tables
@@ -31,6 +32,10 @@ pub type Etcher = http.Staff<Caller>
 pub check Dealer { pub readonly actor: Actor }
 
 pub fn as_dealer(_: Etcher) -> Dealer { Dealer { actor: :etcher } }
+
+// The reply to a change with an Idempotency-Key is kept for a day, and takes about 1 KB. This stops
+// one gallery from filling the database with those.
+pub const keys_per_gallery = rate.Rate { name: "keys", n: 10_000, per: 24h, burst: 10_000 }
 
 data Sent { request: http.Request }
 

@@ -4,6 +4,7 @@ import sql
 import tasks
 import server/access_test { Customer }
 import server/db { Schema }
+import server/rate
 import server/request_search
 import server/scenarios { anonymous, wait }
 import server/test_db
@@ -77,6 +78,25 @@ test "a gallery can't add buyers without end" {
     expect statuses.sorted() == [201, 409, 409]
     expect conflict(add_account(north.client, "Cy", "buyer")) == "too_many_buyers"
     expect add_account(etcher(), "Cy", "buyer").status() == 201
+  })
+}
+
+test "a gallery can't have replies kept without end, by any route" {
+  with_server(() => {
+    changes = clients.gallery_changes()
+    for change in changes {
+      rate.enforce(access.keys_per_gallery, "{change.gallery.id}", 10_000)
+      expect change.send(change.gallery.client.with_header("idempotency-key", "k")).status() == 429
+      expect change.send(change.gallery.client).status() is 200 | 201
+    }
+
+    expect test_db.rows("select count(*) from acted_once")[0][0] == "0"
+    with_key = changes[0].gallery.client.with_header("idempotency-key", "k")
+    expect with_key.get("/sheets").status() == 200
+
+    wait(10s)
+    expect add_account(with_key, "Cy", "buyer").status() == 201
+    expect test_db.rows("select count(*) from acted_once")[0][0] == "1"
   })
 }
 
