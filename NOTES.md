@@ -49,4 +49,6 @@
   of theirs that was destroyed.
 - A plate has at most 1,000 editions. Once it has 10,000 sheets, live or not, it takes only
   replacements. A limit is 1 to 10,000.
+- A gallery can send 10,000 changes with an `Idempotency-Key` at once, and regains that many in a day.
+  Past that they get 429. Each copy of the server counts for itself, from when it started.
 - A gallery adds up to 100,000 buyers. A name has at most 200 characters, and a note 2,000.

@@ -109,4 +109,5 @@ The rest is only tested:
 - Signing in, who may call each route, and that no change outlasts the token that it was sent with.
 - That no reply tells a gallery or a buyer who holds or bought another sheet, which other sheet left
   the edition, or the name of another gallery's buyer. Ids do give away some counts (NOTES.md).
+- The quotas on a plate and on a gallery.
 - Loading, locking and saving a plate under races, crashes and lost replies.

@@ -42,6 +42,14 @@ data Sent { request: http.Request }
 pub Dealer is verbs.Caller<Caller> {
   checks = ["dealer"]
   role = Int(Role.gallery)
+
+  fn enter(by: http.SignedIn<Caller>, request: http.Request) {
+    if by.role == Int(Role.etcher) or not request.may_write() { return }
+    if request.header("idempotency-key") is not none {
+      rate.enforce(keys_per_gallery, "{by.id.account_id}")
+    }
+  }
+
   fn admit(take by: http.SignedIn<Caller>, given: Sent, edit tx: Tx) -> Dealer {
     claim if succeeds {
       match result.actor {

@@ -81,7 +81,8 @@ test "a gallery can't add buyers without end" {
   })
 }
 
-test "a gallery can't have replies kept without end, by any route" {
+test "a gallery can't have replies kept without end, by any route"
+    with rate.Rates = rate.Meter.new() {
   with_server(() => {
     changes = clients.gallery_changes()
     for change in changes {
