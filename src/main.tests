@@ -680,6 +680,9 @@ test "the database itself refuses a write that breaks a rule" {
     expect rule_broken_by("update sheet set number = 7 where number = 8") == "one_live_number"
     expect rule_broken_by("update sheet set number = 21 where number = 8")
       == "live_numbers_fit_limit"
+    expect rule_broken_by(
+      "update sheet set number = 21, was_sold = true, status = 'destroyed' where number = 8"
+    ) == "numbers_fit_limit"
     expect rule_broken_by("update sheet set reworking = 1 where number = 8") == "one_reworking"
     expect rule_broken_by("update edition set size_limit = 21") == "promised_limit_never_rises"
     expect rule_broken_by("update edition set size_limit = 7") == "live_numbers_fit_limit"
