@@ -772,6 +772,33 @@ test "the database itself keeps a sold number for a replacement, which goes to i
   })
 }
 
+test "the database itself keeps each held number within the limit, whichever row is written" {
+  with_server(() => {
+    plate = add_plate()
+    for (status, was_sold, holds_number) in [
+      ("destroyed", true, true),
+      ("live", true, true),
+      ("live", false, true),
+      ("destroyed", false, false),
+      ("withdrawn", false, false),
+    ] {
+      edition = open_edition(plate, 20).int_at("id")
+      rule: Text? = if holds_number { "numbers_fit_limit" } else { none }
+      broken = [20, 21].map(number => rule_broken_by("""
+        insert into sheet (plate_id, reworking, edition_id, number, status, was_sold)
+        values ({plate}, 0, {edition}, {number}, {status}, {was_sold})
+        """))
+      expect broken[0] is none and broken[1] == rule
+
+      seven = add_sheet(edition, 7).int_at("id")
+      expect rule_broken_by(
+        "update sheet set number = 22, status = {status}, was_sold = {was_sold} where id = {seven}"
+      ) == rule
+      expect rule_broken_by("update edition set size_limit = 19 where id = {edition}") == rule
+    }
+  })
+}
+
 test "the database itself lets a sheet be replaced only once" {
   with_server(() => {
     (edition, seven) = seven_of_twenty()
