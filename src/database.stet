@@ -208,5 +208,17 @@ pub Migrations is db.Schema {
           execute function check_replacement()
         """,
     ).ignorable(),
+    db_rules.always(
+      "numbers_fit_limit",
+      "edition",
+      """
+        not exists (
+          select 1 from sheet
+          where edition_id = edition.id and number > edition.size_limit
+            and (status = 'live' or (was_sold and replaced_by is null)))
+        """,
+    ).ignorable(),
+    db_rules.drop("live_numbers_fit_limit").ignorable(),
+    db_rules.drop("kept_numbers_fit_limit").ignorable(),
   ]
 }

@@ -678,14 +678,13 @@ test "the database itself refuses a write that breaks a rule" {
     _ = sell(seven, add_person("Ann", "buyer"))
 
     expect rule_broken_by("update sheet set number = 7 where number = 8") == "one_live_number"
-    expect rule_broken_by("update sheet set number = 21 where number = 8")
-      == "live_numbers_fit_limit"
+    expect rule_broken_by("update sheet set number = 21 where number = 8") == "numbers_fit_limit"
     expect rule_broken_by(
       "update sheet set number = 21, was_sold = true, status = 'destroyed' where number = 8"
     ) == "numbers_fit_limit"
     expect rule_broken_by("update sheet set reworking = 1 where number = 8") == "one_reworking"
     expect rule_broken_by("update edition set size_limit = 21") == "promised_limit_never_rises"
-    expect rule_broken_by("update edition set size_limit = 7") == "live_numbers_fit_limit"
+    expect rule_broken_by("update edition set size_limit = 7") == "numbers_fit_limit"
     expect rule_broken_by("update sheet set number = 6 where number = 7") == "sales_are_remembered"
     expect rule_broken_by("update sheet set status = 'withdrawn' where number = 7")
       == "sold_ends_by_destruction"
@@ -761,7 +760,7 @@ test "the database itself keeps a sold number for a replacement, which goes to i
 
     _ = destroy(seven)
     expect rule_broken_by("update sheet set number = 7 where number = 1") == "one_kept_number"
-    expect rule_broken_by("update edition set size_limit = 6") == "kept_numbers_fit_limit"
+    expect rule_broken_by("update edition set size_limit = 6") == "numbers_fit_limit"
     expect rule_broken_by("update sheet set replaced_by = id where number = 7")
       == "replacement_fits"
     expect rule_against_replacing(seven, edition, 7, bo.id) == "replacement_fits"
