@@ -31,7 +31,7 @@ claim never uses Db.write except [
 
 // Only the route that destroys a sheet asks the book to, and only for the sheet in its path. So no
 // other can do it in passing, to get a replacement through.
-claim never uses sheets.asks_to_destroy except [sheets.destroy]
+claim never uses sheets.asks_to_destroy except [sheets.add_destroy_route]
 
 claim before register.record(_, _, _, change) inside db.change {
   if change is :on_sheet(id, :destroy) { sheets.asks_to_destroy(id) called }

@@ -23,11 +23,16 @@ pub fn add_routes(edit router: http.Router<Caller>) {
   router.change("POST /sheets/:id/cancel-sale", cancel_sale)
   router.change("POST /sheets/:id/condition", set_condition)
   router.change("POST /sheets/:id/withdraw", withdraw)
-  router.change("POST /sheets/:id/destroy", destroy)
+  add_destroy_route(edit router)
   router.change("POST /sheets/:id/replace", replace_sheet)
   router.change("POST /sheets/:id/renumber", renumber)
   router.change("POST /sheets/:id/move", move_sheet)
   router.change("POST /sheets/:id/merge", merge_entries)
+}
+
+// This is apart so that a claim in main.stet can keep every other route from calling `destroy`.
+fn add_destroy_route(edit router: http.Router<Caller>) {
+  router.change("POST /sheets/:id/destroy", destroy)
 }
 
 data Filter is http.Query {
