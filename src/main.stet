@@ -37,6 +37,11 @@ claim before register.record(_, _, _, change) inside db.change {
   if change is :on_sheet(id, :destroy) { sheets.asks_to_destroy(id) called }
 }
 
+// Whoever the library lets in as staff acts as the etcher (`access.as_dealer`).
+claim before http.serve(config: served) {
+  every role: Role { (Int(role) >= served.staff_role) == (role is :etcher) }
+}
+
 fn add_routes(edit router: http.Router<Caller>) {
   accounts.add_routes(edit router)
   plates.add_routes(edit router)
