@@ -84,6 +84,8 @@ it's proved to keep these promises (src/promises.stet, src/privacy.stet):
 - Sheets from different reworkings never share an edition, and each keeps the reworking that it was
   entered with.
 - A sheet gets a buyer only by its sale, or as a replacement. They keep it unless that's canceled.
+- A gallery gets a sheet only by its consignment, or in place of a double entry that it held. It stops
+  holding one that's returned, sold, destroyed, merged away or consigned elsewhere.
 - A gallery changes no edition, and no sheet but those that it holds, which no buyer owns. It can
   only return, sell or destroy one, or record its condition. For a live sheet, each is accepted.
 - Whether the book refuses a gallery's change, and why, depends only on the sheets that it holds.

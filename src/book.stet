@@ -124,6 +124,7 @@ pub fn Book.apply(edit self, actor: Actor, change: Change) {
     succeeds == (actor is :etcher)
   }
 
+  claim if succeeds { promises.held_only_on_request(old self, self, change) }
   claim if succeeds and actor is :gallery(gallery_id) {
     promises.only_held_sheets_change(old self, self, gallery_id)
       and promises.is_gallery_update(old self, self, change)

@@ -234,6 +234,23 @@ pub spec fn asks_for_owed_replacement(pages: Book, change: Change) -> Bool {
 
 // ## Galleries
 
+// A gallery's rights all rest on holding a sheet. It gets one only by a consignment, or in place of
+// a double entry that it held, and loses one that's returned, sold, destroyed or merged away.
+pub spec fn held_only_on_request(was: Book, now: Book, change: Change) -> Bool {
+  every id, sheet in now.sheets {
+    match change {
+      :on_sheet(asked_id, :consign(gallery_id)) if asked_id == id => sheet.gallery_id == gallery_id
+      :on_sheet(asked_id, :return_to_studio | :sell(_) | :destroy | :merge(_)) if asked_id == id =>
+        sheet.gallery_id is none
+      :on_sheet(duplicate_id, :merge(kept_id)) if kept_id == id and holder(was, id) is none =>
+        sheet.gallery_id is none or sheet.gallery_id == holder(was, duplicate_id)
+      else => sheet.gallery_id == holder(was, id)
+    }
+  }
+}
+
+spec fn holder(pages: Book, id: Int) -> Int? { pages.sheets.get(id)?.gallery_id }
+
 pub spec fn only_held_sheets_change(was: Book, now: Book, gallery_id: Int) -> Bool {
   identical(now.editions, was.editions) and every id: Int {
     now.sheets.get(id) == was.sheets.get(id)
