@@ -6,11 +6,18 @@
   sold number while the buyer still has the paper, so each is refused, even after the sheet has come
   back. The price is that a wrong number has to be noticed before the sale.
 - **May a limit fall after the first sale?** The spec only forbids a rise, so it may, down to the
-  highest live or sold number. It can't be raised back, and a buyer then sees the lower limit.
+  highest number that's live or kept for a replacement. It can't be raised back, and a buyer then
+  sees the lower limit.
 - **Is there more than one etcher?** The spec speaks of one, so a database holds one etcher's book.
 - **Is the size of the etcher's business private?** The spec doesn't say, so ids count up from 1. From
   the gaps between its own, a gallery can estimate how many accounts others have added, and a gallery
   or a buyer how many sheets have been entered. Hiding that would take random ids.
+- **Should a buyer's count include withdrawn sheets?** The spec says "how many others exist", and
+  only live ones are counted. A withdrawn sheet can't be sold, but its paper may still exist.
+- **Should two sheets be able to swap numbers?** Renumbering needs a free number. So in a full
+  edition, one of the two has to be moved out and back, or withdrawn and entered again.
+- **Should the book record who sold or destroyed a sheet, and when?** It keeps only each sheet's
+  present state, so the etcher can't see which gallery destroyed one. Nor can she undo that.
 
 ## Rules that must always hold
 
@@ -34,6 +41,7 @@
 - Nothing is deleted, and no reworking of a sheet or an edition changes. An unsold sheet that was
   entered under the wrong plate or reworking is withdrawn, and entered again.
 - A canceled sale still counts as a sale, for the limit and for the number. The sheet can be resold.
+  If it's destroyed and replaced instead, the replacement is unsold, and can give up the number.
 - A gallery stops holding a sheet, and seeing it, once it's sold, returned, destroyed, merged away or
   consigned elsewhere. It holds a withdrawn one until that's returned or destroyed.
 - Revoking or replacing a gallery's token waits for the changes that it already has under way.

@@ -58,7 +58,7 @@ book /accounts/2/token -X POST                    # Ann's token, for GET /prints
 | `POST /sheets/:id/move` | `edition_id`, `number` | etcher | Moves it to another edition of its reworking |
 | `POST /sheets/:id/merge` | `into` | etcher | Merges this double entry into the sheet with that id, and returns that |
 | `GET /prints`, `/prints/:id` | | buyer | Shows their prints, each with a count of `others` |
-| `GET /healthz` | | anyone | Says whether the server is ready |
+| `GET /healthz` | | anyone | Says whether the server is ready. It doesn't ask the database |
 
 A sheet's `status` is `live`, `withdrawn`, `destroyed` or `merged`. A list has up to 100 `items`, and
 a `next` to pass as `?after=`. A refusal has an `error`, and if it's by one of the book's rules, a
@@ -92,7 +92,7 @@ it's proved to keep these promises (src/promises.stet, src/privacy.stet):
 
 Around that function, it's proved that the pages which it left are the ones sent to be saved, that
 only the destroy route asks it to destroy a sheet, and that a gallery is let in under its own id,
-and never as the etcher.
+and never as the etcher, if signing in found the right account and role.
 
 The proofs stop there. They cover calls that don't panic, and they can't see SQL. They take the
 etcher's word for a reworking, and hers or a gallery's that the paper was really destroyed. A route

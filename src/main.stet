@@ -17,8 +17,8 @@ import ./plates
 import ./privacy
 import ./register
 
-// Only these functions write to the database, and only the first writes editions and sheets. So no
-// route can get around the rules that are proved of `Book.apply`.
+// Only these functions write to the database. The claim can't see which tables they write: editions
+// and sheets are left to the first because access.stet only gives them out for reading.
 claim never uses Db.write except [
   register.record,
   accounts.add_account,
