@@ -2,22 +2,13 @@
 
 ## Open questions
 
-- **May a sold sheet be renumbered, moved or merged away?** The spec doesn't say. Each would free a
-  sold number while the buyer still has the paper, so each is refused, even after the sheet has come
-  back. The price is that a wrong number has to be noticed before the sale.
-- **May a limit fall after the first sale?** The spec only forbids a rise, so it may, down to the
-  highest number that's live or kept for a replacement. It can't be raised back, and a buyer then
-  sees the lower limit.
-- **Is there more than one etcher?** The spec speaks of one, so a database holds one etcher's book.
-- **Is the size of the etcher's business private?** The spec doesn't say, so ids count up from 1. From
-  the gaps between its own, a gallery can estimate how many accounts others have added, and a gallery
-  or a buyer how many sheets have been entered. Hiding that would take random ids.
-- **Should a buyer's count include withdrawn sheets?** The spec says "how many others exist", and
-  only live ones are counted. A withdrawn sheet can't be sold, but its paper may still exist.
-- **Should two sheets be able to swap numbers?** Renumbering needs a free number. So in a full
-  edition, one of the two has to be moved out and back, or withdrawn and entered again.
-- **Should the book record who sold or destroyed a sheet, and when?** It keeps only each sheet's
-  present state, so the etcher can't see which gallery destroyed one. Nor can she undo that.
+- **May an unsold replacement swap a number that was once sold?** If a sale is canceled, and the sheet
+  is destroyed and replaced, the replacement has never been sold, though its number has. The ticket
+  says that no swap moves a sold number, but its refusals go by whether the sheet was sold. They're
+  followed, so this one can swap, just as it can be renumbered. No buyer has paper with that number.
+- **Should an entry that was withdrawn as a mistake count in `withdrawn`?** A sheet that was withdrawn
+  and entered again, to correct its plate, reworking or number, leaves an entry with no paper of its
+  own. The book can't tell that from any other, so buyers count it until it's recorded as destroyed.
 
 ## Rules that must always hold
 
@@ -29,17 +20,29 @@
 5. Sheets from different reworkings of a plate never share an edition.
 6. A gallery sees and updates only the sheets that it holds. It can return, sell or destroy one, or
    record its condition, and nothing else.
-7. A buyer sees only their own prints, and a count of the others, and changes nothing.
+7. A buyer sees only their own prints, and counts of the other live and withdrawn sheets, and changes
+   nothing.
 8. Once the etcher has been told that a token is revoked or replaced, nothing more is saved by it.
+9. A buyer's `others` and `withdrawn` add up to all the other sheets of the edition that the book
+   knows to exist on paper.
+10. A swap changes the two sheets' numbers and nothing else. A refused swap changes nothing, and
+    nobody ever sees one half done.
+11. No swap moves the number of a sheet that has been sold, even by a sale that was canceled.
 
 ## Other rules
 
+- A database holds one etcher's book.
+- Ids count up. The counts that they give away, of accounts and of sheets, aren't private.
+- The book keeps each sheet's present state, and not who sold or destroyed it, or when.
 - Every sheet has a number and an edition. Artist's proofs go in an edition of their own.
 - A reworking may have several editions, each with its own limit.
 - Editions and sheets of an earlier reworking can still be entered after the plate is reworked, since
   they may have been pulled before. The book takes the etcher's word for a sheet's reworking.
 - Nothing is deleted, and no reworking of a sheet or an edition changes. An unsold sheet that was
   entered under the wrong plate or reworking is withdrawn, and entered again.
+- A sheet that has been sold keeps its number and its edition, and can't be merged away.
+- A limit may fall after a sale, down to the highest number that's live or kept for a replacement. It
+  can't be raised back, and a buyer then sees the lower limit.
 - A canceled sale still counts as a sale, for the limit and for the number. The sheet can be resold.
   If it's destroyed and replaced instead, the replacement is unsold, and can give up the number.
 - A gallery stops holding a sheet, and seeing it, once it's sold, returned, destroyed, merged away or
@@ -53,8 +56,12 @@
 - Two entries merge only if both are live, they're of one plate and reworking, and different
   galleries don't hold them. The kept one takes the other's damage, and its gallery unless a buyer
   has the sheet.
-- A buyer's `others` counts the edition's other live sheets, sold or not. They go on seeing a print
-  of theirs that was destroyed.
+- Only the etcher swaps numbers, and she can in an edition that has had sales. An unknown sheet, or a
+  second one of another plate, gets 404. Then the first of these gets 409: `same_sheet`; `not_live`
+  or else `number_is_sold`, for the path's sheet and then for the other; `editions_differ`.
+- A buyer's `others` counts the edition's other live sheets, sold or not. `withdrawn` counts those that
+  are withdrawn now, whatever their numbers and wherever they are, so no destroyed or merged ones.
+- A buyer goes on seeing a print of theirs that was destroyed.
 - A plate has at most 1,000 editions. Once it has 10,000 sheets, live or not, it takes only
   replacements. A limit is 1 to 10,000.
 - A gallery can send 10,000 changes with an `Idempotency-Key` at once, and regains that many in a day.
