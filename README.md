@@ -57,7 +57,7 @@ book /accounts/2/token -X POST                    # Ann's token, for GET /prints
 | `POST /sheets/:id/renumber` | `number` | etcher | Corrects its number |
 | `POST /sheets/:id/move` | `edition_id`, `number` | etcher | Moves it to another edition of its reworking |
 | `POST /sheets/:id/merge` | `into` | etcher | Merges this double entry into the sheet with that id, and returns that |
-| `GET /prints`, `/prints/:id` | | buyer | Shows their prints, each with a count of `others` |
+| `GET /prints`, `/prints/:id` | | buyer | Shows their prints, each with counts of its edition's live `others` and `withdrawn` sheets |
 | `GET /healthz` | | anyone | Says whether the server is ready. It doesn't ask the database |
 
 A sheet's `status` is `live`, `withdrawn`, `destroyed` or `merged`. A list has up to 100 `items`, and
@@ -107,9 +107,10 @@ Postgres doesn't know who asked for a change, or by which request.
 The rest is only tested:
 
 - That other fair changes are accepted and do what was asked, what each person's lists show, and the
-  count of others. The book and the running server are both compared with a model.
+  counts of other and withdrawn sheets. The book and the running server are both compared with a model.
 - Signing in, who may call each route, and that no change outlasts the token that it was sent with.
-- That no reply tells a gallery or a buyer who holds or bought another sheet, which other sheet left
-  the edition, or the name of another gallery's buyer. Ids do give away some counts (NOTES.md).
+- That no reply tells a gallery or a buyer who holds or bought another sheet, which other sheet was
+  withdrawn or otherwise left the edition, or the name of another gallery's buyer. Ids do give away
+  some counts (NOTES.md).
 - The quotas on a plate and on a gallery.
 - Loading, locking and saving a plate under races, crashes and lost replies.

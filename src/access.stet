@@ -210,7 +210,10 @@ pub fn own_prints(buyer: http.SignedIn<Caller>) -> sql.Rows<PrintView> {
     select own.*, (
       select count(*) from {Sheets.rows()} other
       where other.edition_id = own.edition_id and other.status = 'live' and other.id <> own.id
-    ) as others
+    ) as others, (
+      select count(*) from {Sheets.rows()} other
+      where other.edition_id = own.edition_id and other.status = 'withdrawn'
+    ) as withdrawn
     from {all_sheets()} own
     where own.buyer_id = {buyer.id.account_id}
     """

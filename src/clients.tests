@@ -57,6 +57,16 @@ pub fn seven_of_twenty() -> (Int, Int) {
   (edition, add_sheet(edition, 7).int_at("id"))
 }
 
+// An edition of 3, whose sheets a, b and c are numbered 1, 2 and 3.
+pub data FullEdition { plate: Int, edition: Int, a: Int, b: Int, c: Int }
+
+pub fn FullEdition.new() -> FullEdition {
+  plate = add_plate()
+  edition = open_edition(plate, 3).int_at("id")
+  ids = [1, 2, 3].map(number => add_sheet(edition, number).int_at("id"))
+  FullEdition { plate, edition, a: ids[0], b: ids[1], c: ids[2] }
+}
+
 // Returns the code of a 409.
 pub fn conflict(reply: Reply) -> Text {
   expect reply.status() == 409
@@ -73,6 +83,10 @@ pub fn sell(sheet: Int, buyer: Person, by: TestClient = etcher()) -> Reply {
 
 pub fn damage(sheet: Int, by: TestClient = etcher()) -> Reply {
   by.post("/sheets/{sheet}/condition", `{"is_damaged":true}`)
+}
+
+pub fn withdraw(sheet: Int, by: TestClient = etcher()) -> Reply {
+  by.post("/sheets/{sheet}/withdraw", "")
 }
 
 pub fn destroy(sheet: Int, by: TestClient = etcher()) -> Reply {

@@ -220,5 +220,12 @@ pub Migrations is db.Schema {
     ).ignorable(),
     db_rules.drop("live_numbers_fit_limit").ignorable(),
     db_rules.drop("kept_numbers_fit_limit").ignorable(),
+    db.step(
+      "index_withdrawn_sheets",
+      """
+        create index concurrently if not exists withdrawn_by_edition on sheet (edition_id)
+          where status = 'withdrawn'
+        """,
+    ).ignorable(),
   ]
 }

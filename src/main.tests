@@ -11,9 +11,9 @@ import server/test_db
 import server/two_worlds
 import ./book_model { Step }
 import ./clients {
-  add_account, add_person, add_plate, add_sheet, conflict, consign, damage, destroy, etcher,
-  etcher_token, merge, move_sheet, open_edition, renumber, replace_sheet, rework, sell, set_limit,
-  seven_of_twenty, with_token,
+  FullEdition, Person, add_account, add_person, add_plate, add_sheet, conflict, consign, damage,
+  destroy, etcher, etcher_token, merge, move_sheet, open_edition, renumber, replace_sheet, rework,
+  sell, set_limit, seven_of_twenty, with_token, withdraw,
 }
 import ./served_model
 
@@ -497,9 +497,53 @@ test "a buyer can follow a destroyed print to its replacement" {
   })
 }
 
+// Returns a print's `others` and `withdrawn`. Its buyer's list has to show just the same print.
+fn counts_shown(buyer: Person, sheet: Int) -> (Int, Int) {
+  print = buyer.client.get("/prints/{sheet}")
+  expect buyer.client.get("/prints").body.contains(print.body)
+  (print.int_at("others"), print.int_at("withdrawn"))
+}
+
+test "a replacement's buyer is told of the damaged sheet until it's destroyed" {
+  with_server(() => {
+    (north, ann) = (add_person("North", "gallery"), add_person("Ann", "buyer"))
+    FullEdition { b, .. } = FullEdition()
+    _ = consign(b, north)
+    _ = damage(b, north.client)
+    new = replace_sheet(b).int_at("id")
+    _ = sell(new, ann)
+    expect ann.client.get("/prints/{new}").int_at("number") == 2
+    expect counts_shown(ann, new) == (2, 1)
+
+    _ = destroy(b, north.client)
+    expect counts_shown(ann, new) == (2, 0)
+  })
+}
+
+test "a buyer is told of each withdrawn sheet of their edition, and of no merged entry" {
+  with_server(() => {
+    ann = add_person("Ann", "buyer")
+    FullEdition { plate, edition, a, b, c } = FullEdition()
+    _ = sell(a, ann)
+    _ = merge(c, into: b)
+    sepia = open_edition(plate, 3).int_at("id")
+    expect withdraw(add_sheet(sepia, 1).int_at("id")).status() == 200
+    expect counts_shown(ann, a) == (1, 0)
+
+    _ = withdraw(b)
+    expect counts_shown(ann, a) == (0, 1)
+    _ = withdraw(add_sheet(edition, 2).int_at("id"))
+    expect counts_shown(ann, a) == (0, 2)
+
+    _ = destroy(a)
+    new = replace_sheet(a).int_at("id")
+    expect counts_shown(ann, a) == (1, 2) and counts_shown(ann, new) == (0, 2)
+  })
+}
+
 // ## Privacy
 
-type Secret = consignment | sale | buyer_name | which_sheet_left
+type Secret = consignment | sale | buyer_name | which_sheet_left | which_was_withdrawn
 
 test "a gallery and a buyer can't tell what happens to the rest of their edition" {
   set_time_limit(10m)
@@ -531,6 +575,10 @@ test "a gallery and a buyer can't tell what happens to the rest of their edition
         () => destroy(seven, north.client),
         () => merge(eight, into: seven),
       )
+
+      // Bo is told of one withdrawn sheet, but not its number, or whether a gallery has it.
+      :which_was_withdrawn =>
+        worlds.secretly_either(etcher(), outsiders, () => withdraw(seven), () => withdraw(eight))
     }
 
     // The outsiders go on to try every route, but can't make up fitting bodies for these.
@@ -538,6 +586,7 @@ test "a gallery and a buyer can't tell what happens to the rest of their edition
       for sheet in [seven, eight] {
         _ = sell(sheet, bo, outsider)
         _ = damage(sheet, outsider)
+        _ = replace_sheet(sheet, by: outsider)
         _ = renumber(sheet, 9, outsider)
         _ = move_sheet(sheet, edition, 9, outsider)
         _ = merge(sheet, into: seven, by: outsider)

@@ -85,7 +85,7 @@ fn Served.send(self, actor: Actor, change: Change) -> Reply {
     :cancel_sale => by.post("/sheets/{id}/cancel-sale", "")
     :set_damaged(is_damaged) =>
       by.post("/sheets/{id}/condition", json.object().put("is_damaged", is_damaged).finish())
-    :withdraw => by.post("/sheets/{id}/withdraw", "")
+    :withdraw => clients.withdraw(id, by)
     :destroy => clients.destroy(id, by)
     :replace(_, reworking) => clients.replace_sheet(id, reworking, by)
     :renumber(number) => clients.renumber(id, number, by)
@@ -135,10 +135,12 @@ fn Served.sheet_json(self, model: Model, at: Int) -> Text {
 
 fn Served.print_json(self, model: Model, at: Int) -> Text {
   sheet = model.sheets[at]
-  live = model.sheets.count(other => other.edition_id == sheet.edition_id and other.status is :live)
+  edition = model.sheets.filter(other => other.edition_id == sheet.edition_id)
+  live = edition.count(other => other.status is :live)
   @label(model, at)
     .put("replaced_by", sheet.replaced_by.map(other => @sheet_ids[other]))
     .put("others", if sheet.status is :live { live - 1 } else { live })
+    .put("withdrawn", edition.count(other => other.status is :withdrawn))
     .finish()
 }
 

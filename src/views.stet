@@ -50,7 +50,8 @@ pub data PrintView {
   status: Status,
   is_damaged: Bool,
   replaced_by: Int?,
-  others: Int,  // how many other live sheets its edition has
+  others: Int,     // how many other live sheets its edition has
+  withdrawn: Int,  // how many withdrawn ones it has. A sold sheet is never one of those.
 }
 
 pub PrintView is Json { writes_null = true }
