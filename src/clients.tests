@@ -67,6 +67,10 @@ pub fn FullEdition.new() -> FullEdition {
   FullEdition { plate, edition, a: ids[0], b: ids[1], c: ids[2] }
 }
 
+pub fn numbers_of(sheets: [Int]) -> List<Int> {
+  sheets.map(id => etcher().get("/sheets/{id}").int_at("number"))
+}
+
 // Returns the code of a 409.
 pub fn conflict(reply: Reply) -> Text {
   expect reply.status() == 409

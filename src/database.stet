@@ -227,5 +227,22 @@ pub Migrations is db.Schema {
           where status = 'withdrawn'
         """,
     ).ignorable(),
+
+    // A swap is saved a row at a time, so these two have to wait for the commit. A unique index
+    // can't, and a unique constraint can't have a `where`.
+    db.step(
+      "check_numbers_at_commit",
+      """
+        drop index one_live_number;
+        drop index one_kept_number;
+        alter table sheet
+          add constraint one_live_number exclude (edition_id with =, number with =)
+            where (status = 'live')
+            deferrable initially deferred,
+          add constraint one_kept_number exclude (edition_id with =, number with =)
+            where (status = 'live' or (was_sold and replaced_by is null))
+            deferrable initially deferred
+        """,
+    ).ignorable(),
   ]
 }

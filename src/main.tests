@@ -12,8 +12,8 @@ import server/two_worlds
 import ./book_model { Step }
 import ./clients {
   FullEdition, Person, add_account, add_person, add_plate, add_sheet, conflict, consign, damage,
-  destroy, etcher, etcher_token, merge, move_sheet, open_edition, renumber, replace_sheet, rework,
-  sell, set_limit, seven_of_twenty, with_token, withdraw,
+  destroy, etcher, etcher_token, merge, move_sheet, numbers_of, open_edition, renumber,
+  replace_sheet, rework, sell, set_limit, seven_of_twenty, with_token, withdraw,
 }
 import ./served_model
 
@@ -750,6 +750,15 @@ test "the database itself refuses a write that breaks a rule" {
 
     expect send("update sheet set number = 9 where number = 8") succeeds
     expect send("update edition set size_limit = 9") succeeds
+  })
+}
+
+test "the database itself lets two sheets exchange numbers, but not stop halfway" {
+  with_server(() => {
+    FullEdition { a, b, .. } = FullEdition()
+    expect rule_broken_by("update sheet set number = 2 where id = {a}") == "one_live_number"
+    expect send("update sheet set number = 3 - number where id in ({a}, {b})") succeeds
+    expect numbers_of([a, b]) == [2, 1]
   })
 }
 
