@@ -55,6 +55,7 @@ book /accounts/2/token -X POST                    # Ann's token, for GET /prints
 | `POST /sheets/:id/withdraw` | | etcher | Takes an unsold sheet out of its edition |
 | `POST /sheets/:id/replace` | `reworking` | etcher | Returns a new sheet with its number and its buyer |
 | `POST /sheets/:id/renumber` | `number` | etcher | Corrects its number |
+| `POST /sheets/:id/swap` | `sheet_id` | etcher | Exchanges its number with that sheet's. Both have to be live, never sold and of one edition |
 | `POST /sheets/:id/move` | `edition_id`, `number` | etcher | Moves it to another edition of its reworking |
 | `POST /sheets/:id/merge` | `into` | etcher | Merges this double entry into the sheet with that id, and returns that |
 | `GET /prints`, `/prints/:id` | | buyer | Shows their prints, each with counts of its edition's live `others` and `withdrawn` sheets |

@@ -68,6 +68,7 @@ pub type Action =
   | destroy
   | replace(new_id: Int, reworking: Int)
   | renumber(Number)
+  | swap(other_id: Int)
   | move(Place)
   | merge(kept_id: Int)
 
@@ -229,6 +230,7 @@ fn Book.act_on_sheet(edit self, id: Int, action: Action) {
     :destroy => @sheets[id] = sheet.destroyed()
     :replace(new_id, reworking) => @replace_sheet(id, new_id, reworking)
     :renumber(number) => @move_sheet(id, Place { edition_id: sheet.edition_id, number })
+    :swap(other_id) => @swap_numbers(id, other_id)
     :move(place) => @move_sheet(id, place)
     :merge(kept_id) => @merge_entries(id, kept_id)
   }
@@ -309,6 +311,17 @@ fn Book.move_sheet(edit self, id: Int, place: Place) {
   sheet.check_may_give_up_number()
   @check_place(id, sheet.reworking, place)
   @sheets[id] = Sheet { ..sheet, edition_id: place.edition_id, number: place.number }
+}
+
+fn Book.swap_numbers(edit self, id: Int, other_id: Int) {
+  (sheet, other) = (@sheet(id), @sheet(other_id))
+  if id == other_id { fail Refusal.same_sheet }
+  sheet.check_may_give_up_number()
+  other.check_may_give_up_number()
+  if sheet.edition_id != other.edition_id { fail Refusal.editions_differ }
+
+  @sheets[id] = Sheet { ..sheet, number: other.number }
+  @sheets[other_id] = Sheet { ..other, number: sheet.number }
 }
 
 // The entry that's kept takes on the duplicate's damage, and its gallery unless a buyer has the

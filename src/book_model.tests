@@ -20,6 +20,7 @@ pub type Step =
   | destroy(sheet: Pick)
   | replace(sheet: Pick, reworking: Reworking)
   | renumber(sheet: Pick, number: Small)
+  | swap(sheet: Pick, other: Pick)
   | move(sheet: Pick, edition: Small, number: Small)
   | merge(sheet: Pick, into: Pick)
 
@@ -58,6 +59,7 @@ pub fn Model.change_for(self, step: Step) -> Change {
     :destroy(at) => :on_sheet(at % count, :destroy)
     :replace(at, reworking) => :on_sheet(at % count, :replace(count, reworking))
     :renumber(at, number) => :on_sheet(at % count, :renumber(number))
+    :swap(at, other) => :on_sheet(at % count, :swap(other % count))
     :move(at, edition_id, number) => :on_sheet(at % count, :move(Place { edition_id, number }))
     :merge(at, into) => :on_sheet(at % count, :merge(into % count))
   }
@@ -134,6 +136,14 @@ fn Model.act(edit self, id: Int, action: Action) -> Bool {
     :renumber(number) => {
       @sheets[id].number = number
       is_live and not was.was_sold
+    }
+    :swap(other_id) => {
+      other = @sheets[other_id]
+      @sheets[id].number = other.number
+      @sheets[other_id].number = was.number
+      id != other_id
+        and was.edition_id == other.edition_id
+        and [was, other].all(sheet => sheet.status is :live and not sheet.was_sold)
     }
     :move(Place { edition_id, number }) => {
       @sheets[id] = Sheet { ..was, edition_id, number }

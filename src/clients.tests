@@ -105,6 +105,10 @@ pub fn renumber(sheet: Int, number: Int, by: TestClient = etcher()) -> Reply {
   by.post("/sheets/{sheet}/renumber", json.object().put("number", number).finish())
 }
 
+pub fn swap_numbers(sheet: Int, other: Int, by: TestClient = etcher()) -> Reply {
+  by.post("/sheets/{sheet}/swap", json.object().put("sheet_id", other).finish())
+}
+
 pub fn move_sheet(sheet: Int, edition: Int, number: Int, by: TestClient = etcher()) -> Reply {
   body = json.object().put("edition_id", edition).put("number", number).finish()
   by.post("/sheets/{sheet}/move", body)

@@ -89,6 +89,7 @@ fn Served.send(self, actor: Actor, change: Change) -> Reply {
     :destroy => clients.destroy(id, by)
     :replace(_, reworking) => clients.replace_sheet(id, reworking, by)
     :renumber(number) => clients.renumber(id, number, by)
+    :swap(other) => clients.swap_numbers(id, @sheet_ids[other], by)
     :move(place) => clients.move_sheet(id, place.edition_id, place.number, by)
     :merge(kept) => clients.merge(id, @sheet_ids[kept], by)
   }

@@ -26,6 +26,7 @@ pub fn add_routes(edit router: http.Router<Caller>) {
   add_destroy_route(edit router)
   router.change("POST /sheets/:id/replace", replace_sheet)
   router.change("POST /sheets/:id/renumber", renumber)
+  router.change("POST /sheets/:id/swap", swap_numbers)
   router.change("POST /sheets/:id/move", move_sheet)
   router.change("POST /sheets/:id/merge", merge_entries)
 }
@@ -135,6 +136,12 @@ data NewNumber is Json { number: Number }
 
 fn renumber(etcher: Etcher, edit tx: Tx, id: Int, new: NewNumber) -> SheetView {
   act(edit tx, access.as_dealer(etcher), id, :renumber(new.number))
+}
+
+data Swap is Json { sheet_id: Int }
+
+fn swap_numbers(etcher: Etcher, edit tx: Tx, id: Int, other: Swap) -> SheetView {
+  act(edit tx, access.as_dealer(etcher), id, :swap(other.sheet_id))
 }
 
 fn move_sheet(etcher: Etcher, edit tx: Tx, id: Int, place: Place) -> SheetView {
