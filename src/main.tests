@@ -721,6 +721,54 @@ test "whatever fails, a replacement is saved whole or not at all" {
   })
 }
 
+test "whatever fails, a swap is saved whole or not at all" {
+  set_time_limit(120s)
+  with_server(() => {
+    FullEdition { a, b, .. } = FullEdition()
+    reply = simulate(() => swap_numbers(a, b))
+    saved = test_db.rows("select string_agg(number::text, ' ' order by id) from sheet")[0][0]
+    expect saved == "2 1 3" or (saved == "1 2 3" and reply.end is not :status(200))
+  })
+}
+
+test "swaps that share a sheet take turns, and a reader never sees one half done" {
+  with_server(() => {
+    FullEdition { a, b, c, .. } = FullEdition()
+    (with_b, with_c, _) = tasks.all(
+      () => swap_numbers(a, b),
+      () => swap_numbers(a, c),
+      () => {
+        for _ in 0..10 {
+          listed = etcher().get("/sheets")
+          expect [0, 1, 2].map(at => listed.int_at("items.{at}.number")).sorted() == [1, 2, 3]
+        }
+      },
+    )
+
+    expect with_b.int_at("number") == 2 and with_c.int_at("number") == 3
+    expect numbers_of([a, b, c]) is [3, 1, 2] | [2, 3, 1]
+  })
+}
+
+test "when a sheet is sold as it's swapped, its buyer keeps the number that the sale showed" {
+  with_server(() => {
+    ann = add_person("Ann", "buyer")
+    FullEdition { a, b, .. } = FullEdition()
+    is_swap_late = each(false, true)  // A sale looks its buyer up first, so it loses an even race.
+    (sale, swapped) = tasks.all(
+      () => sell(b, ann),
+      () => {
+        if is_swap_late { wait(1ms) }
+        swap_numbers(a, b)
+      },
+    )
+
+    number = sale.int_at("number")
+    expect ann.client.get("/prints/{b}").int_at("number") == number
+    expect (number, swapped.status()) is (1, 200) | (2, 409)
+  })
+}
+
 test "when a gallery sells a sheet as it's sent to another, only one of those happens" {
   with_server(() => {
     (north, south) = (add_person("North", "gallery"), add_person("South", "gallery"))

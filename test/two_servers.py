@@ -9,6 +9,7 @@ import urllib.error
 import urllib.request
 from collections import Counter
 from concurrent.futures import ThreadPoolExecutor
+from itertools import permutations
 
 MAX_EDITIONS = 1000
 MAX_SHEETS = 10_000
@@ -39,6 +40,10 @@ def ok(method, path, body=None, token=TOKEN):
     status, reply = call(method, path, body, token=token)
     assert status in (200, 201), (method, path, status, reply)
     return reply
+
+
+def run_sql(statements):
+    subprocess.run(["psql", "-Xq", os.environ["DATABASE_URL"], "-c", statements], check=True)
 
 
 def wait_until_up(port):
@@ -86,6 +91,34 @@ def race(buyer):
     assert sorted(sheet["number"] for sheet in live) == list(range(1, 21))
 
 
+def race_swaps(buyer):
+    edition = open_edition(ok("POST", "/plates", {"title": "Weir"})["id"], 5)
+    ids = [add_sheet(edition, number)[1]["id"] for number in range(1, 6)]
+    pairs = list(permutations(ids, 2))
+    sold = {}
+
+    def numbers(copy=0):
+        _, listed = call("GET", f"/sheets?edition_id={edition}", copy=copy)
+        return {sheet["id"]: sheet["number"] for sheet in listed["items"]}
+
+    def swap_and_look(i):
+        sheet, other = pairs[i % len(pairs)]
+        reply = call("POST", f"/sheets/{sheet}/swap", {"sheet_id": other}, i)
+        assert reply[0] == 200 or reply[1]["code"] == "number_is_sold", reply
+        assert sorted(numbers(i + 1).values()) == [1, 2, 3, 4, 5]
+        return reply
+
+    def sell_among_swaps(i):
+        if i % 40 == 20:
+            sheet = ids[i // 40]
+            sold[sheet] = ok("POST", f"/sheets/{sheet}/sell", {"buyer_id": buyer})["number"]
+        return swap_and_look(i)
+
+    assert statuses_at_once(200, swap_and_look) == {200: 200}
+    statuses_at_once(200, sell_among_swaps)
+    assert numbers() == sold
+
+
 def fill_a_plate(buyer):
     plate = ok("POST", "/plates", {"title": LONGEST_NAME})["id"]
     ok("POST", f"/plates/{plate}/reworkings", {"note": LONGEST_NAME * 10})
@@ -100,7 +133,7 @@ def fill_a_plate(buyer):
           select {plate}, 0, {edition}, n, 'live', {buyer}, true
           from generate_series(1, {MAX_SHEETS - 3}) n
     """
-    subprocess.run(["psql", "-Xq", os.environ["DATABASE_URL"], "-c", fill], check=True)
+    run_sql(fill)
 
     gallery = ok("POST", "/accounts", {"name": LONGEST_NAME, "role": "gallery"})["id"]
     sheet = add_sheet(edition, MAX_SHEETS - 1)[1]["id"]
@@ -122,6 +155,25 @@ def fill_a_plate(buyer):
     token = ok("POST", f"/accounts/{buyer}/token")["token"]
     assert ok("GET", "/prints", token=token)["items"][-1]["others"] == MAX_SHEETS - 3
     assert len(ok("GET", f"/sheets?edition_id={edition}")["items"]) == 100
+
+
+def swap_and_withdraw_in_a_full_edition():
+    plate = ok("POST", "/plates", {"title": "Mill"})["id"]
+    edition = open_edition(plate, MAX_SHEETS)
+    first, last = (add_sheet(edition, number)[1]["id"] for number in (1, MAX_SHEETS))
+    run_sql(f"""
+        insert into sheet (plate_id, reworking, edition_id, number, status)
+          select {plate}, 0, {edition}, n, 'live' from generate_series(2, {MAX_SHEETS - 1}) n
+    """)
+    assert ok("POST", f"/sheets/{first}/swap", {"sheet_id": last})["number"] == MAX_SHEETS
+    assert ok("GET", f"/sheets/{last}")["number"] == 1
+
+    buyer = ok("POST", "/accounts", {"name": "Bo", "role": "buyer"})["id"]
+    token = ok("POST", f"/accounts/{buyer}/token")["token"]
+    ok("POST", f"/sheets/{first}/sell", {"buyer_id": buyer})
+    run_sql(f"update sheet set status = 'withdrawn' where edition_id = {edition} and not was_sold")
+    shown = ok("GET", f"/prints/{first}", token=token)
+    assert (shown["others"], shown["withdrawn"]) == (0, MAX_SHEETS - 1), shown
 
 
 def flood_with_keys():
@@ -152,7 +204,9 @@ def main():
             wait_until_up(port)
         buyer = ok("POST", "/accounts", {"name": "Ann", "role": "buyer"})["id"]
         race(buyer)
+        race_swaps(buyer)
         fill_a_plate(buyer)
+        swap_and_withdraw_in_a_full_edition()
         flood_with_keys()
     finally:
         for server in servers:
