@@ -82,6 +82,9 @@ it's proved to keep these promises (src/promises.stet, src/privacy.stet):
   limit can't fall below it. The etcher's replacement, from the same reworking, is always accepted,
   as is that of a live, damaged sheet that was never sold.
 - A sheet is replaced at most once, by a new sheet with its edition, its number and its buyer.
+- A swap is accepted just if it's the etcher's, and is of two live sheets of one edition that were
+  never sold. It exchanges their numbers and changes nothing else, and a refused one changes nothing.
+  It never moves a number that a live sold sheet has, or that's kept for a replacement.
 - Sheets from different reworkings never share an edition, and each keeps the reworking that it was
   entered with.
 - A sheet gets a buyer only by its sale, or as a replacement. They keep it unless that's canceled.
@@ -114,4 +117,6 @@ The rest is only tested:
   withdrawn or otherwise left the edition, or the name of another gallery's buyer. Ids do give away
   some counts (NOTES.md).
 - The quotas on a plate and on a gallery.
-- Loading, locking and saving a plate under races, crashes and lost replies.
+- Which reason a refused swap is given.
+- Loading, locking and saving a plate under races, crashes and lost replies, and that nobody sees a
+  swap half done.

@@ -110,8 +110,13 @@ pub fn Book.apply(edit self, actor: Actor, change: Change) {
 
   claim if succeeds { promises.ended_sheets_stay_ended(old self, self) }
   claim if succeeds { promises.destroyed_only_on_request(old self, self, change) }
+  claim if succeeds and promises.statuses_fit(old self) { promises.statuses_fit(self) }
+
+  // A swap passes on numbers that are in use, so it relies on each having had one live sheet.
   claim if succeeds and promises.statuses_fit(old self) {
-    promises.statuses_fit(self) and promises.sold_numbers_wait_for_destruction(old self, self)
+    if change is not :on_sheet(_, :swap(_)) or promises.live_numbers_differ(old self) {
+      promises.sold_numbers_wait_for_destruction(old self, self)
+    }
   }
 
   claim if succeeds and promises.is_sound(old self) { promises.is_sound(self) }
@@ -123,6 +128,22 @@ pub fn Book.apply(edit self, actor: Actor, change: Change) {
   // Nothing that was done in the meantime can stop a replacement.
   claim if promises.is_sound(old self) and promises.asks_for_owed_replacement(old self, change) {
     succeeds == (actor is :etcher)
+  }
+
+  claim if change is :on_sheet(id, :swap(other_id)) {
+    succeeds == (actor is :etcher and promises.may_swap(old self, id, other_id))
+  }
+
+  claim if change is :on_sheet(id, :swap(other_id)) {
+    if succeeds {
+      promises.only_numbers_are_swapped(old self, self, id, other_id)
+    } else {
+      identical(self, old self)
+    }
+  }
+
+  claim if change is :on_sheet(_, :swap(_)) and promises.is_sound(old self) {
+    promises.sold_numbers_stay_put(old self, self)
   }
 
   claim if succeeds { promises.held_only_on_request(old self, self, change) }

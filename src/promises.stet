@@ -232,6 +232,45 @@ pub spec fn asks_for_owed_replacement(pages: Book, change: Change) -> Bool {
     and reworking == lost.reworking
 }
 
+// ## Swaps
+
+pub spec fn may_swap(pages: Book, a_id: Int, b_id: Int) -> Bool {
+  a_id != b_id
+    and pages.sheets.get(a_id) is some(a)
+    and pages.sheets.get(b_id) is some(b)
+    and a.status is :live
+    and b.status is :live
+    and not (a.was_sold or b.was_sold)
+    and a.edition_id == b.edition_id
+}
+
+pub spec fn only_numbers_are_swapped(was: Book, now: Book, a_id: Int, b_id: Int) -> Bool {
+  identical(now.editions, was.editions)
+    and was.sheets.get(a_id) is some(a)
+    and was.sheets.get(b_id) is some(b)
+    and now.sheets.get(a_id) == Sheet { ..a, number: b.number }
+    and now.sheets.get(b_id) == Sheet { ..b, number: a.number }
+    and every id: Int {
+      id == a_id or id == b_id or now.sheets.get(id) == was.sheets.get(id)
+    }
+}
+
+// This is what a buyer cares about: until their sheet is replaced, no sheet gains or loses its
+// number.
+pub spec fn sold_numbers_stay_put(was: Book, now: Book) -> Bool {
+  every _, sold in was.sheets {
+    every id, _ in now.sheets {
+      if sold.was_sold and sold.replaced_by is none {
+        has_number_of(now, id, sold) == has_number_of(was, id, sold)
+      }
+    }
+  }
+}
+
+spec fn has_number_of(pages: Book, id: Int, sold: Sheet) -> Bool {
+  pages.sheets.get(id) is some(sheet) and have_one_number(sheet, sold)
+}
+
 // ## Galleries
 
 // A gallery's rights all rest on holding a sheet. It gets one only by a consignment, or in place of
