@@ -754,11 +754,11 @@ test "when a sheet is sold as it's swapped, its buyer keeps the number that the 
   with_server(() => {
     ann = add_person("Ann", "buyer")
     FullEdition { a, b, .. } = FullEdition()
-    is_swap_late = each(false, true)  // A sale looks its buyer up first, so it loses an even race.
+    delay = each(0ms, 1ms, 2ms)  // A sale looks its buyer up first, so it needs a start to win.
     (sale, swapped) = tasks.all(
       () => sell(b, ann),
       () => {
-        if is_swap_late { wait(1ms) }
+        wait(delay)
         swap_numbers(a, b)
       },
     )
