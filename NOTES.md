@@ -2,13 +2,7 @@
 
 ## Open questions
 
-- **May an unsold replacement swap a number that was once sold?** If a sale is canceled, and the sheet
-  is destroyed and replaced, the replacement has never been sold, though its number has. The ticket
-  says that no swap moves a sold number, but its refusals go by whether the sheet was sold. They're
-  followed, so this one can swap, just as it can be renumbered. No buyer has paper with that number.
-- **Should an entry that was withdrawn as a mistake count in `withdrawn`?** A sheet that was withdrawn
-  and entered again, to correct its plate, reworking or number, leaves an entry with no paper of its
-  own. The book can't tell that from any other, so buyers count it until it's recorded as destroyed.
+None.
 
 ## Rules that must always hold
 
@@ -18,8 +12,8 @@
 4. My sold number goes to another sheet only after mine is recorded as destroyed, by a request to
    destroy it. It then goes only to its one replacement, which is mine unless my sale was canceled.
 5. Sheets from different reworkings of a plate never share an edition.
-6. A gallery sees and updates only the sheets that it holds. It can return, sell or destroy one, or
-   record its condition, and nothing else.
+6. A gallery sees and updates only the sheets that it holds, apart from the lines of its statement.
+   It can return, sell or destroy one, or record its condition, and nothing else.
 7. A buyer sees only their own prints, and counts of the other live and withdrawn sheets, and changes
    nothing.
 8. Once the etcher has been told that a token is revoked or replaced, nothing more is saved by it.
@@ -28,12 +22,19 @@
 10. A swap changes the two sheets' numbers and nothing else. A refused swap changes nothing, and
     nobody ever sees one half done.
 11. No swap moves the number of a sheet that has been sold, even by a sale that was canceled.
+12. History is never rewritten, and misses nothing: each entry starts where the last ended, and the
+    latest matches the sheet. A change is saved with its entries and lines, or not at all.
+13. A gallery's balance is the etcher's share of its uncanceled sales, less its payments. No sale is
+    charged or reversed twice.
+14. No gallery learns another's prices, commission, payments or buyers.
 
 ## Other rules
 
 - A database holds one etcher's book.
 - Ids count up. The counts that they give away, of accounts and of sheets, aren't private.
-- The book keeps each sheet's present state, and not who sold or destroyed it, or when.
+- A change adds an entry only to a sheet that it creates or alters. So there's none for renumbering a
+  sheet to its own number, for a merge's kept sheet if that gains nothing, or for amending an edition.
+- A sheet from before history was kept has none until its next change, and a sale from then has no line.
 - Every sheet has a number and an edition. Artist's proofs go in an edition of their own.
 - A reworking may have several editions, each with its own limit.
 - Editions and sheets of an earlier reworking can still be entered after the plate is reworked, since
@@ -56,14 +57,28 @@
 - Two entries merge only if both are live, they're of one plate and reworking, and different
   galleries don't hold them. The kept one takes the other's damage, and its gallery unless a buyer
   has the sheet.
+- An unsold replacement may swap its number, even one that a canceled sale once had (settled).
 - Only the etcher swaps numbers, and she can in an edition that has had sales. An unknown sheet, or a
   second one of another plate, gets 404. Then the first of these gets 409: `same_sheet`; `not_live`
   or else `number_is_sold`, for the path's sheet and then for the other; `editions_differ`.
 - A buyer's `others` counts the edition's other live sheets, sold or not. `withdrawn` counts those that
   are withdrawn now, whatever their numbers and wherever they are, so no destroyed or merged ones.
+- An entry that was withdrawn as a mistake counts in `withdrawn` until it's recorded as destroyed
+  (settled).
 - A buyer goes on seeing a print of theirs that was destroyed.
+- A sheet that's sold while a gallery holds it adds a `sale` to that gallery's statement, whoever
+  records it. The gallery's cut is rounded down, and the rest is due. A null price is no price.
+- Canceling a sale reverses its line, if it has one, at the commission that it was sold at. Canceling
+  a replacement's reverses the sale that its buyer's print came from, and names that first sheet.
+- A canceled sale's sheet is in the studio. So to correct a gallery's price, the etcher cancels the
+  sale, consigns the sheet again, and sells it again, at the commission that the gallery has by then.
+- A commission starts at 0. Setting it waits for any sale that's being charged at the old one.
+- A price is 0 to 100,000,000 cents. A payment isn't 0, and is at most that much either way.
+- A gallery gets 404 for any statement but its own. An account that isn't a gallery has no statement,
+  commission or payments, so those get 404 too.
 - A plate has at most 1,000 editions. Once it has 10,000 sheets, live or not, it takes only
   replacements. A limit is 1 to 10,000.
-- A gallery can send 10,000 changes with an `Idempotency-Key` at once, and regains that many in a day.
-  Past that they get 429. Each copy of the server counts for itself, from when it started.
+- A gallery can send 10,000 changes at once, and regains that many in a day. Past that they get 429.
+  Each that's to a sheet or has an `Idempotency-Key` counts once, even if it's refused, is a repeat or
+  alters nothing. Each copy of the server counts for itself, from when it started.
 - A gallery adds up to 100,000 buyers. A name has at most 200 characters, and a note 2,000.
