@@ -58,6 +58,7 @@ book /accounts/2/token -X POST                    # Ann's token, for GET /prints
 | `POST /sheets/:id/swap` | `sheet_id` | etcher | Exchanges its number with that sheet's. Both have to be live, never sold and of one edition |
 | `POST /sheets/:id/move` | `edition_id`, `number` | etcher | Moves it to another edition of its reworking |
 | `POST /sheets/:id/merge` | `into` | etcher | Merges this double entry into the sheet with that id, and returns that |
+| `GET /sheets/:id/history` | | etcher | Lists its changes, each with `at`, `by`, `action`, and the sheet `before` and `after` |
 | `GET /prints`, `/prints/:id` | | buyer | Shows their prints, each with counts of its edition's live `others` and `withdrawn` sheets |
 | `GET /healthz` | | anyone | Says whether the server is ready. It doesn't ask the database |
 

@@ -33,6 +33,8 @@ pub check Dealer { pub readonly actor: Actor }
 
 pub fn as_dealer(_: Etcher) -> Dealer { Dealer { actor: :etcher } }
 
+pub fn Dealer.account_id(self) -> Int { @actor.gallery_id() else etcher_id }
+
 // The reply to a change with an Idempotency-Key is kept for a day, and takes about 1 KB. This stops
 // one gallery from filling the database with those.
 pub const keys_per_gallery = rate.Rate { name: "keys", n: 10_000, per: 24h, burst: 10_000 }
@@ -217,4 +219,15 @@ pub fn own_prints(buyer: http.SignedIn<Caller>) -> sql.Rows<PrintView> {
     from {all_sheets()} own
     where own.buyer_id = {buyer.id.account_id}
     """
+}
+
+// ## History
+
+pub type Entries {}
+Entries is tables.Shared { name = "history" }
+
+pub fn entries(_: Etcher) -> sql.Rows<Entries> { Entries.rows().read_only() }
+
+pub fn entries_by(dealer: Dealer) -> sql.Writable<Entries, sql.Everyone> {
+  Entries.rows().restrict_to("made_by = {dealer.account_id()}")
 }

@@ -118,6 +118,29 @@ pub fn merge(duplicate: Int, into: Int, by: TestClient = etcher()) -> Reply {
   by.post("/sheets/{duplicate}/merge", json.object().put("into", into).finish())
 }
 
+pub fn return_to_studio(sheet: Int, by: TestClient = etcher()) -> Reply {
+  by.post("/sheets/{sheet}/return", "")
+}
+
+pub fn cancel_sale(sheet: Int, by: TestClient = etcher()) -> Reply {
+  by.post("/sheets/{sheet}/cancel-sale", "")
+}
+
+pub fn repair(sheet: Int, by: TestClient = etcher()) -> Reply {
+  by.post("/sheets/{sheet}/condition", `{"is_damaged":false}`)
+}
+
+pub fn history_of(sheet: Int, by: TestClient = etcher()) -> Reply {
+  by.get("/sheets/{sheet}/history")
+}
+
+// Returns one field of each item of a page, with spaces between them.
+pub fn column(page: Reply, field: Str) -> Text {
+  List.filled_by(page.int_at("items.size"), at => page.text_at("items.{at}.{field}")).join(" ")
+}
+
+pub fn actions_of(sheet: Int) -> Text { column(history_of(sheet), "action") }
+
 pub data GalleryChange { gallery: Person, method: Text, path: Text, body: Text }
 
 pub fn GalleryChange.send(self, by: TestClient) -> Reply { by.call(@method, @path, @body) }

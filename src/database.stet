@@ -244,5 +244,24 @@ pub Migrations is db.Schema {
             deferrable initially deferred
         """,
     ).ignorable(),
+
+    // An older build would change sheets and leave no entry, so it mustn't start again. An entry is
+    // timed by its statement, since its transaction may have begun long before it had the lock.
+    db.step(
+      "create_history",
+      """
+        create table history (
+          id bigserial primary key,
+          sheet_id bigint not null references sheet,
+          at timestamptz not null default statement_timestamp(),
+          made_by bigint not null references account,
+          action text not null,
+          before jsonb,
+          after jsonb not null);
+        create index history_by_sheet on history (sheet_id, id)
+        """,
+    ).block_rollback(),
+    db_rules.on_update("history_is_final", "history", "false"),
+    db_rules.on_delete("history_is_kept", "history", "false"),
   ]
 }

@@ -13,6 +13,7 @@ import ./database
 import ./prints
 import ./sheets
 import ./editions
+import ./history
 import ./plates
 import ./privacy
 import ./register
@@ -47,6 +48,7 @@ fn add_routes(edit router: http.Router<Caller>) {
   plates.add_routes(edit router)
   editions.add_routes(edit router)
   sheets.add_routes(edit router)
+  history.add_routes(edit router)
   prints.add_routes(edit router)
   router.health("/healthz", () => true)
 }

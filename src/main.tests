@@ -1,4 +1,5 @@
 // These tests run the real server beside an empty database, on a simulated network and clock.
+import json
 import keys { FakeKeys }
 import sql
 import tasks
@@ -11,9 +12,10 @@ import server/test_db
 import server/two_worlds
 import ./book_model { Step }
 import ./clients {
-  FullEdition, Person, add_account, add_person, add_plate, add_sheet, conflict, consign, damage,
-  destroy, etcher, etcher_token, merge, move_sheet, numbers_of, open_edition, renumber,
-  replace_sheet, rework, sell, set_limit, seven_of_twenty, swap_numbers, with_token, withdraw,
+  FullEdition, Person, actions_of, cancel_sale, column, history_of, repair, return_to_studio,
+  add_account, add_person, add_plate, add_sheet, conflict, consign, damage, destroy, etcher,
+  etcher_token, merge, move_sheet, numbers_of, open_edition, renumber, replace_sheet, rework, sell,
+  set_limit, seven_of_twenty, swap_numbers, with_token, withdraw,
 }
 import ./served_model
 
@@ -641,6 +643,80 @@ test "a buyer is told of each withdrawn sheet of their edition, and of no merged
   })
 }
 
+// ## History
+
+test "a sheet's history says who did what to it, and when" {
+  with_server(() => {
+    north = add_person("North", "gallery")
+    ann = add_person("Ann", "buyer", north.client)
+    FullEdition { edition, a, .. } = FullEdition()
+    _ = consign(a, north)
+    _ = damage(a, north.client)
+    _ = repair(a, north.client)
+    wait(1h)
+    _ = sell(a, ann, north.client)
+
+    listed = history_of(a)
+    expect column(listed, "action") == "enter consign condition condition sell"
+    expect column(listed, "by") == "1 1 {north.id} {north.id} {north.id}"
+    expect listed.is_time_near("items.0.at", -1h) and listed.is_time_near("items.4.at", 0s)
+    expect listed.json_at("items.0.before") == "null"
+    expect listed.json_at("items.0.after")
+      == json.object()
+        .put("edition_id", edition)
+        .put("number", 1)
+        .put("status", "live")
+        .put("is_damaged", false)
+        .raw("gallery_id", "null")
+        .raw("buyer_id", "null")
+        .raw("replaced_by", "null")
+        .raw("merged_into", "null")
+        .finish()
+
+    expect listed.int_at("items.4.before.gallery_id") == north.id
+    expect listed.json_at("items.4.after.gallery_id") == "null"
+    expect listed.int_at("items.4.after.buyer_id") == ann.id
+  })
+}
+
+test "a change adds an entry to each sheet that it creates or alters, and to no other" {
+  with_server(() => {
+    FullEdition { edition, a, b, c, .. } = FullEdition()
+    _ = swap_numbers(a, b)
+    expect renumber(a, 2).status() == 200 and renumber(a, 3).status() == 409
+    _ = damage(c)
+    _ = merge(c, into: b)
+    d = replace_sheet(b).int_at("id")
+    expect set_limit(edition, 4).status() == 200
+
+    expect actions_of(a) == "enter swap" and actions_of(b) == "enter swap merge replace"
+    expect actions_of(c) == "enter condition merge" and actions_of(d) == "replace"
+    expect history_of(b).text_at("items.3.after.status") == "withdrawn"
+    expect history_of(b).int_at("items.3.after.replaced_by") == d
+    expect history_of(d).json_at("items.0.before") == "null"
+    expect history_of(d).int_at("items.0.after.number") == 1
+
+    expect merge(d, into: a).status() == 200 and actions_of(a) == "enter swap"
+  })
+}
+
+test "only the etcher reads a sheet's history, a page at a time" {
+  with_server(() => {
+    (north, ann) = (add_person("North", "gallery"), add_person("Ann", "buyer"))
+    FullEdition { a, b, .. } = FullEdition()
+    _ = consign(a, north)
+    _ = return_to_studio(a)
+    _ = consign(a, north)
+    _ = sell(b, ann)
+    expect history_of(a, north.client).status() == 403 and history_of(b, ann.client).status() == 403
+    expect history_of(99).status() == 404
+
+    first = etcher().get("/sheets/{a}/history?limit=3")
+    rest = etcher().get("/sheets/{a}/history?after={first.text_at("next")}")
+    expect column(first, "action") == "enter consign return" and column(rest, "action") == "consign"
+  })
+}
+
 // ## Privacy
 
 type Secret = consignment | sale | buyer_name | which_sheet_left | which_was_withdrawn
@@ -888,7 +964,7 @@ test "the database itself refuses a write that breaks a rule" {
       == "sold_ends_by_destruction"
     expect rule_broken_by("update sheet set was_sold = false, buyer_id = null where number = 7")
       == "sales_are_remembered"
-    expect rule_broken_by("delete from sheet where number = 7") == "sheets_are_kept"
+    expect rule_broken_by("delete from sheet where number = 7") == "history_sheet_id_fkey"
     expect rule_broken_by("update sheet set number = 0 where number = 8") == "sheet_number_check"
     expect rule_broken_by("update sheet set buyer_id = 2 where number = 8") == "owned_is_sold"
     expect rule_broken_by("update sheet set gallery_id = 2 where number = 7") == "owned_is_sold"
@@ -896,6 +972,13 @@ test "the database itself refuses a write that breaks a rule" {
       == "replaced_is_not_live"
     expect rule_broken_by("update sheet set status = 'merged' where number = 8")
       == "merged_names_kept"
+
+    // Like a sheet from before history was kept, this one has no entry to stop its deletion.
+    send("""
+      insert into sheet (plate_id, reworking, edition_id, number, status)
+      values (1, 0, {edition}, 1, 'live')
+      """)
+    expect rule_broken_by("delete from sheet where number = 1") == "sheets_are_kept"
 
     expect send("update sheet set number = 9 where number = 8") succeeds
     expect send("update edition set size_limit = 9") succeeds
@@ -1026,6 +1109,14 @@ fn rule_against_replacing(sheet: Int, edition: Int, number: Int, buyer: Int?) ->
     """)
 }
 
+test "the database itself lets no history be rewritten" {
+  with_server(() => {
+    _ = seven_of_twenty()
+    expect rule_broken_by("update history set action = 'move'") == "history_is_final"
+    expect rule_broken_by("delete from history") == "history_is_kept"
+  })
+}
+
 // ## Every route at once
 
 test "the server agrees with the model, in what it accepts and what it shows" (steps: [Step; 120]) {
@@ -1057,6 +1148,7 @@ fn set_up_gallery(name: Str) -> Customer {
       "/accounts/:id/token", "/plates/*", "/editions/*", "/sheets/:id/consign",
       "/sheets/:id/cancel-sale", "/sheets/:id/withdraw", "/sheets/:id/replace",
       "/sheets/:id/renumber", "/sheets/:id/swap", "/sheets/:id/move", "/sheets/:id/merge",
+      "/sheets/:id/history",
     ],
     refused: [(buyer.client, "/* except /prints/*")],
   }

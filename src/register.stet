@@ -1,9 +1,10 @@
-// Saves changes to the book. Each one locks its plate, so it's checked against all that came
-// before.
+// Saves changes to the book, along with their history. Each one locks its plate, so it's checked
+// against all that came before.
 import server/db { Tx }
 import server/db_group
 import ./access { Dealer }
 import ./book { Book, Change }
+import ./history
 
 fn book_tables(edit pages: Book, edit tables: db_group.Tables) {
   tables.rows("edition (plate_id, id)", edit pages.editions)
@@ -11,7 +12,7 @@ fn book_tables(edit pages: Book, edit tables: db_group.Tables) {
 }
 
 pub fn record(edit tx: Tx, dealer: Dealer, plate_id: Int, change: Change) {
-  _ = db_group.update(
+  (altered, _) = db_group.update(
     edit tx,
     db_group.key(["{plate_id}"]),
     Book {},
@@ -27,7 +28,11 @@ pub fn record(edit tx: Tx, dealer: Dealer, plate_id: Int, change: Change) {
         any Book.apply(changed, _, _) returned _ { identical(changed, pages) }
       }
 
+      was = copy pages
       pages.apply(dealer.actor, change) catch refusal { fail refusal.error() }
+      history.alterations(was, pages)
     },
   )
+
+  history.add_entries(edit tx, dealer, change, altered)
 }
