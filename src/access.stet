@@ -35,9 +35,9 @@ pub fn as_dealer(_: Etcher) -> Dealer { Dealer { actor: :etcher } }
 
 pub fn Dealer.account_id(self) -> Int { @actor.gallery_id() else etcher_id }
 
-// The reply to a change with an Idempotency-Key is kept for a day, and takes about 1 KB. This stops
-// one gallery from filling the database with those.
-pub const keys_per_gallery = rate.Rate { name: "keys", n: 10_000, per: 24h, burst: 10_000 }
+// A change to a sheet stays in its history, and the reply to one with an Idempotency-Key is kept
+// for a day. This stops one gallery from filling the database with those.
+pub const changes_per_gallery = rate.Rate { name: "changes", n: 10_000, per: 24h, burst: 10_000 }
 
 data Sent { request: http.Request }
 
@@ -47,8 +47,8 @@ pub Dealer is verbs.Caller<Caller> {
 
   fn enter(by: http.SignedIn<Caller>, request: http.Request) {
     if by.role == Int(Role.etcher) or not request.may_write() { return }
-    if request.header("idempotency-key") is not none {
-      rate.enforce(keys_per_gallery, "{by.id.account_id}")
+    if request.route().starts_with("/sheets/") or request.header("idempotency-key") is not none {
+      rate.enforce(changes_per_gallery, "{by.id.account_id}")
     }
   }
 

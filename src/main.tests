@@ -83,14 +83,17 @@ test "a gallery can't add buyers without end" {
   })
 }
 
-test "a gallery can't have replies kept without end, by any route"
+test "a gallery can't have replies or history kept without end, by any route"
     with rate.Rates = rate.Meter.new() {
   with_server(() => {
     changes = clients.gallery_changes()
     for change in changes {
-      rate.enforce(access.keys_per_gallery, "{change.gallery.id}", 10_000)
+      rate.enforce(access.changes_per_gallery, "{change.gallery.id}", 10_000)
+      entries = test_db.rows("select count(*) from history")
       expect change.send(change.gallery.client.with_header("idempotency-key", "k")).status() == 429
-      expect change.send(change.gallery.client).status() is 200 | 201
+      expect change.send(change.gallery.client).status()
+        == if change.path == "/accounts" { 201 } else { 429 }
+      expect test_db.rows("select count(*) from history") == entries
     }
 
     expect test_db.rows("select count(*) from acted_once")[0][0] == "0"
@@ -100,6 +103,23 @@ test "a gallery can't have replies kept without end, by any route"
     wait(10s)
     expect add_account(with_key, "Cy", "buyer").status() == 201
     expect test_db.rows("select count(*) from acted_once")[0][0] == "1"
+  })
+}
+
+test "a gallery's change counts once toward its quota, and nobody else has one"
+    with rate.Rates = rate.Meter.new() {
+  with_server(() => {
+    (north, ann) = (add_person("North", "gallery"), add_person("Ann", "buyer"))
+    (_, seven) = seven_of_twenty()
+    _ = consign(seven, north)
+    rate.enforce(access.changes_per_gallery, "{north.id}", 9998)
+    for id in [1, ann.id] { rate.enforce(access.changes_per_gallery, "{id}", 10_000) }
+
+    expect add_account(north.client, "Bo", "buyer").status() == 201
+    expect damage(seven, north.client.with_header("idempotency-key", "k")).status() == 200
+    expect repair(seven, north.client).status() == 200
+    expect damage(seven, north.client).status() == 429
+    expect damage(seven, ann.client).status() == 403 and damage(seven).status() == 200
   })
 }
 

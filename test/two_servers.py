@@ -13,7 +13,7 @@ from itertools import permutations
 
 MAX_EDITIONS = 1000
 MAX_SHEETS = 10_000
-KEYS_A_DAY = 10_000
+CHANGES_A_DAY = 10_000
 LONGEST_NAME = "\N{BIRD}" * 200
 TOKEN = secrets.token_hex(16)
 PORTS = [int(os.environ["PORT"]) + copy for copy in range(2)]
@@ -70,6 +70,26 @@ def add_sheet(edition, number, copy=0):
     return call("POST", f"/editions/{edition}/sheets", {"number": number, "reworking": 0}, copy)
 
 
+def all_items(path):
+    page = ok("GET", path)
+    items = page["items"]
+    while page.get("next"):
+        page = ok("GET", f"{path}?after={page['next']}")
+        items += page["items"]
+    return items
+
+
+def check_history(sheet):
+    entries = all_items(f"/sheets/{sheet}/history")
+    assert entries[0]["before"] is None, entries[0]
+    for earlier, later in zip(entries, entries[1:]):
+        assert earlier["after"] == later["before"] != later["after"], (earlier, later)
+
+    shown = ok("GET", f"/sheets/{sheet}")
+    shown["edition_id"] = shown["edition"]["id"]
+    assert entries[-1]["after"].items() <= shown.items(), (entries[-1], shown)
+
+
 def race(buyer):
     edition = open_edition(ok("POST", "/plates", {"title": "Heron"})["id"], 20)
 
@@ -117,6 +137,8 @@ def race_swaps(buyer):
     assert statuses_at_once(200, swap_and_look) == {200: 200}
     statuses_at_once(200, sell_among_swaps)
     assert numbers() == sold
+    for sheet in ids:
+        check_history(sheet)
 
 
 def fill_a_plate(buyer):
@@ -176,21 +198,23 @@ def swap_and_withdraw_in_a_full_edition():
     assert (shown["others"], shown["withdrawn"]) == (0, MAX_SHEETS - 1), shown
 
 
-def flood_with_keys():
+def flood(has_keys):
     gallery = ok("POST", "/accounts", {"name": "North", "role": "gallery"})["id"]
     token = ok("POST", f"/accounts/{gallery}/token")["token"]
     sheet = add_sheet(open_edition(ok("POST", "/plates", {"title": "Quay"})["id"], 20), 7)[1]["id"]
     ok("POST", f"/sheets/{sheet}/consign", {"gallery_id": gallery})
 
     def damage(i):
-        body = {"is_damaged": True}
-        return call("POST", f"/sheets/{sheet}/condition", body, token=token, key=f"key-{i}")
+        body = {"is_damaged": i % 2 == 0}
+        key = f"key-{i}" if has_keys else None
+        return call("POST", f"/sheets/{sheet}/condition", body, token=token, key=key)
 
     began = time.monotonic()
-    statuses = statuses_at_once(KEYS_A_DAY + 200, damage)
-    regained = (time.monotonic() - began) * KEYS_A_DAY / 86_400
+    statuses = statuses_at_once(CHANGES_A_DAY + 200, damage)
+    regained = (time.monotonic() - began) * CHANGES_A_DAY / 86_400
     assert set(statuses) == {200, 429}, statuses
-    assert KEYS_A_DAY <= statuses[200] <= KEYS_A_DAY + regained, statuses
+    assert CHANGES_A_DAY <= statuses[200] <= CHANGES_A_DAY + regained, statuses
+    check_history(sheet)
 
 
 def main():
@@ -207,7 +231,8 @@ def main():
         race_swaps(buyer)
         fill_a_plate(buyer)
         swap_and_withdraw_in_a_full_edition()
-        flood_with_keys()
+        flood(has_keys=True)
+        flood(has_keys=False)
     finally:
         for server in servers:
             server.terminate()
