@@ -37,6 +37,7 @@ book /accounts/2/token -X POST                    # Ann's token, for GET /prints
 | Route | Body | Who | What it does |
 |-|-|-|-|
 | `GET`, `POST /accounts` | `name`, `role` | etcher, gallery | Lists or adds a `gallery` or a `buyer`. A gallery has only its own buyers |
+| `PATCH /accounts/:id` | `commission` | etcher | Sets the percentage that a gallery keeps of later sales |
 | `POST`, `DELETE /accounts/:id/token` | | etcher | Replaces or revokes a token, which is shown once |
 | `GET`, `POST /plates` | `title` | etcher | Lists or adds plates |
 | `PATCH /plates/:id` | `title` | etcher | Corrects a title |

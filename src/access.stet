@@ -14,7 +14,7 @@ import server/row_ids
 import server/tables
 import server/verbs
 import ./book { Actor }
-import ./views { EditionView, PrintView, SheetView }
+import ./views { AccountView, EditionView, PrintView, SheetView }
 
 // ## Callers
 
@@ -130,6 +130,16 @@ pub fn accounts_known_to(dealer: Dealer) -> sql.Writable<Accounts, sql.Everyone>
   }
 }
 
+// A gallery knows no gallery's account, so only the etcher is shown a commission.
+pub fn accounts_shown_to(dealer: Dealer) -> sql.Rows<AccountView> {
+  """
+    select account.id, account.name, account.role,
+      case when account.role = 'gallery' then coalesce(ledger.commission, 0) end as commission
+    from {accounts_known_to(dealer)}
+      left join {Ledgers.rows()} on ledger.gallery_id = account.id
+    """
+}
+
 // ## Plates
 
 pub type Plates {}
@@ -231,3 +241,15 @@ pub fn entries(_: Etcher) -> sql.Rows<Entries> { Entries.rows().read_only() }
 pub fn entries_by(dealer: Dealer) -> sql.Writable<Entries, sql.Everyone> {
   Entries.rows().restrict_to("made_by = {dealer.account_id()}")
 }
+
+// ## Statements
+
+// A gallery's commission. Its row is added when it's first needed.
+pub type Ledgers {}
+
+Ledgers is tables.Shared {
+  name = "ledger"
+  fixed = ["gallery_id"]
+}
+
+pub fn ledgers(_: Etcher) -> sql.Writable<Ledgers, sql.Everyone> { Ledgers.rows() }

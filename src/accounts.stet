@@ -1,15 +1,15 @@
 // The accounts of galleries and buyers.
 import error
 import json { Json }
-import sql { Row }
 import server/auth
 import server/db { Page, Tx }
 import server/http { Created }
 import server/row
-import server/row_ids { Id }
 import server/verbs { Verbs }
-import ./access { Accounts, Caller, Dealer, Etcher, Role }
+import ./access { Caller, Dealer, Etcher, Role }
 import ./fields { Name, Paging }
+import ./money { Commission }
+import ./views { AccountView }
 
 // This stops one gallery from filling the database. Its changes take turns (`access.hold_token`).
 pub const max_buyers_per_gallery = 100_000
@@ -17,6 +17,7 @@ pub const max_buyers_per_gallery = 100_000
 pub fn add_routes(edit router: http.Router<Caller>) {
   router.read("GET /accounts", list_accounts)
   router.change("POST /accounts", add_account)
+  router.change("PATCH /accounts/:id", set_commission)
 
   // A token is never stored, so a retry can't be sent the same one. It gets a new one.
   router.change("POST /accounts/:id/token", replace_token, key: :ignored)
@@ -24,20 +25,19 @@ pub fn add_routes(edit router: http.Router<Caller>) {
 }
 
 data NewAccount is Json { name: Name, role: Role }
-data Account is Json, Row { id: Id<Accounts>, name: Text, role: Role }
 
-fn list_accounts(dealer: Dealer, paging: Paging) -> Page<Account> {
-  db.page<Account>(access.accounts_known_to(dealer), "id", paging.page())
+fn list_accounts(dealer: Dealer, paging: Paging) -> Page<AccountView> {
+  db.page<AccountView>(access.accounts_shown_to(dealer), "id", paging.page())
 }
 
 // Fails with 404 unless the dealer knows an account with this id and role.
 pub fn check_known(edit tx: Tx, dealer: Dealer, id: Int, role: Role) {
-  if tx.find<Account>(access.accounts_known_to(dealer), id)?.role != role {
+  if tx.find<AccountView>(access.accounts_shown_to(dealer), id)?.role != role {
     fail error.not_found("there's no such {role}")
   }
 }
 
-fn add_account(dealer: Dealer, edit tx: Tx, new: NewAccount) -> Created<Account> {
+fn add_account(dealer: Dealer, edit tx: Tx, new: NewAccount) -> Created<AccountView> {
   if new.role is :etcher { fail error.forbidden("the book has only one etcher") }
 
   known = access.accounts_known_to(dealer)
@@ -48,11 +48,24 @@ fn add_account(dealer: Dealer, edit tx: Tx, new: NewAccount) -> Created<Account>
     }
   }
 
-  Created(row.required(tx.execute_one<Account>("""
+  id = row.required(tx.execute_one<Int>("""
     insert into {known} (name, role, added_by)
     values ({new.name}, {new.role}, {dealer.actor.gallery_id()})
-    returning *
-    """)))
+    returning id
+    """))
+  Created(row.required(tx.find<AccountView>(access.accounts_shown_to(dealer), id)))
+}
+
+data Terms is Json { commission: Commission }
+
+fn set_commission(etcher: Etcher, edit tx: Tx, id: Int, terms: Terms) -> AccountView {
+  dealer = access.as_dealer(etcher)
+  check_known(edit tx, dealer, id, :gallery)
+  tx.execute("""
+    insert into {access.ledgers(etcher)} (gallery_id, commission) values ({id}, {terms.commission})
+    on conflict (gallery_id) do update set commission = excluded.commission
+    """)
+  row.required(tx.find<AccountView>(access.accounts_shown_to(dealer), id))
 }
 
 // Only the etcher hands out tokens, or a gallery could sign in as one of its buyers. Her own is a

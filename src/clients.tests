@@ -24,6 +24,10 @@ pub fn add_person(name: Str, role: Str, by: TestClient = etcher()) -> Person {
   }
 }
 
+pub fn set_commission(account: Person, commission: Int, by: TestClient = etcher()) -> Reply {
+  by.patch("/accounts/{account.id}", json.object().put("commission", commission).finish())
+}
+
 pub fn add_plate(title: Str = "Heron") -> Int {
   etcher().post("/plates", json.object().put("title", title).finish()).int_at("id")
 }

@@ -263,5 +263,13 @@ pub Migrations is db.Schema {
     ).block_rollback(),
     db_rules.on_update("history_is_final", "history", "false"),
     db_rules.on_delete("history_is_kept", "history", "false"),
+    db.step(
+      "create_ledger",
+      """
+        create table ledger (
+          gallery_id bigint primary key references account,
+          commission bigint not null default 0 check (commission between 0 and 100))
+        """,
+    ),
   ]
 }

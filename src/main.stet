@@ -23,6 +23,7 @@ import ./register
 claim never uses Db.write except [
   register.record,
   accounts.add_account,
+  accounts.set_commission,
   accounts.replace_token,
   accounts.revoke_token,
   plates.add_plate,

@@ -12,10 +12,10 @@ import server/test_db
 import server/two_worlds
 import ./book_model { Step }
 import ./clients {
-  FullEdition, Person, actions_of, cancel_sale, column, history_of, repair, return_to_studio,
-  add_account, add_person, add_plate, add_sheet, conflict, consign, damage, destroy, etcher,
-  etcher_token, merge, move_sheet, numbers_of, open_edition, renumber, replace_sheet, rework, sell,
-  set_limit, seven_of_twenty, swap_numbers, with_token, withdraw,
+  FullEdition, Person, set_commission, actions_of, cancel_sale, column, history_of, repair,
+  return_to_studio, add_account, add_person, add_plate, add_sheet, conflict, consign, damage,
+  destroy, etcher, etcher_token, merge, move_sheet, numbers_of, open_edition, renumber,
+  replace_sheet, rework, sell, set_limit, seven_of_twenty, swap_numbers, with_token, withdraw,
 }
 import ./served_model
 
@@ -65,6 +65,28 @@ test "a gallery adds and sees only its own buyers" {
     expect etcher().get("/accounts").int_at("items.size") == 4
     expect ann.client.get("/accounts").status() == 403
     expect add_account(ann.client, "Bo", "buyer").status() == 403
+  })
+}
+
+test "only the etcher sets a commission, and only a gallery has one" {
+  with_server(() => {
+    (north, south) = (add_person("North", "gallery"), add_person("South", "gallery"))
+    ann = add_person("Ann", "buyer", north.client)
+    for commission in [100, 0, 40] {
+      expect set_commission(north, commission).int_at("commission") == commission
+    }
+
+    expect [north, ann].all(by => set_commission(north, 50, by.client).status() == 403)
+    expect [1, ann.id, 99].all(id => set_commission(Person { ..copy ann, id }, 50).status() == 404)
+    expect [-1, 101].all(commission => set_commission(south, commission).status() == 400)
+    for body in [`{}`, `{"commission":null}`, `{"commission":1.5}`, `{"commission":5,"name":"N"}`] {
+      expect etcher().patch("/accounts/{south.id}", body).status() == 400
+    }
+
+    expect column(etcher().get("/accounts"), "commission") == "null 40 0 null"
+    expect column(north.client.get("/accounts"), "commission") == "null"
+    expect add_account(etcher(), "East", "gallery").int_at("commission") == 0
+    expect add_account(north.client, "Bo", "buyer").json_at("commission") == "null"
   })
 }
 
@@ -1168,7 +1190,7 @@ fn set_up_gallery(name: Str) -> Customer {
       "/accounts/:id/token", "/plates/*", "/editions/*", "/sheets/:id/consign",
       "/sheets/:id/cancel-sale", "/sheets/:id/withdraw", "/sheets/:id/replace",
       "/sheets/:id/renumber", "/sheets/:id/swap", "/sheets/:id/move", "/sheets/:id/merge",
-      "/sheets/:id/history",
+      "/sheets/:id/history", "/accounts/:id",
     ],
     refused: [(buyer.client, "/* except /prints/*")],
   }

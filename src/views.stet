@@ -2,8 +2,12 @@
 import json { Json }
 import sql { Row }
 import server/row_ids { Id }
-import ./access { Editions, Plates, Sheets }
+import ./access { Accounts, Editions, Plates, Role, Sheets }
 import ./book { Status }
+
+pub data AccountView { id: Id<Accounts>, name: Text, role: Role, commission: Int? }
+pub AccountView is Json { writes_null = true }
+pub AccountView is Row
 
 pub data EditionView { id: Id<Editions>, plate_id: Int, name: Text, reworking: Int, limit: Int }
 pub EditionView is Json
