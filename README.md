@@ -38,6 +38,8 @@ book /accounts/2/token -X POST                    # Ann's token, for GET /prints
 |-|-|-|-|
 | `GET`, `POST /accounts` | `name`, `role` | etcher, gallery | Lists or adds a `gallery` or a `buyer`. A gallery has only its own buyers |
 | `PATCH /accounts/:id` | `commission` | etcher | Sets the percentage that a gallery keeps of later sales |
+| `GET /accounts/:id/statement` | | etcher, that gallery | Lists a gallery's lines. Each page has the `balance` of all of them |
+| `POST /accounts/:id/payments` | `amount` | etcher | Records a gallery's payment, or a refund if it's negative |
 | `POST`, `DELETE /accounts/:id/token` | | etcher | Replaces or revokes a token, which is shown once |
 | `GET`, `POST /plates` | `title` | etcher | Lists or adds plates |
 | `PATCH /plates/:id` | `title` | etcher | Corrects a title |

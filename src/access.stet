@@ -14,7 +14,7 @@ import server/row_ids
 import server/tables
 import server/verbs
 import ./book { Actor }
-import ./views { AccountView, EditionView, PrintView, SheetView }
+import ./views { AccountView, EditionView, LineView, PrintView, SheetView }
 
 // ## Callers
 
@@ -244,7 +244,7 @@ pub fn entries_by(dealer: Dealer) -> sql.Writable<Entries, sql.Everyone> {
 
 // ## Statements
 
-// A gallery's commission. Its row is added when it's first needed.
+// A gallery's commission, and how many lines it has. Its row is added when it's first needed.
 pub type Ledgers {}
 
 Ledgers is tables.Shared {
@@ -252,4 +252,34 @@ Ledgers is tables.Shared {
   fixed = ["gallery_id"]
 }
 
-pub fn ledgers(_: Etcher) -> sql.Writable<Ledgers, sql.Everyone> { Ledgers.rows() }
+pub fn ledgers(dealer: Dealer) -> sql.Writable<Ledgers, sql.Everyone> {
+  match dealer.actor {
+    :etcher => Ledgers.rows()
+    :gallery(id) => Ledgers.rows().restrict_to("gallery_id = {id}")
+  }
+}
+
+pub type Lines {}
+Lines is tables.Shared { name = "line" }
+
+pub fn lines(dealer: Dealer) -> sql.Writable<Lines, sql.Everyone> {
+  match dealer.actor {
+    :etcher => Lines.rows()
+    :gallery(id) => Lines.rows().restrict_to("gallery_id = {id}")
+  }
+}
+
+// This is all that a gallery is shown of sheets that it no longer holds.
+pub fn statement(dealer: Dealer, gallery_id: Int) -> sql.Rows<LineView> {
+  """
+    select line.*, sheet.number, (
+      select jsonb_build_object('id', plate.id, 'title', plate.title)
+      from {Plates.rows()} where plate.id = sheet.plate_id
+    ) as plate, (
+      select jsonb_build_object('id', edition.id, 'name', edition.name, 'limit', edition.size_limit)
+      from {Editions.rows()} where edition.id = sheet.edition_id
+    ) as edition
+    from {lines(dealer)} left join {Sheets.rows()} on sheet.id = line.sheet_id
+    where line.gallery_id = {gallery_id}
+    """
+}

@@ -62,7 +62,7 @@ fn set_commission(etcher: Etcher, edit tx: Tx, id: Int, terms: Terms) -> Account
   dealer = access.as_dealer(etcher)
   check_known(edit tx, dealer, id, :gallery)
   tx.execute("""
-    insert into {access.ledgers(etcher)} (gallery_id, commission) values ({id}, {terms.commission})
+    insert into {access.ledgers(dealer)} (gallery_id, commission) values ({id}, {terms.commission})
     on conflict (gallery_id) do update set commission = excluded.commission
     """)
   row.required(tx.find<AccountView>(access.accounts_shown_to(dealer), id))

@@ -145,6 +145,16 @@ pub fn column(page: Reply, field: Str) -> Text {
 
 pub fn actions_of(sheet: Int) -> Text { column(history_of(sheet), "action") }
 
+pub fn pay(account: Person, amount: Int, by: TestClient = etcher()) -> Reply {
+  by.post("/accounts/{account.id}/payments", json.object().put("amount", amount).finish())
+}
+
+pub fn statement_of(account: Person, by: TestClient = etcher()) -> Reply {
+  by.get("/accounts/{account.id}/statement")
+}
+
+pub fn balance_of(gallery: Person) -> Int { statement_of(gallery).int_at("balance") }
+
 pub data GalleryChange { gallery: Person, method: Text, path: Text, body: Text }
 
 pub fn GalleryChange.send(self, by: TestClient) -> Reply { by.call(@method, @path, @body) }

@@ -271,5 +271,24 @@ pub Migrations is db.Schema {
           commission bigint not null default 0 check (commission between 0 and 100))
         """,
     ),
+    db.step(
+      "create_line",
+      """
+        alter table ledger add column line_count bigint not null default 0;
+        create table line (
+          id bigserial primary key,
+          gallery_id bigint not null references ledger,
+          position bigint not null,
+          at timestamptz not null default statement_timestamp(),
+          kind text not null check (kind in ('sale', 'cancellation', 'payment')),
+          due bigint not null,
+          sheet_id bigint references sheet,
+          price bigint,
+          commission bigint,
+          unique (gallery_id, position))
+        """,
+    ),
+    db_rules.on_update("lines_are_final", "line", "false"),
+    db_rules.on_delete("lines_are_kept", "line", "false"),
   ]
 }

@@ -17,6 +17,7 @@ import ./history
 import ./plates
 import ./privacy
 import ./register
+import ./statements
 
 // Only these functions write to the database. The claim can't see which tables they write: editions
 // and sheets are left to the first because access.stet only gives them out for reading.
@@ -29,6 +30,7 @@ claim never uses Db.write except [
   plates.add_plate,
   plates.retitle_plate,
   plates.rework,
+  statements.add_payment,
 ]
 
 // Only the route that destroys a sheet asks the book to, and only for the sheet in its path. So no
@@ -50,6 +52,7 @@ fn add_routes(edit router: http.Router<Caller>) {
   editions.add_routes(edit router)
   sheets.add_routes(edit router)
   history.add_routes(edit router)
+  statements.add_routes(edit router)
   prints.add_routes(edit router)
   router.health("/healthz", () => true)
 }

@@ -12,10 +12,11 @@ import server/test_db
 import server/two_worlds
 import ./book_model { Step }
 import ./clients {
-  FullEdition, Person, set_commission, actions_of, cancel_sale, column, history_of, repair,
-  return_to_studio, add_account, add_person, add_plate, add_sheet, conflict, consign, damage,
-  destroy, etcher, etcher_token, merge, move_sheet, numbers_of, open_edition, renumber,
-  replace_sheet, rework, sell, set_limit, seven_of_twenty, swap_numbers, with_token, withdraw,
+  FullEdition, Person, pay, statement_of, balance_of, set_commission, actions_of, cancel_sale,
+  column, history_of, repair, return_to_studio, add_account, add_person, add_plate, add_sheet,
+  conflict, consign, damage, destroy, etcher, etcher_token, merge, move_sheet, numbers_of,
+  open_edition, renumber, replace_sheet, rework, sell, set_limit, seven_of_twenty, swap_numbers,
+  with_token, withdraw,
 }
 import ./served_model
 
@@ -759,6 +760,71 @@ test "only the etcher reads a sheet's history, a page at a time" {
   })
 }
 
+// ## Statements
+
+// North keeps 40% and added Ann. South's commission was never set, and it added Bo.
+data Trade { north: Person, south: Person, ann: Person, bo: Person }
+
+fn Trade.new() -> Trade {
+  (north, south) = (add_person("North", "gallery"), add_person("South", "gallery"))
+  (ann, bo) = (add_person("Ann", "buyer", north.client), add_person("Bo", "buyer", south.client))
+  expect set_commission(north, 40).status() == 200
+  Trade { north, south, ann, bo }
+}
+
+test "a payment lowers a gallery's balance, and a negative one raises it" {
+  with_server(() => {
+    Trade { north, south, .. } = Trade()
+    expect statement_of(north).int_at("items.size") == 0 and balance_of(north) == 0
+
+    paid = pay(north, 100_000_000)
+    expect paid.status() == 201 and paid.is_time_near("at", 0s)
+    expect paid.body.ends_with(
+      `Z","kind":"payment","due":-100000000,"sheet_id":null,"plate":null,`
+        + `"edition":null,"number":null,"price":null,"commission":null}`
+    )
+    expect statement_of(north).json_at("items") == "[{paid.body}]"
+
+    expect pay(south, -100_000_000).int_at("due") == 100_000_000
+    expect balance_of(north) == -100_000_000 and balance_of(south) == 100_000_000
+
+    expect [0, 100_000_001, -100_000_001].all(amount => pay(north, amount).status() == 400)
+    for body in [`{}`, `{"amount":null}`, `{"amount":1.5}`, `{"amount":"1"}`] {
+      expect etcher().post("/accounts/{north.id}/payments", body).status() == 400
+    }
+  })
+}
+
+test "a gallery reads only its own statement, and only the etcher records payments" {
+  with_server(() => {
+    Trade { north, south, ann, .. } = Trade()
+    _ = pay(north, 5)
+    expect statement_of(north, north.client).body == statement_of(north).body
+    expect statement_of(north, south.client).status() == 404
+    expect statement_of(north, ann.client).status() == 403
+    expect statement_of(ann, ann.client).status() == 403
+    expect [north, ann].all(by => pay(north, 5, by.client).status() == 403)
+
+    for id in [1, ann.id, 99] {
+      other = Person { ..copy ann, id }
+      expect statement_of(other).status() == 404 and pay(other, 5).status() == 404
+      expect statement_of(other, north.client).body == statement_of(south, north.client).body
+    }
+  })
+}
+
+test "each page of a statement has the balance of all of its lines" {
+  with_server(() => {
+    north = add_person("North", "gallery")
+    for _ in 0..101 { _ = pay(north, 1) }
+
+    first = statement_of(north, north.client)
+    rest = north.client.get("/accounts/{north.id}/statement?after={first.text_at("next")}")
+    expect first.int_at("items.size") == 100 and rest.int_at("items.size") == 1
+    expect first.int_at("balance") == -101 and rest.int_at("balance") == -101
+  })
+}
+
 // ## Privacy
 
 type Secret = consignment | sale | buyer_name | which_sheet_left | which_was_withdrawn
@@ -1151,11 +1217,15 @@ fn rule_against_replacing(sheet: Int, edition: Int, number: Int, buyer: Int?) ->
     """)
 }
 
-test "the database itself lets no history be rewritten" {
+test "the database itself lets no history or statement be rewritten" {
   with_server(() => {
     _ = seven_of_twenty()
     expect rule_broken_by("update history set action = 'move'") == "history_is_final"
     expect rule_broken_by("delete from history") == "history_is_kept"
+
+    _ = pay(add_person("North", "gallery"), 5)
+    expect rule_broken_by("update line set due = -6") == "lines_are_final"
+    expect rule_broken_by("delete from line") == "lines_are_kept"
   })
 }
 
@@ -1180,6 +1250,12 @@ fn set_up_gallery(name: Str) -> Customer {
   _ = swap_numbers(ids[4], ids[5])
   _ = move_sheet(ids[3], edition, 7)
   _ = merge(ids[3], into: ids[4])
+  _ = set_commission(gallery, 40)
+  for amount in [700, -200] { _ = pay(gallery, amount) }
+  statement = "/accounts/{gallery.id}/statement"
+  _ = gallery.client.get(
+    "{statement}?after={gallery.client.get("{statement}?limit=1").text_at("next")}"
+  )
   _ = gallery.client.get("/sheets?after={gallery.client.get("/sheets?limit=1").text_at("next")}")
   _ = buyer.client.get("/prints?after={buyer.client.get("/prints?limit=1").text_at("next")}")
 
@@ -1190,7 +1266,7 @@ fn set_up_gallery(name: Str) -> Customer {
       "/accounts/:id/token", "/plates/*", "/editions/*", "/sheets/:id/consign",
       "/sheets/:id/cancel-sale", "/sheets/:id/withdraw", "/sheets/:id/replace",
       "/sheets/:id/renumber", "/sheets/:id/swap", "/sheets/:id/move", "/sheets/:id/merge",
-      "/sheets/:id/history", "/accounts/:id",
+      "/sheets/:id/history", "/accounts/:id", "/accounts/:id/payments",
     ],
     refused: [(buyer.client, "/* except /prints/*")],
   }

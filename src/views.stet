@@ -4,6 +4,7 @@ import sql { Row }
 import server/row_ids { Id }
 import ./access { Accounts, Editions, Plates, Role, Sheets }
 import ./book { Status }
+import ./money { Kind }
 
 pub data AccountView { id: Id<Accounts>, name: Text, role: Role, commission: Int? }
 pub AccountView is Json { writes_null = true }
@@ -60,3 +61,25 @@ pub data PrintView {
 
 pub PrintView is Json { writes_null = true }
 pub PrintView is Row
+
+// A line of a gallery's statement. A payment has nothing after its `due`.
+pub data LineView {
+  position: Int = 0,
+  at: Moment,
+  kind: Kind,
+  due: Int,
+  sheet_id: Int?,
+  plate: json.AsText<PlateLabel>?,
+  edition: json.AsText<EditionLabel>?,
+  number: Int?,
+  price: Int?,
+  commission: Int?,
+}
+
+pub LineView is Json {
+  writes_null = true
+  skip position
+}
+
+pub LineView is Row
+pub LineView is row_ids.Searchable

@@ -1,0 +1,66 @@
+// Each gallery's statement: the lines that add up to what it owes the etcher.
+import format { Flat }
+import json { Json }
+import sql { Row }
+import server/db { Page, Tx }
+import server/http { Created }
+import server/row
+import server/verbs { Verbs }
+import ./access { Caller, Dealer, Etcher }
+import ./accounts
+import ./fields { Paging }
+import ./money { Amount, Commission, Line }
+import ./views { LineView }
+
+pub fn add_routes(edit router: http.Router<Caller>) {
+  router.query("GET /accounts/:id/statement", show_statement)
+  router.change("POST /accounts/:id/payments", add_payment)
+}
+
+data Statement is Json { lines: Flat<Page<LineView>>, balance: Int }
+
+fn show_statement(dealer: Dealer, edit tx: Tx, id: Int, paging: Paging) -> Statement {
+  if dealer.actor != :gallery(id) { accounts.check_known(edit tx, dealer, id, :gallery) }
+
+  lines = access.statement(dealer, id)
+  Statement {
+    lines: Flat(tx.page<LineView>(lines, "position", paging.page())),
+    balance: row.required(tx.one<Int>("select coalesce(sum(due), 0)::bigint from {lines}")),
+  }
+}
+
+data Payment is Json { amount: Amount }
+
+fn add_payment(etcher: Etcher, edit tx: Tx, id: Int, payment: Payment) -> Created<LineView> {
+  dealer = access.as_dealer(etcher)
+  accounts.check_known(edit tx, dealer, id, :gallery)
+  position = add_line(edit tx, dealer, id, _ => money.payment(payment.amount))
+  Created(
+    row.required(
+      tx.one<LineView>("select * from {access.statement(dealer, id)} where position = {position}")
+    )
+  )
+}
+
+data Ledger is Row { line_count: Int, commission: Commission }
+data NewLine is Row { gallery_id: Int, position: Int, line: Line }
+
+// Returns the line's position. The ledger stays locked until the commit, so a gallery's lines are
+// saved in order, and its commission can't change in the meantime. Each gallery's positions count
+// from 1, so a page's `next` tells it nothing of the others' lines.
+fn add_line(edit tx: Tx, dealer: Dealer, gallery_id: Int, line_at: fn(Commission) -> Line) -> Int {
+  ledger = row.required(tx.execute_one<Ledger>("""
+    insert into {access.ledgers(dealer)} (gallery_id, line_count) values ({gallery_id}, 1)
+    on conflict (gallery_id) do update set line_count = ledger.line_count + 1
+    returning *
+    """))
+
+  position = ledger.line_count
+  tx.insert(access.lines(dealer), NewLine {
+    gallery_id,
+    position,
+    line: line_at(ledger.commission),
+  })
+
+  position
+}
