@@ -51,7 +51,7 @@ book /accounts/2/token -X POST                    # Ann's token, for GET /prints
 | `GET /sheets`, `/sheets/:id` | | etcher, holder | Shows sheets. Filter by `edition_id`, `gallery_id` or `status` |
 | `POST /sheets/:id/consign` | `gallery_id` | etcher | Makes a gallery its holder |
 | `POST /sheets/:id/return` | | etcher, holder | Brings it back to the studio |
-| `POST /sheets/:id/sell` | `buyer_id` | etcher, holder | Records its sale |
+| `POST /sheets/:id/sell` | `buyer_id`, `price` | etcher, holder | Records its sale, and charges the gallery that held it. The price is optional |
 | `POST /sheets/:id/cancel-sale` | | etcher | Takes it back from its buyer |
 | `POST /sheets/:id/condition` | `is_damaged` | etcher, holder | Records damage or a repair |
 | `POST /sheets/:id/destroy` | | etcher, holder | Records it as destroyed |
@@ -61,7 +61,7 @@ book /accounts/2/token -X POST                    # Ann's token, for GET /prints
 | `POST /sheets/:id/swap` | `sheet_id` | etcher | Exchanges its number with that sheet's. Both have to be live, never sold and of one edition |
 | `POST /sheets/:id/move` | `edition_id`, `number` | etcher | Moves it to another edition of its reworking |
 | `POST /sheets/:id/merge` | `into` | etcher | Merges this double entry into the sheet with that id, and returns that |
-| `GET /sheets/:id/history` | | etcher | Lists its changes, each with `at`, `by`, `action`, and the sheet `before` and `after` |
+| `GET /sheets/:id/history` | | etcher | Lists its changes, each with `at`, `by`, `action`, `price`, and the sheet `before` and `after` |
 | `GET /prints`, `/prints/:id` | | buyer | Shows their prints, each with counts of its edition's live `others` and `withdrawn` sheets |
 | `GET /healthz` | | anyone | Says whether the server is ready. It doesn't ask the database |
 

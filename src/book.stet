@@ -2,6 +2,7 @@
 // writes the database: register.stet loads a Book, applies a Change to it and saves it.
 import json { Json }
 import sql { Row }
+import ./money { Price }
 import ./promises
 import ./refusals { Refusal }
 
@@ -61,7 +62,7 @@ pub type Change =
 pub type Action =
   | consign(gallery_id: Int)
   | return_to_studio
-  | sell(buyer_id: Int)
+  | sell(buyer_id: Int, price: Price?)
   | cancel_sale
   | set_damaged(Bool)
   | withdraw
@@ -73,7 +74,7 @@ pub type Action =
   | merge(kept_id: Int)
 
 fn Action.is_open_to_galleries(self) -> Bool {
-  self is :return_to_studio | :sell(_) | :set_damaged(_) | :destroy
+  self is :return_to_studio | :sell(_, _) | :set_damaged(_) | :destroy
 }
 
 // Every change to an edition or a sheet is made here, so these claims cover all routes. If it
@@ -244,7 +245,7 @@ fn Book.act_on_sheet(edit self, id: Int, action: Action) {
   match action {
     :consign(gallery_id) => @sheets[id] = sheet.consigned_to(gallery_id)
     :return_to_studio => @sheets[id] = sheet.returned_to_studio()
-    :sell(buyer_id) => @sheets[id] = sheet.sold_to(buyer_id)
+    :sell(buyer_id, _) => @sheets[id] = sheet.sold_to(buyer_id)
     :cancel_sale => @sheets[id] = sheet.taken_back()
     :set_damaged(is_damaged) => @sheets[id] = sheet.with_damage(is_damaged)
     :withdraw => @sheets[id] = sheet.withdrawn()

@@ -80,7 +80,7 @@ test "a sheet of the largest edition can be replaced, though that edition fills 
 
   buyer_id = each(some(2), none)
   mishaps: List<Action> = if buyer_id is some(id) {
-    [:sell(id), :destroy]
+    [:sell(id, none), :destroy]
   } else {
     [:set_damaged(true)]
   }

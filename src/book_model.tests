@@ -1,6 +1,7 @@
 // A model of one plate's pages, written from SPEC.md and NOTES.md. It makes each change blindly,
 // and keeps it if the rules still hold.
 import ./book { Action, Actor, Change, Place, Sheet }
+import ./money { Price }
 
 pub type Small = Int where 1 <= it <= 3
 pub type Pick = Int where 0 <= it <= 11
@@ -12,7 +13,7 @@ pub type Step =
   | set_limit(edition: Small, limit: Small)
   | consign(sheet: Pick, gallery: Small)
   | return_to_studio(sheet: Pick)
-  | sell(sheet: Pick, buyer: Small)
+  | sell(sheet: Pick, buyer: Small, price: Price?)
   | cancel_sale(sheet: Pick)
   | damage(sheet: Pick)
   | repair(sheet: Pick)
@@ -51,7 +52,7 @@ pub fn Model.change_for(self, step: Step) -> Change {
     :set_limit(edition, limit) => :amend_edition(edition, none, limit)
     :consign(at, gallery) => :on_sheet(at % count, :consign(gallery))
     :return_to_studio(at) => :on_sheet(at % count, :return_to_studio)
-    :sell(at, buyer) => :on_sheet(at % count, :sell(buyer))
+    :sell(at, buyer, price) => :on_sheet(at % count, :sell(buyer, price))
     :cancel_sale(at) => :on_sheet(at % count, :cancel_sale)
     :damage(at) => :on_sheet(at % count, :set_damaged(true))
     :repair(at) => :on_sheet(at % count, :set_damaged(false))
@@ -78,7 +79,7 @@ pub fn Model.permits(self, actor: Actor, change: Change) -> Bool {
 }
 
 pub fn is_for_galleries(change: Change) -> Bool {
-  change is :on_sheet(_, :return_to_studio | :sell(_) | :set_damaged(_) | :destroy)
+  change is :on_sheet(_, :return_to_studio | :sell(_, _) | :set_damaged(_) | :destroy)
 }
 
 // Returns whether the change makes sense, with no thought for numbers or limits.
@@ -106,7 +107,7 @@ fn Model.act(edit self, id: Int, action: Action) -> Bool {
       @sheets[id].gallery_id = none
       was.gallery_id is not none
     }
-    :sell(buyer_id) => {
+    :sell(buyer_id, _) => {
       @sheets[id] = Sheet { ..was, buyer_id, was_sold: true, gallery_id: none }
       is_live and was.buyer_id is none
     }

@@ -85,8 +85,10 @@ pub fn consign(sheet: Int, gallery: Person, by: TestClient = etcher()) -> Reply 
   by.post("/sheets/{sheet}/consign", json.object().put("gallery_id", gallery.id).finish())
 }
 
-pub fn sell(sheet: Int, buyer: Person, by: TestClient = etcher()) -> Reply {
-  by.post("/sheets/{sheet}/sell", json.object().put("buyer_id", buyer.id).finish())
+pub fn sell(sheet: Int, buyer: Person, by: TestClient = etcher(), price: Int? = none) -> Reply {
+  var sale = json.object().put("buyer_id", buyer.id)
+  if price is some(cents) { sale = sale.put("price", cents) }
+  by.post("/sheets/{sheet}/sell", sale.finish())
 }
 
 pub fn damage(sheet: Int, by: TestClient = etcher()) -> Reply {

@@ -290,5 +290,6 @@ pub Migrations is db.Schema {
     ),
     db_rules.on_update("lines_are_final", "line", "false"),
     db_rules.on_delete("lines_are_kept", "line", "false"),
+    db.step("add_history_price", "alter table history add column price bigint"),
   ]
 }

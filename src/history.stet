@@ -84,7 +84,7 @@ fn deed_of(change: Change) -> Deed {
     :on_sheet(_, action) => match action {
       :consign(_) => :consign
       :return_to_studio => :return_to_studio
-      :sell(_) => :sell
+      :sell(_, _) => :sell
       :cancel_sale => :cancel_sale
       :set_damaged(_) => :condition
       :withdraw => :withdraw
@@ -100,11 +100,12 @@ fn deed_of(change: Change) -> Deed {
 
 // The plate has to be locked, so that a sheet's entries get their ids and their times in order.
 pub fn add_entries(edit tx: Tx, dealer: Dealer, change: Change, altered: Map<Int, Alteration>) {
+  price = if change is :on_sheet(_, :sell(_, cents)) { cents } else { none }
   for id, sheet in altered {
     tx.execute("""
-      insert into {access.entries_by(dealer)} (sheet_id, made_by, action, before, after)
+      insert into {access.entries_by(dealer)} (sheet_id, made_by, action, price, before, after)
       values (
-        {id}, {dealer.account_id()}, {deed_of(change)},
+        {id}, {dealer.account_id()}, {deed_of(change)}, {price},
         {sheet.before.map(before => snapshot(before))}, {snapshot(sheet.after)})
       """)
   }
@@ -115,6 +116,7 @@ data Entry {
   at: Moment,
   made_by: Int,
   action: Deed,
+  price: Int?,
   before: json.AsText<Snapshot>?,
   after: json.AsText<Snapshot>,
 }

@@ -697,11 +697,12 @@ test "a sheet's history says who did what to it, and when" {
     _ = damage(a, north.client)
     _ = repair(a, north.client)
     wait(1h)
-    _ = sell(a, ann, north.client)
+    _ = sell(a, ann, north.client, price: 25_000)
 
     listed = history_of(a)
     expect column(listed, "action") == "enter consign condition condition sell"
     expect column(listed, "by") == "1 1 {north.id} {north.id} {north.id}"
+    expect column(listed, "price") == "null null null null 25000"
     expect listed.is_time_near("items.0.at", -1h) and listed.is_time_near("items.4.at", 0s)
     expect listed.json_at("items.0.before") == "null"
     expect listed.json_at("items.0.after")
@@ -770,6 +771,97 @@ fn Trade.new() -> Trade {
   (ann, bo) = (add_person("Ann", "buyer", north.client), add_person("Bo", "buyer", south.client))
   expect set_commission(north, 40).status() == 200
   Trade { north, south, ann, bo }
+}
+
+test "a gallery owes the rest of a sale's price, and its statement is all that it sees of the sheet" {
+  with_server(() => {
+    Trade { north, ann, .. } = Trade()
+    FullEdition { plate, edition, a, .. } = FullEdition()
+    _ = consign(a, north)
+    _ = sell(a, ann, north.client, price: 25_000)
+    expect north.client.get("/sheets/{a}").status() == 404
+    expect not ann.client.get("/prints/{a}").body.contains("25000")
+
+    _ = etcher().patch("/plates/{plate}", `{"title":"Egret"}`)
+    _ = etcher().patch("/editions/{edition}", `{"name":"Sepia"}`)
+    shown = statement_of(north, north.client)
+    sheet = etcher().get("/sheets/{a}")
+    line = json.object()
+      .put("at", shown.text_at("items.0.at"))
+      .put("kind", "sale")
+      .put("due", 15_000)
+      .put("sheet_id", a)
+      .raw("plate", sheet.json_at("plate"))
+      .raw("edition", sheet.json_at("edition"))
+      .put("number", 1)
+      .put("price", 25_000)
+      .put("commission", 40)
+
+    expect shown.json_at("items") == "[{line.finish()}]" and shown.int_at("balance") == 15_000
+    expect shown.is_time_near("items.0.at", 0s) and shown.body == statement_of(north).body
+  })
+}
+
+test "a sale is charged to the gallery that held the sheet, at the commission that it then had" {
+  with_server(() => {
+    Trade { north, south, ann, bo } = Trade()
+    FullEdition { a, b, c, .. } = FullEdition()
+    for sheet in [a, b, c] { _ = consign(sheet, north) }
+    _ = sell(a, ann, north.client, price: 999)
+    _ = set_commission(north, 50)
+    _ = sell(b, bo, price: 10_001)
+    _ = return_to_studio(c)
+    _ = sell(c, ann, price: 7000)
+
+    shown = statement_of(north)
+    expect column(shown, "sheet_id") == "{a} {b}" and column(shown, "commission") == "40 50"
+    expect column(shown, "due") == "600 5001" and shown.int_at("balance") == 5601
+    expect not shown.body.contains("buyer")
+    expect statement_of(south).int_at("items.size") == 0 and balance_of(south) == 0
+    expect history_of(c).int_at("items.3.price") == 7000
+  })
+}
+
+test "a repeated sale or payment counts once, and a sale with no price adds nothing" {
+  with_server(() => {
+    Trade { north, ann, .. } = Trade()
+    FullEdition { a, b, .. } = FullEdition()
+    for sheet in [a, b] { _ = consign(sheet, north) }
+    for _ in 0..2 {
+      sale = sell(a, ann, north.client.with_header("idempotency-key", "k"), price: 1000)
+      paid = pay(north, 100, etcher().with_header("idempotency-key", "k"))
+      expect sale.status() == 200 and paid.status() == 201 and paid.int_at("due") == -100
+    }
+
+    expect actions_of(a) == "enter consign sell"
+    expect column(statement_of(north), "due") == "600 -100" and balance_of(north) == 500
+
+    for price in ["-1", "1.5", "100000001"] {
+      body = json.object().put("buyer_id", ann.id).raw("price", price).finish()
+      expect etcher().post("/sheets/{b}/sell", body).status() == 400
+    }
+
+    expect sell(b, ann, north.client).status() == 200
+    shown = statement_of(north)
+    expect column(shown, "price") == "1000 null null" and column(shown, "due") == "600 -100 0"
+    expect shown.int_at("balance") == 500
+  })
+}
+
+test "a price may be 0, null or the highest that's allowed" {
+  with_server(() => {
+    Trade { south, bo, .. } = Trade()
+    FullEdition { a, b, c, .. } = FullEdition()
+    for (sheet, price) in [(a, "0"), (b, "null"), (c, "100000000")] {
+      _ = consign(sheet, south)
+      body = json.object().put("buyer_id", bo.id).raw("price", price).finish()
+      expect south.client.post("/sheets/{sheet}/sell", body).status() == 200
+      expect history_of(sheet).json_at("items.2.price") == price
+    }
+
+    expect column(statement_of(south), "price") == "0 null 100000000"
+    expect column(statement_of(south), "due") == "0 0 100000000"
+  })
 }
 
 test "a payment lowers a gallery's balance, and a negative one raises it" {
@@ -1243,7 +1335,7 @@ fn set_up_gallery(name: Str) -> Customer {
   edition = open_edition(add_plate("{name} plate"), 9, name: "{name} edition").int_at("id")
   ids = [1, 2, 3, 4, 5, 6].map(number => add_sheet(edition, number).int_at("id"))
   for id in ids { _ = consign(id, gallery) }
-  for id in ids[..2] { _ = sell(id, buyer, gallery.client) }
+  for id in ids[..2] { _ = sell(id, buyer, gallery.client, price: 900) }
   _ = damage(ids[5], gallery.client)
   _ = damage(ids[2])
   _ = replace_sheet(ids[2])

@@ -4,6 +4,8 @@ import sql { Row }
 
 const max_cents = 100_000_000
 
+pub type Price = Int where 0 <= it <= max_cents
+
 // What a gallery pays. A negative amount is a refund or a correction.
 pub type Amount = Int
   where -max_cents <= it <= max_cents and it != 0,
@@ -12,12 +14,24 @@ pub type Amount = Int
 // The percentage of a sale's price that a gallery keeps.
 pub type Commission = Int where 0 <= it <= 100
 
-pub type Kind = payment
+pub type Kind = sale | payment
 pub Kind is Json
 pub Kind is Row
 
 // A line of a statement. `due` is what it adds to the gallery's debt.
-pub data Line { kind: Kind, due: Int }
+pub data Line {
+  kind: Kind,
+  due: Int,
+  sheet_id: Int? = none,
+  price: Price? = none,
+  commission: Commission? = none,
+}
+
 pub Line is Row
+
+pub fn sale(sheet_id: Int, price: Price?, commission: Commission) -> Line {
+  due = if price is some(cents) { cents - cents * commission / 100 } else { 0 }
+  Line { kind: :sale, due, sheet_id, price, commission }
+}
 
 pub fn payment(amount: Amount) -> Line { Line { kind: :payment, due: -amount } }

@@ -80,7 +80,7 @@ pub spec fn new_sheets_have_given_reworking(was: Book, now: Book, change: Change
 pub spec fn sold_only_on_request(was: Book, now: Book, change: Change) -> Bool {
   every id, sheet in now.sheets {
     match change {
-      :on_sheet(sold_id, :sell(buyer_id)) if sold_id == id => sheet.buyer_id == buyer_id
+      :on_sheet(sold_id, :sell(buyer_id, _)) if sold_id == id => sheet.buyer_id == buyer_id
       :on_sheet(_, :replace(new_id, _)) if new_id == id => true  // See `is_first_replacement`.
       else => sheet.buyer_id is none or sheet.buyer_id == was.sheets.get(id)?.buyer_id
     }
@@ -279,8 +279,8 @@ pub spec fn held_only_on_request(was: Book, now: Book, change: Change) -> Bool {
   every id, sheet in now.sheets {
     match change {
       :on_sheet(asked_id, :consign(gallery_id)) if asked_id == id => sheet.gallery_id == gallery_id
-      :on_sheet(asked_id, :return_to_studio | :sell(_) | :destroy | :merge(_)) if asked_id == id =>
-        sheet.gallery_id is none
+      :on_sheet(asked_id, :return_to_studio | :sell(_, _) | :destroy | :merge(_))
+        if asked_id == id => sheet.gallery_id is none
       :on_sheet(duplicate_id, :merge(kept_id)) if kept_id == id and holder(was, id) is none =>
         sheet.gallery_id is none or sheet.gallery_id == holder(was, duplicate_id)
       else => sheet.gallery_id == holder(was, id)
@@ -308,7 +308,7 @@ pub spec fn is_gallery_update(was: Book, now: Book, change: Change) -> Bool {
     and now.sheets.get(id) is some(sheet)
     and match action {
       :return_to_studio => sheet == Sheet { ..held, gallery_id: none }
-      :sell(buyer_id) => sheet == Sheet { ..held, gallery_id: none, buyer_id, was_sold: true }
+      :sell(buyer_id, _) => sheet == Sheet { ..held, gallery_id: none, buyer_id, was_sold: true }
       :destroy => sheet == Sheet { ..held, gallery_id: none, status: :destroyed }
       :set_damaged(is_damaged) => sheet == Sheet { ..held, is_damaged }
       else => false
@@ -321,7 +321,7 @@ pub spec fn no_gallery_holds_an_owned_sheet(pages: Book) -> Bool {
 }
 
 pub spec fn asks_to_update_live_stock(pages: Book, gallery_id: Int, change: Change) -> Bool {
-  change is :on_sheet(id, :return_to_studio | :sell(_) | :destroy | :set_damaged(_))
+  change is :on_sheet(id, :return_to_studio | :sell(_, _) | :destroy | :set_damaged(_))
     and pages.sheets.get(id) is some(sheet)
     and sheet.status is :live
     and sheet.gallery_id == gallery_id

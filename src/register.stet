@@ -1,10 +1,11 @@
-// Saves changes to the book, along with their history. Each one locks its plate, so it's checked
-// against all that came before.
+// Saves changes to the book, along with their history and their lines in statements. Each one locks
+// its plate, so it's checked against all that came before.
 import server/db { Tx }
 import server/db_group
 import ./access { Dealer }
 import ./book { Book, Change }
 import ./history
+import ./statements
 
 fn book_tables(edit pages: Book, edit tables: db_group.Tables) {
   tables.rows("edition (plate_id, id)", edit pages.editions)
@@ -35,4 +36,5 @@ pub fn record(edit tx: Tx, dealer: Dealer, plate_id: Int, change: Change) {
   )
 
   history.add_entries(edit tx, dealer, change, altered)
+  statements.settle(edit tx, dealer, change, altered)
 }

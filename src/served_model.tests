@@ -59,7 +59,7 @@ pub fn compare(steps: [Step]) {
 }
 
 fn sells_to_stranger(actor: Actor, change: Change) -> Bool {
-  actor is :gallery(gallery) and change is :on_sheet(_, :sell(buyer)) and buyer != gallery
+  actor is :gallery(gallery) and change is :on_sheet(_, :sell(buyer, _)) and buyer != gallery
 }
 
 fn refusal_status(model: Model, actor: Actor, change: Change) -> Int {
@@ -81,7 +81,7 @@ fn Served.send(self, actor: Actor, change: Change) -> Reply {
   match action {
     :consign(n) => clients.consign(id, @gallery(n), by)
     :return_to_studio => by.post("/sheets/{id}/return", "")
-    :sell(n) => clients.sell(id, @buyer(n), by)
+    :sell(n, price) => clients.sell(id, @buyer(n), by, price)
     :cancel_sale => by.post("/sheets/{id}/cancel-sale", "")
     :set_damaged(is_damaged) =>
       by.post("/sheets/{id}/condition", json.object().put("is_damaged", is_damaged).finish())

@@ -10,6 +10,7 @@ import ./accounts
 import ./book { Action, Number, Place, Status }
 import ./editions
 import ./fields { Paging }
+import ./money { Price }
 import ./register
 import ./views { SheetView }
 
@@ -90,11 +91,11 @@ fn return_to_studio(dealer: Dealer, edit tx: Tx, id: Int) -> SheetView {
   act(edit tx, dealer, id, :return_to_studio)
 }
 
-data Sale is Json { buyer_id: Int }
+data Sale is Json { buyer_id: Int, price: Price? }
 
 fn sell(dealer: Dealer, edit tx: Tx, id: Int, sale: Sale) -> SheetView {
   accounts.check_known(edit tx, dealer, sale.buyer_id, :buyer)
-  act(edit tx, dealer, id, :sell(sale.buyer_id))
+  act(edit tx, dealer, id, :sell(sale.buyer_id, sale.price))
 }
 
 fn cancel_sale(etcher: Etcher, edit tx: Tx, id: Int) -> SheetView {

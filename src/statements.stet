@@ -8,7 +8,9 @@ import server/row
 import server/verbs { Verbs }
 import ./access { Caller, Dealer, Etcher }
 import ./accounts
+import ./book { Change }
 import ./fields { Paging }
+import ./history { Alteration }
 import ./money { Amount, Commission, Line }
 import ./views { LineView }
 
@@ -40,6 +42,13 @@ fn add_payment(etcher: Etcher, edit tx: Tx, id: Int, payment: Payment) -> Create
       tx.one<LineView>("select * from {access.statement(dealer, id)} where position = {position}")
     )
   )
+}
+
+// Adds the line that a change to the book calls for, if there is one. Its plate has to be locked.
+pub fn settle(edit tx: Tx, dealer: Dealer, change: Change, altered: Map<Int, Alteration>) {
+  if change is :on_sheet(id, :sell(_, price)) and altered[id].before?.gallery_id is some(holder) {
+    _ = add_line(edit tx, dealer, holder, commission => money.sale(id, price, commission))
+  }
 }
 
 data Ledger is Row { line_count: Int, commission: Commission }
