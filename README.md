@@ -52,7 +52,7 @@ book /accounts/2/token -X POST                    # Ann's token, for GET /prints
 | `POST /sheets/:id/consign` | `gallery_id` | etcher | Makes a gallery its holder |
 | `POST /sheets/:id/return` | | etcher, holder | Brings it back to the studio |
 | `POST /sheets/:id/sell` | `buyer_id`, `price` | etcher, holder | Records its sale, and charges the gallery that held it. The price is optional |
-| `POST /sheets/:id/cancel-sale` | | etcher | Takes it back from its buyer |
+| `POST /sheets/:id/cancel-sale` | | etcher | Takes it back from its buyer, and reverses any charge for it |
 | `POST /sheets/:id/condition` | `is_damaged` | etcher, holder | Records damage or a repair |
 | `POST /sheets/:id/destroy` | | etcher, holder | Records it as destroyed |
 | `POST /sheets/:id/withdraw` | | etcher | Takes an unsold sheet out of its edition |

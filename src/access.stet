@@ -14,6 +14,7 @@ import server/row_ids
 import server/tables
 import server/verbs
 import ./book { Actor }
+import ./money { PlacedLine }
 import ./views { AccountView, EditionView, LineView, PrintView, SheetView }
 
 // ## Callers
@@ -281,5 +282,22 @@ pub fn statement(dealer: Dealer, gallery_id: Int) -> sql.Rows<LineView> {
     ) as edition
     from {lines(dealer)} left join {Sheets.rows()} on sheet.id = line.sheet_id
     where line.gallery_id = {gallery_id}
+    """
+}
+
+// The line that charged for this sheet, or for one that it replaced however far back, unless that's
+// been reversed. A cancellation names its sale's sheet, so a sale stands while it's that sheet's
+// last line. Those sheets have one such sale at most, since a print is only resold once it's back.
+pub fn standing_sale(dealer: Dealer, sheet_id: Int) -> sql.Rows<PlacedLine> {
+  """
+    with recursive print (id) as (
+      select {sheet_id}::bigint
+      union all
+      select (select sheet.id from {Sheets.rows()} where sheet.replaced_by = print.id)
+      from print where print.id is not null)
+    select latest.* from print, lateral (
+      select * from {lines(dealer)} where line.sheet_id = print.id order by line.id desc limit 1
+    ) latest
+    where latest.kind = 'sale'
     """
 }

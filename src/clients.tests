@@ -17,7 +17,10 @@ pub fn add_account(by: TestClient, name: Str, role: Str) -> Reply {
 pub data Person { id: Int, client: TestClient }
 
 pub fn add_person(name: Str, role: Str, by: TestClient = etcher()) -> Person {
-  id = add_account(by, name, role).int_at("id")
+  signed_in(name, add_account(by, name, role).int_at("id"))
+}
+
+pub fn signed_in(name: Str, id: Int) -> Person {
   Person {
     id,
     client: with_token(name, etcher().post("/accounts/{id}/token", "").text_at("token")),

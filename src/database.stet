@@ -276,7 +276,7 @@ pub Migrations is db.Schema {
       """
         alter table ledger add column line_count bigint not null default 0;
         create table line (
-          id bigserial primary key,
+          id bigserial,
           gallery_id bigint not null references ledger,
           position bigint not null,
           at timestamptz not null default statement_timestamp(),
@@ -285,11 +285,26 @@ pub Migrations is db.Schema {
           sheet_id bigint references sheet,
           price bigint,
           commission bigint,
-          unique (gallery_id, position))
+          primary key (gallery_id, position))
         """,
     ),
     db_rules.on_update("lines_are_final", "line", "false"),
     db_rules.on_delete("lines_are_kept", "line", "false"),
     db.step("add_history_price", "alter table history add column price bigint"),
+
+    // A line's id only orders one sheet's lines. If it had an index to itself, Postgres might read
+    // back through every sheet's to find the last.
+    db.step(
+      "add_line_cancels",
+      """
+        alter table line
+          add column cancels bigint,
+          add constraint cancellation_names_sale check (
+            (kind = 'cancellation') = (cancels is not null)),
+          add constraint reversed_once unique (gallery_id, cancels),
+          add foreign key (gallery_id, cancels) references line;
+        create index line_by_sheet on line (sheet_id, id)
+        """,
+    ),
   ]
 }

@@ -864,6 +864,79 @@ test "a price may be 0, null or the highest that's allowed" {
   })
 }
 
+test "canceling a replacement's sale reverses the first sale, at the commission that it had" {
+  with_server(() => {
+    Trade { north, south, ann, bo } = Trade()
+    FullEdition { a, .. } = FullEdition()
+    _ = consign(a, north)
+    _ = sell(a, ann, north.client, price: 25_000)
+    expect pay(north, 15_000).int_at("due") == -15_000 and balance_of(north) == 0
+
+    _ = set_commission(north, 10)
+    e = destroy_and_replace(destroy_and_replace(a))
+    expect column(statement_of(north), "kind") == "sale payment"
+    expect cancel_sale(e).status() == 200
+
+    shown = statement_of(north)
+    expect column(shown, "kind") == "sale payment cancellation"
+    expect column(shown, "sheet_id") == "{a} null {a}"
+    expect column(shown, "price") == "25000 null 25000"
+    expect column(shown, "commission") == "40 null 40"
+    expect column(shown, "due") == "15000 -15000 -15000" and shown.int_at("balance") == -15_000
+
+    _ = consign(e, south)
+    _ = sell(e, bo, south.client, price: 20_000)
+    expect balance_of(south) == 20_000 and statement_of(north).body == shown.body
+    expect pay(north, -15_000).status() == 201 and balance_of(north) == 0
+
+    _ = cancel_sale(e)
+    expect balance_of(south) == 0 and balance_of(north) == 0
+  })
+}
+
+fn destroy_and_replace(sheet: Int) -> Int {
+  _ = destroy(sheet)
+  replace_sheet(sheet).int_at("id")
+}
+
+test "canceling a sale from the studio doesn't reverse a gallery's earlier one again" {
+  with_server(() => {
+    Trade { north, ann, .. } = Trade()
+    FullEdition { a, .. } = FullEdition()
+    _ = consign(a, north)
+    _ = sell(a, ann, price: 1000)
+    _ = cancel_sale(a)
+
+    resold = if each(false, true) { destroy_and_replace(a) } else { a }
+    expect sell(resold, ann, price: 2000).status() == 200 and cancel_sale(resold).status() == 200
+    expect column(statement_of(north), "due") == "600 -600"
+  })
+}
+
+// Before history was kept, North had sold sheet 1 to Ann, and held sheet 2.
+const older_book: Sql = """
+  insert into account (name, role, added_by) values ('North', 'gallery', null), ('Ann', 'buyer', 2);
+  insert into plate (title) values ('Heron');
+  insert into reworking (plate_id, number, note) values (1, 0, 'As first etched');
+  insert into edition (plate_id, reworking, name, size_limit) values (1, 0, 'Black', 3);
+  insert into sheet (plate_id, reworking, edition_id, number, status, gallery_id, buyer_id, was_sold)
+    values (1, 0, 1, 1, 'live', null, 3, true), (1, 0, 1, 2, 'live', 2, null, false),
+      (1, 0, 1, 3, 'live', null, null, false)
+  """
+
+test "in an older book, history starts with the next change, and a sale has no line to reverse" {
+  test_db.run(main, database.Migrations.steps[..29], inserts: [older_book], () => {
+    (north, ann) = (clients.signed_in("North", 2), clients.signed_in("Ann", 3))
+    expect [1, 2, 3].all(sheet => actions_of(sheet) == "")
+    expect statement_of(north).int_at("items.size") == 0 and balance_of(north) == 0
+
+    _ = cancel_sale(1)
+    expect actions_of(1) == "cancel-sale" and statement_of(north).int_at("items.size") == 0
+    expect history_of(1).int_at("items.0.before.buyer_id") == ann.id
+    expect sell(2, ann, north.client, price: 10_000).status() == 200 and balance_of(north) == 10_000
+  })
+}
+
 test "a payment lowers a gallery's balance, and a negative one raises it" {
   with_server(() => {
     Trade { north, south, .. } = Trade()
@@ -1318,6 +1391,23 @@ test "the database itself lets no history or statement be rewritten" {
     _ = pay(add_person("North", "gallery"), 5)
     expect rule_broken_by("update line set due = -6") == "lines_are_final"
     expect rule_broken_by("delete from line") == "lines_are_kept"
+  })
+}
+
+test "the database itself lets a sale be reversed only once" {
+  with_server(() => {
+    Trade { north, ann, .. } = Trade()
+    (_, seven) = seven_of_twenty()
+    _ = consign(seven, north)
+    _ = sell(seven, ann, price: 1000)
+    _ = cancel_sale(seven)
+    for (cancels, rule) in [(some(1), "reversed_once"), (none, "cancellation_names_sale")] {
+      expect rule_broken_by("""
+        insert into line (gallery_id, position, kind, due, cancels)
+        values ({north.id}, 3, 'cancellation', -600, {cancels})
+        """)
+        == rule
+    }
   })
 }
 

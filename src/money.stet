@@ -14,7 +14,7 @@ pub type Amount = Int
 // The percentage of a sale's price that a gallery keeps.
 pub type Commission = Int where 0 <= it <= 100
 
-pub type Kind = sale | payment
+pub type Kind = sale | cancellation | payment
 pub Kind is Json
 pub Kind is Row
 
@@ -25,13 +25,23 @@ pub data Line {
   sheet_id: Int? = none,
   price: Price? = none,
   commission: Commission? = none,
+  cancels: Int? = none,  // the position of the sale that it reverses
 }
 
 pub Line is Row
 
+// A line, and where it stands. Each gallery's positions count from 1, so a page's `next` tells it
+// nothing of the others' lines.
+pub data PlacedLine { gallery_id: Int, position: Int, line: Line }
+pub PlacedLine is Row
+
 pub fn sale(sheet_id: Int, price: Price?, commission: Commission) -> Line {
   due = if price is some(cents) { cents - cents * commission / 100 } else { 0 }
   Line { kind: :sale, due, sheet_id, price, commission }
+}
+
+pub fn cancellation(sold: PlacedLine) -> Line {
+  Line { ..sold.line, kind: :cancellation, due: -sold.line.due, cancels: sold.position }
 }
 
 pub fn payment(amount: Amount) -> Line { Line { kind: :payment, due: -amount } }

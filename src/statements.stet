@@ -11,7 +11,7 @@ import ./accounts
 import ./book { Change }
 import ./fields { Paging }
 import ./history { Alteration }
-import ./money { Amount, Commission, Line }
+import ./money { Amount, Commission, Line, PlacedLine }
 import ./views { LineView }
 
 pub fn add_routes(edit router: http.Router<Caller>) {
@@ -49,14 +49,17 @@ pub fn settle(edit tx: Tx, dealer: Dealer, change: Change, altered: Map<Int, Alt
   if change is :on_sheet(id, :sell(_, price)) and altered[id].before?.gallery_id is some(holder) {
     _ = add_line(edit tx, dealer, holder, commission => money.sale(id, price, commission))
   }
+
+  if change is :on_sheet(id, :cancel_sale) {
+    sold = tx.one<PlacedLine>("select * from {access.standing_sale(dealer, id)}") else return
+    _ = add_line(edit tx, dealer, sold.gallery_id, _ => money.cancellation(sold))
+  }
 }
 
 data Ledger is Row { line_count: Int, commission: Commission }
-data NewLine is Row { gallery_id: Int, position: Int, line: Line }
 
 // Returns the line's position. The ledger stays locked until the commit, so a gallery's lines are
-// saved in order, and its commission can't change in the meantime. Each gallery's positions count
-// from 1, so a page's `next` tells it nothing of the others' lines.
+// saved in order, and its commission can't change in the meantime.
 fn add_line(edit tx: Tx, dealer: Dealer, gallery_id: Int, line_at: fn(Commission) -> Line) -> Int {
   ledger = row.required(tx.execute_one<Ledger>("""
     insert into {access.ledgers(dealer)} (gallery_id, line_count) values ({gallery_id}, 1)
@@ -65,7 +68,7 @@ fn add_line(edit tx: Tx, dealer: Dealer, gallery_id: Int, line_at: fn(Commission
     """))
 
   position = ledger.line_count
-  tx.insert(access.lines(dealer), NewLine {
+  tx.insert(access.lines(dealer), PlacedLine {
     gallery_id,
     position,
     line: line_at(ledger.commission),
