@@ -19,6 +19,7 @@ import ./clients {
   with_token, withdraw,
 }
 import ./served_model
+import ./trade_model { Event }
 
 with scenarios
 
@@ -1416,6 +1417,13 @@ test "the database itself lets a sale be reversed only once" {
 test "the server agrees with the model, in what it accepts and what it shows" (steps: [Step; 120]) {
   set_time_limit(10m)
   with_server(() => served_model.compare(steps))
+}
+
+test "statements agree with the model, however a print is resold and replaced" (
+  events: [Event; 11],
+) {
+  set_time_limit(10m)
+  with_server(() => served_model.compare(trade_model.steps_for(events)))
 }
 
 // A gallery and one of its buyers, with a sheet for each thing that can happen to one.

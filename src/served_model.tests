@@ -6,6 +6,7 @@ import server/scenarios { Reply, TestClient }
 import ./book { Actor, Change, Sheet }
 import ./book_model { Model, Step, after_first_sheet, reworking_of }
 import ./clients { Person, etcher }
+import ./trade_model { Entry, Line, Trade }
 
 // What the model's numbers stand for. Gallery n added buyer n. The database is new, so its editions
 // have the model's ids, but a refused sheet uses up an id.
@@ -34,7 +35,7 @@ fn Served.buyer(self, n: Int) -> Person { @buyers[n - 1] }
 
 // The galleries try each step first, and the etcher takes it if none of them may.
 pub fn compare(steps: [Step]) {
-  var model = Model(), served = Served(model)
+  var model = Model(), served = Served(model), trade = Trade {}
   for step in after_first_sheet(steps) {
     change = model.change_for(step)
     for actor in [Actor.gallery(1), :gallery(2), :gallery(3), :etcher] {
@@ -48,14 +49,27 @@ pub fn compare(steps: [Step]) {
       adds_sheet = next.sheets.size > model.sheets.size
       expect reply.status() == if adds_sheet { 201 } else { 200 }
       if adds_sheet { served.sheet_ids.push(reply.int_at("id")) }
+      trade.record(actor, change, model, next)
       model = next
       served.check_sheets(model)
       served.check_prints(model)
+      if change is :on_sheet(_, :sell(n, _)) { served.settle_up(edit trade, n) }
       break
     }
   }
 
   served.check_sheets(model)
+  served.check_histories(model, trade)
+  served.check_statements(model, trade)
+}
+
+// The gallery pays something, and gets another commission.
+fn Served.settle_up(self, edit trade: Trade, n: Int) {
+  (amount, commission) = (1000 + trade.entries.size, trade.entries.size * 37 % 101)
+  expect clients.pay(@gallery(n), amount).status() == 201
+  expect clients.set_commission(@gallery(n), commission).status() == 200
+  trade.pay(n, amount)
+  trade.commissions[n] = commission
 }
 
 fn sells_to_stranger(actor: Actor, change: Change) -> Bool {
@@ -145,15 +159,88 @@ fn Served.print_json(self, model: Model, at: Int) -> Text {
     .finish()
 }
 
+fn Served.check_histories(self, model: Model, trade: Trade) {
+  for at in 0..model.sheets.size {
+    entries = trade.entries.filter(entry => entry.sheet == at)
+    check_page(
+      clients.history_of(@sheet_ids[at]),
+      entries,
+      (entry, time) => @entry_json(entry, time),
+    )
+  }
+}
+
+fn Served.check_statements(self, model: Model, trade: Trade) {
+  for n in 1..=3 {
+    shown = clients.statement_of(@gallery(n), @gallery(n).client)
+    lines = trade.lines.filter(line => line.gallery == n)
+    check_page(shown, lines, (line, time) => @line_json(model, line, time))
+    expect shown.int_at("balance") == trade.balance(n)
+  }
+}
+
+// The model has no clock, so each item's time is taken from the page.
+fn check_page<T>(page: Reply, expected: [T], item: fn(T, Str) -> Text) {
+  expect page.int_at("items.size") == min(expected.size, 100)
+  for at, one in expected.first_items(100) {
+    expect page.json_at("items.{at}") == item(one, page.text_at("items.{at}.at"))
+  }
+}
+
+fn Served.entry_json(self, entry: Entry, time: Str) -> Text {
+  json.object()
+    .put("at", time)
+    .put("by", if entry.by is :gallery(n) { @gallery(n).id } else { 1 })
+    .put("action", entry.action)
+    .put("price", entry.price)
+    .raw("before", entry.before.map(sheet => @snapshot_json(sheet)) else "null")
+    .raw("after", @snapshot_json(entry.after))
+    .finish()
+}
+
+fn Served.snapshot_json(self, sheet: Sheet) -> Text {
+  json.object()
+    .put("edition_id", sheet.edition_id)
+    .put("number", sheet.number)
+    .put("status", sheet.status)
+    .put("is_damaged", sheet.is_damaged)
+    .put("gallery_id", sheet.gallery_id.map(n => @gallery(n).id))
+    .put("buyer_id", sheet.buyer_id.map(n => @buyer(n).id))
+    .put("replaced_by", sheet.replaced_by.map(other => @sheet_ids[other]))
+    .put("merged_into", sheet.merged_into.map(other => @sheet_ids[other]))
+    .finish()
+}
+
+fn Served.line_json(self, model: Model, line: Line, time: Str) -> Text {
+  sheet = line.sale.map(sale => model.sheets[sale.sheet])
+  json.object()
+    .put("at", time)
+    .put("kind", line.kind)
+    .put("due", line.due)
+    .put("sheet_id", line.sale.map(sale => @sheet_ids[sale.sheet]))
+    .raw("plate", sheet.map(_ => plate_label().finish()) else "null")
+    .raw("edition", sheet.map(sold => edition_label(model, sold).finish()) else "null")
+    .put("number", sheet?.number)
+    .put("price", line.sale?.price)
+    .put("commission", line.sale?.commission)
+    .finish()
+}
+
+fn plate_label() -> json.Writer { json.object().put("id", 1).put("title", "Heron") }
+
+fn edition_label(model: Model, sheet: Sheet) -> json.Writer {
+  id = sheet.edition_id
+  json.object().put("id", id).put("name", "Black").put("limit", model.limits[id])
+}
+
 // The fields that dealers and buyers both see.
 fn Served.label(self, model: Model, at: Int) -> json.Writer {
   sheet = model.sheets[at]
-  edition = json.object().put("id", sheet.edition_id).put("name", "Black")
   json.object()
     .put("id", @sheet_ids[at])
-    .object("plate", json.object().put("id", 1).put("title", "Heron"))
+    .object("plate", plate_label())
     .put("reworking", sheet.reworking)
-    .object("edition", edition.put("limit", model.limits[sheet.edition_id]))
+    .object("edition", edition_label(model, sheet))
     .put("number", sheet.number)
     .put("status", sheet.status)
     .put("is_damaged", sheet.is_damaged)
