@@ -7,7 +7,7 @@ import server/access_test { Customer }
 import server/db { Schema }
 import server/rate
 import server/request_search
-import server/scenarios { anonymous, wait }
+import server/scenarios { TestClient, anonymous, wait }
 import server/test_db
 import server/two_worlds
 import ./book_model { Step }
@@ -1031,18 +1031,55 @@ test "a gallery and a buyer can't tell what happens to the rest of their edition
         worlds.secretly_either(etcher(), outsiders, () => withdraw(seven), () => withdraw(eight))
     }
 
-    // The outsiders go on to try every route, but can't make up fitting bodies for these.
-    for outsider in outsiders {
-      for sheet in [seven, eight] {
-        _ = sell(sheet, bo, outsider)
-        _ = damage(sheet, outsider)
-        _ = replace_sheet(sheet, by: outsider)
-        _ = renumber(sheet, 9, outsider)
-        _ = swap_numbers(sheet, seven, outsider)
-        _ = move_sheet(sheet, edition, 9, outsider)
-        _ = merge(sheet, into: seven, by: outsider)
-      }
+    try_changes(outsiders, bo, edition, [seven, eight])
+  })
+}
+
+// The outsiders go on to try every route, but can't make up fitting bodies for these.
+fn try_changes(outsiders: [TestClient], buyer: Person, edition: Int, sheets: [Int]) {
+  for outsider in outsiders {
+    for sheet in sheets {
+      _ = sell(sheet, buyer, outsider)
+      _ = damage(sheet, outsider)
+      _ = replace_sheet(sheet, by: outsider)
+      _ = renumber(sheet, 9, outsider)
+      _ = swap_numbers(sheet, sheets[0], outsider)
+      _ = move_sheet(sheet, edition, 9, outsider)
+      _ = merge(sheet, into: sheets[0], by: outsider)
     }
+  }
+}
+
+type Dealing = price | commission | payment | cancellation
+
+test "a gallery and a buyer can't tell what another gallery charges, keeps or pays" {
+  set_time_limit(10m)
+  secret = each(Dealing.all)
+  two_worlds.run(with_server, worlds => {
+    Trade { north, south, ann, bo } = Trade()
+    FullEdition { edition, a, b, c, .. } = FullEdition()
+    for sheet in [a, b] { _ = consign(sheet, north) }
+    _ = sell(a, ann, north.client, price: 900)
+
+    outsiders = [south.client, bo.client]
+    _ = match secret {
+      :price => worlds.secretly_either(
+        north.client,
+        outsiders,
+        () => sell(b, ann, north.client, price: 100),
+        () => sell(b, ann, north.client, price: 200),
+      )
+      :commission => worlds.secretly(etcher(), outsiders, () => set_commission(north, 55))
+      :payment => worlds.secretly(north.client, outsiders, () => pay(north, 300))
+      :cancellation => worlds.secretly(north.client, outsiders, () => cancel_sale(a))
+    }
+
+    // South's lines come after the secret, so a `next` that counted everyone's would give it away.
+    _ = consign(c, south)
+    _ = sell(c, bo, south.client, price: 500)
+    _ = pay(south, 500)
+    worlds.also_get([north, south].map(gallery => "/accounts/{gallery.id}/statement?limit=1"))
+    try_changes(outsiders, bo, edition, [a, b])
   })
 }
 
@@ -1078,6 +1115,98 @@ test "whatever fails, a swap is saved whole or not at all" {
     reply = simulate(() => swap_numbers(a, b))
     saved = test_db.rows("select string_agg(number::text, ' ' order by id) from sheet")[0][0]
     expect saved == "2 1 3" or (saved == "1 2 3" and reply.end is not :status(200))
+  })
+}
+
+// Returns sheet 1's buyer, how many entries it has, and what each line added.
+fn saved_trade() -> Text {
+  test_db.rows("""
+    select concat_ws(' ', coalesce(buyer_id::text, 'unsold'),
+      (select count(*) from history where sheet_id = 1),
+      (select string_agg(due::text, ' ' order by position) from line))
+    from sheet where id = 1
+    """)[0][0]
+    else panic("concat_ws is never null")
+}
+
+test "whatever fails, a sale or its cancellation is saved with its entry and its line, or not at all" {
+  set_time_limit(120s)
+  cancels = each(false, true)
+  with_server(() => {
+    Trade { north, ann, .. } = Trade()
+    (_, seven) = seven_of_twenty()
+    _ = consign(seven, north)
+    if cancels { _ = sell(seven, ann, price: 1000) }
+
+    before = saved_trade()
+    reply = simulate(() => if cancels {
+      cancel_sale(seven)
+    } else {
+      sell(seven, ann, north.client, price: 1000)
+    })
+
+    (saved, whole) = (saved_trade(), if cancels { "unsold 4 600 -600" } else { "{ann.id} 3 600" })
+    expect saved == whole or (saved == before and reply.end is not :status(200))
+  })
+}
+
+test "a retried payment is recorded once, whichever reply is lost" {
+  set_time_limit(120s)
+  with_server(() => {
+    north = add_person("North", "gallery")
+    retrying = etcher().with_header("idempotency-key", "k")
+    _ = simulate(only: [:lost_reply], () => pay(north, 100, retrying))
+    expect pay(north, 100, retrying).status() == 201 and balance_of(north) == -100
+  })
+}
+
+test "a sale that's recorded or canceled twice at once is charged and reversed once" {
+  with_server(() => {
+    Trade { north, ann, .. } = Trade()
+    (_, seven) = seven_of_twenty()
+    _ = consign(seven, north)
+    sellers = [north.client, etcher()]
+    sales = tasks.map_index(2, i => sell(seven, ann, sellers[i], price: 1000).status())
+    expect sales is [200, 409] | [404, 200] and balance_of(north) == 600
+
+    statuses = tasks
+      .map_index(3, i => if i == 0 { pay(north, 50) } else { cancel_sale(seven) })
+      .map(reply => reply.status())
+    expect statuses.sorted() == [200, 201, 409]
+    expect statement_of(north).int_at("items.size") == 3 and balance_of(north) == -50
+    expect actions_of(seven) == "enter consign sell cancel-sale"
+  })
+}
+
+// For two seconds, no line can be added to a statement.
+fn hold_up_lines() {
+  with db.Pool = db.new_pool(), Db = test_db.of_scene() {
+    db.transaction_no_retry(tx => {
+      tx.execute("lock table line in share mode")
+      wait(2s)
+    })
+  }
+}
+
+test "setting a commission waits for a sale that's being charged at the old one" {
+  with_server(() => {
+    Trade { north, ann, .. } = Trade()
+    (_, seven) = seven_of_twenty()
+    _ = consign(seven, north)
+    (at_reply, _, _) = tasks.all(
+      () => {
+        wait(1s)
+        expect set_commission(north, 10).status() == 200
+        balance_of(north)
+      },
+      () => {
+        wait(500ms)
+        sell(seven, ann, price: 1000)
+      },
+      hold_up_lines,
+    )
+
+    expect at_reply == 600
   })
 }
 
