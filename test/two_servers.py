@@ -9,10 +9,12 @@ import urllib.error
 import urllib.request
 from collections import Counter
 from concurrent.futures import ThreadPoolExecutor
+from datetime import datetime
 from itertools import permutations
 
 MAX_EDITIONS = 1000
 MAX_SHEETS = 10_000
+MAX_CENTS = 100_000_000
 CHANGES_A_DAY = 10_000
 LONGEST_NAME = "\N{BIRD}" * 200
 TOKEN = secrets.token_hex(16)
@@ -141,6 +143,67 @@ def race_swaps(buyer):
         check_history(sheet)
 
 
+def add_gallery(name):
+    gallery = ok("POST", "/accounts", {"name": name, "role": "gallery"})["id"]
+    return gallery, ok("POST", f"/accounts/{gallery}/token")["token"]
+
+
+def race_on_a_statement():
+    gallery, token = add_gallery("East")
+    buyer = ok("POST", "/accounts", {"name": "Cy", "role": "buyer"}, token)["id"]
+    editions = [open_edition(ok("POST", "/plates", {"title": "Ash"})["id"], 40) for _ in range(3)]
+    sheets = [add_sheet(editions[i % 3], i // 3 + 1)[1]["id"] for i in range(120)]
+
+    # The gallery and the etcher take turns to sell, and every third sale is canceled.
+    def trade(i):
+        path, sale = f"/sheets/{sheets[i]}", {"buyer_id": buyer, "price": 1000 + i}
+        ok("POST", f"{path}/consign", {"gallery_id": gallery})
+        ok("PATCH", f"/accounts/{gallery}", {"commission": i % 101})
+        assert call("POST", f"{path}/sell", sale, i // 2, token if i % 2 else TOKEN)[0] == 200
+        if i % 3 == 0:
+            ok("POST", f"{path}/cancel-sale")
+        return call("POST", f"/accounts/{gallery}/payments", {"amount": 7}, i)
+
+    assert statuses_at_once(120, trade) == {201: 120}
+    lines = all_items(f"/accounts/{gallery}/statement")
+    assert Counter(line["kind"] for line in lines) == dict(sale=120, cancellation=40, payment=120)
+    times = [datetime.fromisoformat(line["at"].replace("Z", "+00:00")) for line in lines]
+    assert times == sorted(times)
+
+    kept = [line for line in lines if line["kind"] == "sale" and (line["price"] - 1000) % 3]
+    share = sum(line["price"] - line["price"] * line["commission"] // 100 for line in kept)
+    assert ok("GET", f"/accounts/{gallery}/statement")["balance"] == share - 120 * 7
+
+
+def cancel_after_a_plateful_of_replacements():
+    gallery, _ = add_gallery("West")
+    buyer = ok("POST", "/accounts", {"name": "Di", "role": "buyer"})["id"]
+    edition = open_edition(ok("POST", "/plates", {"title": "Elm"})["id"], 1)
+    first = add_sheet(edition, 1)[1]["id"]
+    ok("POST", f"/sheets/{first}/consign", {"gallery_id": gallery})
+    ok("POST", f"/sheets/{first}/sell", {"buyer_id": buyer, "price": MAX_CENTS})
+    ok("POST", f"/sheets/{first}/destroy")
+
+    # The trigger that's left out expects each replacement to be live at the commit.
+    last = first + MAX_SHEETS
+    run_sql(f"""
+        alter table sheet disable trigger replacement_fits;
+        select setval('sheet_id_seq', {last});
+        update sheet set replaced_by = id + 1 where id = {first};
+        insert into sheet (
+            id, plate_id, reworking, edition_id, number, status, buyer_id, was_sold, replaced_by)
+          select n, plate_id, 0, edition_id, 1, 'destroyed', buyer_id, true, nullif(n, {last}) + 1
+          from sheet, generate_series({first + 1}, {last}) n where id = {first};
+        set constraints all immediate;
+        alter table sheet enable trigger replacement_fits
+    """)
+    newest = ok("POST", f"/sheets/{last}/replace", {"reworking": 0})["id"]
+    ok("POST", f"/sheets/{newest}/cancel-sale")
+    lines = all_items(f"/accounts/{gallery}/statement")
+    charged = [(line["sheet_id"], line["due"]) for line in lines]
+    assert charged == [(first, MAX_CENTS), (first, -MAX_CENTS)], lines
+
+
 def fill_a_plate(buyer):
     plate = ok("POST", "/plates", {"title": LONGEST_NAME})["id"]
     ok("POST", f"/plates/{plate}/reworkings", {"note": LONGEST_NAME * 10})
@@ -199,8 +262,7 @@ def swap_and_withdraw_in_a_full_edition():
 
 
 def flood(has_keys):
-    gallery = ok("POST", "/accounts", {"name": "North", "role": "gallery"})["id"]
-    token = ok("POST", f"/accounts/{gallery}/token")["token"]
+    gallery, token = add_gallery("North")
     sheet = add_sheet(open_edition(ok("POST", "/plates", {"title": "Quay"})["id"], 20), 7)[1]["id"]
     ok("POST", f"/sheets/{sheet}/consign", {"gallery_id": gallery})
 
@@ -215,6 +277,7 @@ def flood(has_keys):
     assert set(statuses) == {200, 429}, statuses
     assert CHANGES_A_DAY <= statuses[200] <= CHANGES_A_DAY + regained, statuses
     check_history(sheet)
+    ok("GET", f"/accounts/{gallery}/statement", token=token)
 
 
 def main():
@@ -229,6 +292,8 @@ def main():
         buyer = ok("POST", "/accounts", {"name": "Ann", "role": "buyer"})["id"]
         race(buyer)
         race_swaps(buyer)
+        race_on_a_statement()
+        cancel_after_a_plateful_of_replacements()
         fill_a_plate(buyer)
         swap_and_withdraw_in_a_full_edition()
         flood(has_keys=True)
