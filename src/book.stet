@@ -104,6 +104,10 @@ pub fn Book.apply(edit self, actor: Actor, change: Change) {
   claim if succeeds { promises.sold_only_on_request(old self, self, change) }
   claim if succeeds { promises.buyers_keep_their_sheets(old self, self, change) }
   claim if succeeds { promises.sales_are_remembered(old self, self) }
+  claim if succeeds {
+    promises.sales_and_cancellations_alternate(old self, self, change)
+  }
+
   claim if succeeds { promises.promised_limits_never_rise(old self, self) }
   claim if succeeds {
     promises.editions_amended_only_on_request(old self, self, change)

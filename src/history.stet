@@ -8,6 +8,7 @@ import server/verbs { Verbs }
 import ./access { Caller, Dealer, Etcher }
 import ./book { Book, Change, Sheet, Status }
 import ./fields { Paging }
+import ./promises
 
 pub fn add_routes(edit router: http.Router<Caller>) {
   router.query("GET /sheets/:id/history", list_history)
@@ -18,6 +19,10 @@ pub data Alteration { before: Sheet?, after: Sheet }
 
 // The keys are the sheets' ids.
 pub fn alterations(was: Book, now: Book) -> Map<Int, Alteration> {
+  claim if every id, _ in was.sheets { now.sheets.has(id) } {
+    promises.entries_miss_nothing(was, now, result)
+  }
+
   var altered = Map<Int, Alteration>()
   for id, after in now.sheets {
     before = was.sheets.get(id)

@@ -36,12 +36,29 @@ pub data PlacedLine { gallery_id: Int, position: Int, line: Line }
 pub PlacedLine is Row
 
 pub fn sale(sheet_id: Int, price: Price?, commission: Commission) -> Line {
+  claim result.kind is :sale and result.sheet_id == sheet_id
+  claim result.price == price and result.commission == commission
+
+  // The gallery never owes more than it took, or is owed for a sale.
+  claim 0 <= result.due <= (price else 0)
+
+  // What it keeps is its percentage, less any fraction of a cent.
+  claim if price is some(cents) { 0 <= cents * commission - (cents - result.due) * 100 < 100 }
+
   due = if price is some(cents) { cents - cents * commission / 100 } else { 0 }
   Line { kind: :sale, due, sheet_id, price, commission }
 }
 
 pub fn cancellation(sold: PlacedLine) -> Line {
+  claim result.kind is :cancellation and result.due + sold.line.due == 0
+  claim result.sheet_id == sold.line.sheet_id
+  claim result.price == sold.line.price and result.commission == sold.line.commission
+
   Line { ..sold.line, kind: :cancellation, due: -sold.line.due, cancels: sold.position }
 }
 
-pub fn payment(amount: Amount) -> Line { Line { kind: :payment, due: -amount } }
+pub fn payment(amount: Amount) -> Line {
+  claim result.kind is :payment and result.due + amount == 0
+
+  Line { kind: :payment, due: -amount }
+}

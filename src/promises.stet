@@ -1,6 +1,7 @@
-// The rules of NOTES.md, in the terms that `Book.apply` claims them. They call none of book.stet's
-// helpers, so that a slip in one of those can't change a rule too.
+// The rules of NOTES.md, in the terms that `Book.apply` and `register.record` claim them. They call
+// none of book.stet's helpers, so that a slip in one of those can't change a rule too.
 import ./book { Book, Change, Sheet }
+import ./history { Alteration }
 
 // All the rules that are about one state of the book. `Book.apply` keeps them if they held before,
 // so they hold for any book that began empty.
@@ -325,4 +326,34 @@ pub spec fn asks_to_update_live_stock(pages: Book, gallery_id: Int, change: Chan
     and pages.sheets.get(id) is some(sheet)
     and sheet.status is :live
     and sheet.gallery_id == gallery_id
+}
+
+// ## History and statements
+
+// A sheet that has no entry is as it was, and one that has goes from how it was to how it now is.
+// So each of a sheet's entries starts where the last ended, and the latest matches the sheet.
+pub spec fn entries_miss_nothing(was: Book, now: Book, altered: Map<Int, Alteration>) -> Bool {
+  every id: Int {
+    if altered.get(id) is some(entry) {
+      entry.before == was.sheets.get(id)
+        and entry.after == now.sheets.get(id)
+        and entry.before != entry.after
+    } else {
+      now.sheets.get(id) == was.sheets.get(id)
+    }
+  }
+}
+
+// Statements follow these two changes. So a print isn't sold while it has a buyer, and a sale isn't
+// canceled twice, whether by one sheet or by an original and then its replacement.
+pub spec fn sales_and_cancellations_alternate(was: Book, now: Book, change: Change) -> Bool {
+  if change is :on_sheet(id, :sell(_, _) | :cancel_sale) {
+    was.sheets.get(id) is some(before)
+      and now.sheets.get(id) is some(after)
+      and if change is :on_sheet(_, :cancel_sale) {
+        before.buyer_id is not none and before.replaced_by is none and after.buyer_id is none
+      } else {
+        before.buyer_id is none and before.status is :live and after.buyer_id is not none
+      }
+  }
 }

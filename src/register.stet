@@ -4,7 +4,8 @@ import server/db { Tx }
 import server/db_group
 import ./access { Dealer }
 import ./book { Book, Change }
-import ./history
+import ./history { Alteration }
+import ./promises
 import ./statements
 
 fn book_tables(edit pages: Book, edit tables: db_group.Tables) {
@@ -13,6 +14,15 @@ fn book_tables(edit pages: Book, edit tables: db_group.Tables) {
 }
 
 pub fn record(edit tx: Tx, dealer: Dealer, plate_id: Int, change: Change) {
+  // No change is accepted unless the sheets that it altered were sent on for its entries and its
+  // line.
+  claim if succeeds {
+    any db_group.update<Book, Map<Int, Alteration>>(_, _, _, _, _, _) returned saved {
+      history.add_entries(dealer: dealer, change: change, altered: saved.0) returned _
+        and statements.settle(dealer: dealer, change: change, altered: saved.0) returned _
+    }
+  }
+
   (altered, _) = db_group.update(
     edit tx,
     db_group.key(["{plate_id}"]),
@@ -28,6 +38,8 @@ pub fn record(edit tx: Tx, dealer: Dealer, plate_id: Int, change: Change) {
       claim if succeeds {
         any Book.apply(changed, _, _) returned _ { identical(changed, pages) }
       }
+
+      claim if succeeds { promises.entries_miss_nothing(old pages, pages, result) }
 
       was = copy pages
       pages.apply(dealer.actor, change) catch refusal { fail refusal.error() }

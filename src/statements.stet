@@ -46,6 +46,17 @@ fn add_payment(etcher: Etcher, edit tx: Tx, id: Int, payment: Payment) -> Create
 
 // Adds the line that a change to the book calls for, if there is one. Its plate has to be locked.
 pub fn settle(edit tx: Tx, dealer: Dealer, change: Change, altered: Map<Int, Alteration>) {
+  claim add_line.calls.size <= 1
+  claim if succeeds and change is :on_sheet(id, :sell(_, _)) {
+    if altered.get(id)?.before?.gallery_id is some(holder) {
+      add_line(gallery_id: holder) returned _
+    } else {
+      add_line never called
+    }
+  }
+
+  claim if change is not :on_sheet(_, :sell(_, _) | :cancel_sale) { add_line never called }
+
   if change is :on_sheet(id, :sell(_, price)) and altered[id].before?.gallery_id is some(holder) {
     _ = add_line(edit tx, dealer, holder, commission => money.sale(id, price, commission))
   }
