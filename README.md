@@ -3,7 +3,8 @@
 An HTTP service, on Postgres, that keeps a printmaker's register of plates, editions and numbered
 sheets. The etcher corrects mistakes and replaces damaged sheets, and the book refuses any change
 that would break a promised limit. Galleries update the sheets that they hold. Buyers see their own
-prints, and how many others exist.
+prints, and how many others exist. Each sheet has a history, and each gallery has a statement of
+what it owes her.
 
 ## Running it
 
@@ -31,6 +32,9 @@ book /sheets/1/destroy -X POST
 book /sheets/1/replace --json '{"reworking": 0}'  # a new 7/20, which is Ann's
 book /accounts/2/token -X POST                    # Ann's token, for GET /prints
 ```
+
+When you upgrade from a build that kept no history, stop every copy of it first. One that's still
+running would change sheets with no entries or lines. It can't start again afterward.
 
 ## Routes
 
@@ -70,6 +74,11 @@ a `next` to pass as `?after=`. A refusal has an `error`, and if it's by one of t
 `code` from src/refusals.stet. To retry a change safely, send it with an `Idempotency-Key` header.
 NOTES.md has the decisions that the spec left open.
 
+Money is in whole cents, and times are in UTC. Histories and statements are oldest first. An entry's
+`action` is `enter`, or else its route's last word. A line's `kind` is `sale`, `cancellation` or
+`payment`, and its `due` is what it adds to the gallery's debt. It has its time in `at`, and unless
+it's a payment, the sale's `sheet_id`, `plate`, `edition`, `number`, `price` and `commission`.
+
 ## What's proved, and what's tested
 
 One function makes every change to editions and sheets (src/book.stet). Starting from an empty book,
@@ -92,6 +101,8 @@ it's proved to keep these promises (src/promises.stet, src/privacy.stet):
 - Sheets from different reworkings never share an edition, and each keeps the reworking that it was
   entered with.
 - A sheet gets a buyer only by its sale, or as a replacement. They keep it unless that's canceled.
+- A sheet is sold only while it's live and has no buyer. Its sale is canceled only while it has one,
+  and hasn't been replaced.
 - A gallery gets a sheet only by its consignment, or in place of a double entry that it held. It stops
   holding one that's returned, sold, destroyed, merged away or consigned elsewhere.
 - A gallery changes no edition, and no sheet but those that it holds, which no buyer owns. It can
@@ -102,6 +113,17 @@ Around that function, it's proved that the pages which it left are the ones sent
 only the destroy route asks it to destroy a sheet, and that a gallery is let in under its own id,
 and never as the etcher, if signing in found the right account and role.
 
+Of histories and statements, this much is proved (src/register.stet, src/statements.stet,
+src/money.stet):
+
+- Every accepted change passes on just the sheets that it created or altered, each as it was and as
+  it now is, to be written to their histories. Writing and listing the entries is only tested.
+- A change to the book asks for one line at most, and only if it's a sale or a cancellation. A sale
+  asks for one just if a gallery held the sheet, and in that gallery's statement.
+- Given a price and a commission, the gallery's cut is rounded down and the rest is due, which is
+  never negative or above the price. Given a sale's line, its cancellation has the same sheet, price
+  and commission, and the opposite `due`. A payment's `due` is minus its amount.
+
 The proofs stop there. They cover calls that don't panic, and they can't see SQL. They take the
 etcher's word for a reworking, and hers or a gallery's that the paper was really destroyed. A route
 can also refuse a change before the book sees it, as when a gallery names another's buyer.
@@ -110,17 +132,22 @@ At each commit, Postgres checks these again, even of plain SQL (src/database.ste
 kept numbers are unique and within the limit, that a promised limit doesn't rise, that a sold sheet
 keeps its number and doesn't pass straight to another buyer, that a sheet keeps its edition's
 reworking and isn't deleted or revived, and that it's replaced once, with its number and its buyer.
-Postgres doesn't know who asked for a change, or by which request.
+It also refuses to change or delete an entry or a line, or to let two lines cancel the same one.
+Postgres doesn't know who asked for a change, or by which request, and doesn't check that plain SQL
+leaves an entry or a line.
 
 The rest is only tested:
 
 - That other fair changes are accepted and do what was asked, what each person's lists show, and the
   counts of other and withdrawn sheets. The book and the running server are both compared with a model.
+- What each history and statement shows, which price and commission a line gets, finding the sale
+  that a cancellation reverses, and so that a balance is her share of uncanceled sales less payments.
+  Those are compared with a model too.
 - Signing in, who may call each route, and that no change outlasts the token that it was sent with.
 - That no reply tells a gallery or a buyer who holds or bought another sheet, which other sheet was
-  withdrawn or otherwise left the edition, or the name of another gallery's buyer. Ids do give away
-  some counts (NOTES.md).
+  withdrawn or otherwise left the edition, the name of another gallery's buyer, or that gallery's
+  prices, commission or payments. Ids do give away some counts (NOTES.md).
 - The quotas on a plate and on a gallery.
 - Which reason a refused swap is given.
-- Loading, locking and saving a plate under races, crashes and lost replies, and that nobody sees a
-  swap half done.
+- Loading, locking and saving a plate under races, crashes and lost replies, that a change is saved
+  with its entries and lines or not at all, and that nobody sees a swap half done.

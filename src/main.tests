@@ -774,7 +774,7 @@ fn Trade.new() -> Trade {
   Trade { north, south, ann, bo }
 }
 
-test "a gallery owes the rest of a sale's price, and its statement is all that it sees of the sheet" {
+test "a gallery owes the rest of a sale's price, and then sees the sheet only in its statement" {
   with_server(() => {
     Trade { north, ann, .. } = Trade()
     FullEdition { plate, edition, a, .. } = FullEdition()
@@ -920,7 +920,8 @@ const older_book: Sql = """
   insert into plate (title) values ('Heron');
   insert into reworking (plate_id, number, note) values (1, 0, 'As first etched');
   insert into edition (plate_id, reworking, name, size_limit) values (1, 0, 'Black', 3);
-  insert into sheet (plate_id, reworking, edition_id, number, status, gallery_id, buyer_id, was_sold)
+  insert into sheet
+    (plate_id, reworking, edition_id, number, status, gallery_id, buyer_id, was_sold)
     values (1, 0, 1, 1, 'live', null, 3, true), (1, 0, 1, 2, 'live', 2, null, false),
       (1, 0, 1, 3, 'live', null, null, false)
   """
@@ -1129,7 +1130,7 @@ fn saved_trade() -> Text {
     else panic("concat_ws is never null")
 }
 
-test "whatever fails, a sale or its cancellation is saved with its entry and its line, or not at all" {
+test "whatever fails, a sale or a cancellation is saved with its entry and line, or not at all" {
   set_time_limit(120s)
   cancels = each(false, true)
   with_server(() => {
