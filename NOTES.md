@@ -2,7 +2,15 @@
 
 ## Open questions
 
-None.
+- The etcher asked to restore any destroyed or withdrawn sheet, but some restores would break rules 1,
+  2 or 4, and rule 16 lets none make room for itself. The rules win, and those get 409. Is that right?
+  - `number_taken`: its number is now a live sheet's, or is kept for another's replacement. She can
+    free the number first, unless it has been sold.
+  - `over_limit`: the limit has fallen below its number. She can raise it first, unless there's been a
+    sale.
+  - `already_replaced`: it has been replaced, even if its number is free again. It has had its one
+    replacement, so whoever owned it next couldn't have theirs (rule 4). So a lost print that turns up
+    after it was replaced stays recorded as destroyed. Should there be a way to undo a replacement?
 
 ## Rules that must always hold
 
@@ -27,6 +35,9 @@ None.
 13. A gallery's balance is the etcher's share of its uncanceled sales, less its payments. No sale is
     charged or reversed twice.
 14. No gallery learns another's prices, commission, payments or buyers.
+15. A sheet comes back only by the etcher's request to restore that sheet, and an entry that was merged
+    away never does.
+16. A restore changes that sheet's status, and nothing else about any sheet or edition.
 
 ## Other rules
 
@@ -52,8 +63,12 @@ None.
 - A gallery sells only to buyers that it added. The etcher sells to any buyer.
 - A damaged sheet is still live, and can be sold.
 - An unsold sheet can be replaced once it's damaged or destroyed. Replacing a damaged one withdraws it.
-- Destroying, withdrawing and merging are final, and free an unsold sheet's number. A destroyed
-  sheet's sold number is kept for its replacement. Each sheet is replaced at most once.
+- Destroying, withdrawing and merging free an unsold sheet's number. A destroyed sheet's sold number
+  is kept until it's replaced or restored. Each sheet is replaced at most once.
+- A restore makes a destroyed or withdrawn sheet live, however long it has been, and adds no line. A
+  gallery keeps a withdrawn one that it holds, but doesn't get a destroyed one back.
+- A refused restore gets the first of these that applies: `already_live`, `was_merged`,
+  `already_replaced`, `over_limit`, `number_taken`.
 - Two entries merge only if both are live, they're of one plate and reworking, and different
   galleries don't hold them. The kept one takes the other's damage, and its gallery unless a buyer
   has the sheet.
