@@ -306,5 +306,22 @@ pub Migrations is db.Schema {
         create index line_by_sheet on line (sheet_id, id)
         """,
     ),
+
+    // These aren't ignorable, since an older build can't list a history that has a restore.
+    db_rules.on_update(
+      "only_restores_undo_an_ending",
+      "sheet",
+      """
+        old.status = 'live'
+          or new.status = old.status
+          or (old.status = 'withdrawn' and new.status = 'destroyed')
+          or (old.status in ('withdrawn', 'destroyed') and new.status = 'live'
+            and (new.edition_id, new.number, new.is_damaged, new.was_sold)
+              = (old.edition_id, old.number, old.is_damaged, old.was_sold)
+            and new.gallery_id is not distinct from old.gallery_id
+            and new.buyer_id is not distinct from old.buyer_id)
+        """,
+    ),
+    db_rules.drop("ended_sheets_stay_ended"),
   ]
 }

@@ -1422,7 +1422,7 @@ fn rule_against_status(sheet: Int, status: Str) -> Text? {
   rule_broken_by("update sheet set status = {status}, merged_into = null where id = {sheet}")
 }
 
-test "the database itself brings no sheet back to life" {
+test "the database itself brings a sheet back only as it was, and never a merged entry" {
   with_server(() => {
     (edition, live) = seven_of_twenty()
     (sold, unsold) = (add_sheet(edition, 1).int_at("id"), add_sheet(edition, 2).int_at("id"))
@@ -1432,13 +1432,20 @@ test "the database itself brings no sheet back to life" {
     _ = etcher().post("/sheets/{withdrawn}/withdraw", "")
     _ = merge(merged, into: live)
 
-    for sheet in [sold, unsold, withdrawn, merged] {
-      expect rule_against_status(sheet, "live") == "ended_sheets_stay_ended"
+    rule = "only_restores_undo_an_ending"
+    expect rule_against_status(merged, "live") == rule
+    expect rule_against_status(unsold, "withdrawn") == rule
+    expect rule_against_status(merged, "destroyed") == rule
+    expect rule_against_status(live, "Live") == "status_is_known"
+
+    for sheet in [sold, unsold, withdrawn] {
+      expect rule_broken_by(
+        "update sheet set status = 'live', is_damaged = true where id = {sheet}"
+      ) == rule
+      expect rule_against_status(sheet, "live") is none
     }
 
-    expect rule_against_status(unsold, "withdrawn") == "ended_sheets_stay_ended"
-    expect rule_against_status(merged, "destroyed") == "ended_sheets_stay_ended"
-    expect rule_against_status(live, "Live") == "status_is_known"
+    expect withdraw(withdrawn).status() == 200
     expect rule_against_status(withdrawn, "destroyed") is none
   })
 }
