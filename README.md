@@ -60,6 +60,7 @@ running would change sheets with no entries or lines. It can't start again after
 | `POST /sheets/:id/condition` | `is_damaged` | etcher, holder | Records damage or a repair |
 | `POST /sheets/:id/destroy` | | etcher, holder | Records it as destroyed |
 | `POST /sheets/:id/withdraw` | | etcher | Takes an unsold sheet out of its edition |
+| `POST /sheets/:id/restore` | | etcher | Makes a destroyed or withdrawn sheet live again, unless it has been replaced, or its number is now taken or above the limit |
 | `POST /sheets/:id/replace` | `reworking` | etcher | Returns a new sheet with its number and its buyer |
 | `POST /sheets/:id/renumber` | `number` | etcher | Corrects its number |
 | `POST /sheets/:id/swap` | `sheet_id` | etcher | Exchanges its number with that sheet's. Both have to be live, never sold and of one edition |

@@ -67,6 +67,7 @@ pub type Action =
   | set_damaged(Bool)
   | withdraw
   | destroy
+  | restore
   | replace(new_id: Int, reworking: Int)
   | renumber(Number)
   | swap(other_id: Int)
@@ -254,6 +255,7 @@ fn Book.act_on_sheet(edit self, id: Int, action: Action) {
     :set_damaged(is_damaged) => @sheets[id] = sheet.with_damage(is_damaged)
     :withdraw => @sheets[id] = sheet.withdrawn()
     :destroy => @sheets[id] = sheet.destroyed()
+    :restore => @restore_sheet(id)
     :replace(new_id, reworking) => @replace_sheet(id, new_id, reworking)
     :renumber(number) => @move_sheet(id, Place { edition_id: sheet.edition_id, number })
     :swap(other_id) => @swap_numbers(id, other_id)
@@ -305,6 +307,17 @@ fn Sheet.withdrawn(self) -> Sheet {
 fn Sheet.destroyed(self) -> Sheet {
   if @status is not :withdrawn { @check_live() }
   Sheet { ..self, status: :destroyed, gallery_id: none }
+}
+
+// A sheet that has been replaced stays out even if its number is free. It has had its one
+// replacement, so whoever owned it next couldn't have theirs.
+fn Book.restore_sheet(edit self, id: Int) {
+  sheet = @sheet(id)
+  if sheet.status is :live { fail Refusal.already_live }
+  if sheet.status is :merged { fail Refusal.was_merged }
+  if sheet.replaced_by is not none { fail Refusal.already_replaced }
+  @check_place(id, sheet.reworking, sheet.place())
+  @sheets[id] = Sheet { ..sheet, status: :live }
 }
 
 // The new sheet takes the original's number, and its buyer if it has one.

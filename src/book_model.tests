@@ -19,6 +19,7 @@ pub type Step =
   | repair(sheet: Pick)
   | withdraw(sheet: Pick)
   | destroy(sheet: Pick)
+  | restore(sheet: Pick)
   | replace(sheet: Pick, reworking: Reworking)
   | renumber(sheet: Pick, number: Small)
   | swap(sheet: Pick, other: Pick)
@@ -58,6 +59,7 @@ pub fn Model.change_for(self, step: Step) -> Change {
     :repair(at) => :on_sheet(at % count, :set_damaged(false))
     :withdraw(at) => :on_sheet(at % count, :withdraw)
     :destroy(at) => :on_sheet(at % count, :destroy)
+    :restore(at) => :on_sheet(at % count, :restore)
     :replace(at, reworking) => :on_sheet(at % count, :replace(count, reworking))
     :renumber(at, number) => :on_sheet(at % count, :renumber(number))
     :swap(at, other) => :on_sheet(at % count, :swap(other % count))
@@ -126,6 +128,10 @@ fn Model.act(edit self, id: Int, action: Action) -> Bool {
     :destroy => {
       @sheets[id] = Sheet { ..was, status: :destroyed, gallery_id: none }
       is_live or was.status is :withdrawn
+    }
+    :restore => {
+      @sheets[id].status = :live
+      was.status is :destroyed | :withdrawn and was.replaced_by is none
     }
     :replace(new_id, reworking) => {
       @sheets[id].replaced_by = new_id

@@ -106,6 +106,10 @@ pub fn destroy(sheet: Int, by: TestClient = etcher()) -> Reply {
   by.post("/sheets/{sheet}/destroy", "")
 }
 
+pub fn restore(sheet: Int, by: TestClient = etcher()) -> Reply {
+  by.post("/sheets/{sheet}/restore", "")
+}
+
 pub fn replace_sheet(sheet: Int, reworking: Int = 0, by: TestClient = etcher()) -> Reply {
   by.post("/sheets/{sheet}/replace", json.object().put("reworking", reworking).finish())
 }

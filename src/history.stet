@@ -69,6 +69,7 @@ type Deed =
   | condition
   | withdraw
   | destroy
+  | restore
   | replace
   | renumber
   | swap
@@ -94,6 +95,7 @@ fn deed_of(change: Change) -> Deed {
       :set_damaged(_) => :condition
       :withdraw => :withdraw
       :destroy => :destroy
+      :restore => :restore
       :replace(_, _) => :replace
       :renumber(_) => :renumber
       :swap(_) => :swap

@@ -19,6 +19,8 @@ pub table Refusal   | status: u16 | message: Literal {
   not_damaged       | 409         | "only a damaged or destroyed sheet can be replaced"
   not_destroyed     | 409         | "a sold sheet has to be recorded as destroyed before it's replaced"
   already_replaced  | 409         | "the sheet has been replaced"
+  already_live      | 409         | "the sheet is already part of its edition"
+  was_merged        | 409         | "an entry that was merged away can't be restored"
   same_sheet        | 409         | "that takes two different sheets"
   editions_differ   | 409         | "only sheets of one edition can swap numbers"
   galleries_differ  | 409         | "different galleries hold the two entries, so they aren't one sheet"

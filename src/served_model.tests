@@ -101,6 +101,7 @@ fn Served.send(self, actor: Actor, change: Change) -> Reply {
       by.post("/sheets/{id}/condition", json.object().put("is_damaged", is_damaged).finish())
     :withdraw => clients.withdraw(id, by)
     :destroy => clients.destroy(id, by)
+    :restore => clients.restore(id, by)
     :replace(_, reworking) => clients.replace_sheet(id, reworking, by)
     :renumber(number) => clients.renumber(id, number, by)
     :swap(other) => clients.swap_numbers(id, @sheet_ids[other], by)

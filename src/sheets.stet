@@ -25,6 +25,7 @@ pub fn add_routes(edit router: http.Router<Caller>) {
   router.change("POST /sheets/:id/condition", set_condition)
   router.change("POST /sheets/:id/withdraw", withdraw)
   add_destroy_route(edit router)
+  router.change("POST /sheets/:id/restore", restore)
   router.change("POST /sheets/:id/replace", replace_sheet)
   router.change("POST /sheets/:id/renumber", renumber)
   router.change("POST /sheets/:id/swap", swap_numbers)
@@ -121,6 +122,10 @@ fn destroy(dealer: Dealer, edit tx: Tx, id: Int) -> SheetView {
 
 // This marks the request for a claim in main.stet, which can only ask about calls that have ended.
 fn asks_to_destroy(_id: Int) {}
+
+fn restore(etcher: Etcher, edit tx: Tx, id: Int) -> SheetView {
+  act(edit tx, access.as_dealer(etcher), id, :restore)
+}
 
 data Replacement is Json { reworking: Int }
 
