@@ -1303,6 +1303,17 @@ test "whatever fails, a swap is saved whole or not at all" {
   })
 }
 
+test "whatever fails, a restore is saved with its entry, or not at all" {
+  set_time_limit(120s)
+  with_server(() => {
+    (_, seven) = seven_of_twenty()
+    _ = destroy(seven)
+    reply = simulate(() => restore(seven))
+    saved = test_db.rows("select status || ' ' || (select count(*) from history) from sheet")[0][0]
+    expect saved == "live 3" or (saved == "destroyed 2" and reply.end is not :status(200))
+  })
+}
+
 // Returns sheet 1's buyer, how many entries it has, and what each line added.
 fn saved_trade() -> Text {
   test_db.rows("""
@@ -1430,6 +1441,44 @@ test "when a sheet is sold as it's swapped, its buyer keeps the number that the 
     number = sale.int_at("number")
     expect ann.client.get("/prints/{b}").int_at("number") == number
     expect (number, swapped.status()) is (1, 200) | (2, 409)
+  })
+}
+
+// A change that races a restore, with the code that the loser gets.
+table Rival   | if_first: Str      | if_second: Str {
+  new_entry   | "number_taken"     | "number_taken"
+  lower_limit | "over_limit"       | "limit_too_low"
+  replacement | "already_replaced" | "not_damaged"
+  same_again  | "already_live"     | "already_live"
+}
+
+test "when a restore races a change that rules it out, only the first is made" {
+  with_server(() => {
+    (edition, seven) = seven_of_twenty()
+    _ = destroy(seven)
+    (rival, is_restore_first) = (each(Rival.all), each(false, true))
+    (restored, other, _) = tasks.all(
+      () => {
+        wait(if is_restore_first { 500ms } else { 1500ms })
+        restore(seven)
+      },
+      () => {
+        wait(1s)
+        match rival {
+          :new_entry => add_sheet(edition, 7)
+          :lower_limit => set_limit(edition, 6)
+          :replacement => replace_sheet(seven)
+          :same_again => restore(seven)
+        }
+      },
+      hold_up_changes,
+    )
+
+    if is_restore_first {
+      expect restored.status() == 200 and conflict(other) == rival.if_second
+    } else {
+      expect conflict(restored) == rival.if_first
+    }
   })
 }
 

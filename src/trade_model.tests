@@ -73,6 +73,7 @@ pub type Event =
   | canceled
   | replaced
   | canceled_while_destroyed
+  | restored(is_canceled_first: Bool)
 
 pub fn steps_for(events: [Event; 11]) -> List<Step> {
   var steps = List<Step>(), sheet = 0
@@ -88,6 +89,11 @@ pub fn steps_for(events: [Event; 11]) -> List<Step> {
         if event is :canceled_while_destroyed { steps.push(:cancel_sale(sheet)) }
         steps.push(:replace(sheet, 0))
         sheet += 1
+      }
+      :restored(is_canceled_first) => {
+        steps.push(:destroy(sheet))
+        if is_canceled_first { steps.push(:cancel_sale(sheet)) }
+        steps.push(:restore(sheet))
       }
     }
   }

@@ -108,6 +108,8 @@ def race(buyer):
     assert four_times_each("sell", {"buyer_id": buyer}) == {200: 20, 409: 60}
     assert four_times_each("replace", {"reworking": 0}) == {409: 80}
     assert four_times_each("destroy", None) == {200: 20, 409: 60}
+    assert four_times_each("restore", None) == {200: 20, 409: 60}
+    assert four_times_each("destroy", None) == {200: 20, 409: 60}
     assert four_times_each("replace", {"reworking": 0}) == {201: 20, 409: 60}
     live = ok("GET", f"/sheets?edition_id={edition}&status=live")["items"]
     assert sorted(sheet["number"] for sheet in live) == list(range(1, 21))
@@ -234,6 +236,8 @@ def fill_a_plate(buyer):
     last = ok("POST", f"/sheets/{sheet}/replace", {"reworking": 0})["id"]
     ok("PATCH", f"/editions/{edition}", {"name": "Black"})
     assert add_sheet(other_edition, 2)[1]["code"] == "plate_is_full"
+    ok("POST", f"/sheets/{last}/destroy")
+    assert ok("POST", f"/sheets/{last}/restore")["status"] == "live"
     ok("POST", f"/sheets/{last}/destroy")
     assert ok("POST", f"/sheets/{last}/replace", {"reworking": 0})["buyer_id"] == buyer
 
