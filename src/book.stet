@@ -114,7 +114,8 @@ pub fn Book.apply(edit self, actor: Actor, change: Change) {
     promises.editions_amended_only_on_request(old self, self, change)
   }
 
-  claim if succeeds { promises.ended_sheets_stay_ended(old self, self) }
+  claim if succeeds { promises.restored_only_on_request(old self, self, change) }
+  claim if succeeds { promises.merging_is_final(old self, self) }
   claim if succeeds { promises.destroyed_only_on_request(old self, self, change) }
   claim if succeeds and promises.statuses_fit(old self) { promises.statuses_fit(self) }
 
@@ -134,6 +135,22 @@ pub fn Book.apply(edit self, actor: Actor, change: Change) {
   // Nothing that was done in the meantime can stop a replacement.
   claim if promises.is_sound(old self) and promises.asks_for_owed_replacement(old self, change) {
     succeeds == (actor is :etcher)
+  }
+
+  claim if change is :on_sheet(id, :restore) and promises.is_sound(old self) {
+    succeeds == (actor is :etcher and promises.may_restore(old self, id))
+  }
+
+  claim if promises.is_sound(old self) and promises.asks_to_restore_lost_print(old self, change) {
+    succeeds == (actor is :etcher)
+  }
+
+  claim if change is :on_sheet(id, :restore) {
+    if succeeds {
+      promises.only_status_is_restored(old self, self, id)
+    } else {
+      identical(self, old self)
+    }
   }
 
   claim if change is :on_sheet(id, :swap(other_id)) {

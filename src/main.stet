@@ -41,6 +41,13 @@ claim before register.record(_, _, _, change) inside db.change {
   if change is :on_sheet(id, :destroy) { sheets.asks_to_destroy(id) called }
 }
 
+// Likewise, no other route can bring a sheet back in passing.
+claim never uses sheets.asks_to_restore except [sheets.add_restore_route]
+
+claim before register.record(_, _, _, change) inside db.change {
+  if change is :on_sheet(id, :restore) { sheets.asks_to_restore(id) called }
+}
+
 // Whoever the library lets in as staff acts as the etcher (`access.as_dealer`).
 claim before http.serve(config: served) {
   every role: Role { (Int(role) >= served.staff_role) == (role is :etcher) }

@@ -128,20 +128,30 @@ pub spec fn editions_amended_only_on_request(was: Book, now: Book, change: Chang
   }
 }
 
-// A sheet that has left its edition never comes back beside the one that took its number.
-pub spec fn ended_sheets_stay_ended(was: Book, now: Book) -> Bool {
+// A sheet that has left its edition comes back only by a request to restore it.
+pub spec fn restored_only_on_request(was: Book, now: Book, change: Change) -> Bool {
   every id, ended in was.sheets {
-    if ended.status is not :live {
+    if ended.status is not :live and change != :on_sheet(id, :restore) {
       now.sheets.get(id) is some(kept) and kept.status is not :live
     }
   }
 }
 
+pub spec fn merging_is_final(was: Book, now: Book) -> Bool {
+  every id, entry in was.sheets {
+    if entry.status is :merged { now.sheets.get(id) is some(kept) and kept.status is :merged }
+  }
+}
+
 // The rule on sold numbers rests on the word "destroyed", so no other change may write it, on a new
-// sheet or an old one, and none may take it back.
+// sheet or an old one, and only a restore may take it back.
 pub spec fn destroyed_only_on_request(was: Book, now: Book, change: Change) -> Bool {
   every id: Int {
-    is_destroyed(now, id) == (is_destroyed(was, id) or change == :on_sheet(id, :destroy))
+    if change == :on_sheet(id, :restore) {
+      not is_destroyed(now, id)
+    } else {
+      is_destroyed(now, id) == (is_destroyed(was, id) or change == :on_sheet(id, :destroy))
+    }
   }
 }
 
@@ -231,6 +241,37 @@ pub spec fn asks_for_owed_replacement(pages: Book, change: Change) -> Bool {
     and pages.sheets.get(id) is some(lost)
     and (awaits_replacement(lost) or is_damaged_stock(lost))
     and reworking == lost.reworking
+}
+
+// ## Restores
+
+pub spec fn may_restore(pages: Book, id: Int) -> Bool {
+  pages.sheets.get(id) is some(ended)
+    and ended.status is :destroyed | :withdrawn
+    and ended.replaced_by is none
+    and pages.editions.get(ended.edition_id) is some(edition)
+    and ended.number <= edition.limit
+    and every other_id, other in pages.sheets {
+      if other_id != id and have_one_number(other, ended) {
+        other.status is not :live and not awaits_replacement(other)
+      }
+    }
+}
+
+pub spec fn only_status_is_restored(was: Book, now: Book, id: Int) -> Bool {
+  identical(now.editions, was.editions)
+    and was.sheets.get(id) is some(ended)
+    and now.sheets.get(id) == Sheet { ..ended, status: :live }
+    and every other: Int {
+      other == id or now.sheets.get(other) == was.sheets.get(other)
+    }
+}
+
+// This is what a buyer cares about: until their lost print is replaced, it can always come back.
+pub spec fn asks_to_restore_lost_print(pages: Book, change: Change) -> Bool {
+  change is :on_sheet(id, :restore)
+    and pages.sheets.get(id) is some(lost)
+    and awaits_replacement(lost)
 }
 
 // ## Swaps

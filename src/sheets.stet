@@ -25,7 +25,7 @@ pub fn add_routes(edit router: http.Router<Caller>) {
   router.change("POST /sheets/:id/condition", set_condition)
   router.change("POST /sheets/:id/withdraw", withdraw)
   add_destroy_route(edit router)
-  router.change("POST /sheets/:id/restore", restore)
+  add_restore_route(edit router)
   router.change("POST /sheets/:id/replace", replace_sheet)
   router.change("POST /sheets/:id/renumber", renumber)
   router.change("POST /sheets/:id/swap", swap_numbers)
@@ -33,9 +33,14 @@ pub fn add_routes(edit router: http.Router<Caller>) {
   router.change("POST /sheets/:id/merge", merge_entries)
 }
 
-// This is apart so that a claim in main.stet can keep every other route from calling `destroy`.
+// These two are apart so that claims in main.stet can keep other routes from calling their
+// handlers.
 fn add_destroy_route(edit router: http.Router<Caller>) {
   router.change("POST /sheets/:id/destroy", destroy)
+}
+
+fn add_restore_route(edit router: http.Router<Caller>) {
+  router.change("POST /sheets/:id/restore", restore)
 }
 
 data Filter is http.Query {
@@ -120,12 +125,14 @@ fn destroy(dealer: Dealer, edit tx: Tx, id: Int) -> SheetView {
   act(edit tx, dealer, id, :destroy)
 }
 
-// This marks the request for a claim in main.stet, which can only ask about calls that have ended.
-fn asks_to_destroy(_id: Int) {}
-
 fn restore(etcher: Etcher, edit tx: Tx, id: Int) -> SheetView {
+  asks_to_restore(id)
   act(edit tx, access.as_dealer(etcher), id, :restore)
 }
+
+// These mark a request for the claims in main.stet, which can only ask about calls that have ended.
+fn asks_to_destroy(_id: Int) {}
+fn asks_to_restore(_id: Int) {}
 
 data Replacement is Json { reworking: Int }
 
