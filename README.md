@@ -35,6 +35,7 @@ book /accounts/2/token -X POST                    # Ann's token, for GET /prints
 
 When you upgrade from a build that kept no history, stop every copy of it first. One that's still
 running would change sheets with no entries or lines. It can't start again afterward.
+A later build that has no restores can keep running, but gives 500 for a restored sheet's history.
 
 ## Routes
 
@@ -90,11 +91,16 @@ it's proved to keep these promises (src/promises.stet, src/privacy.stet):
 - An edition changes only by a request to amend it. Once one of its sheets has had a buyer, its limit
   never rises.
 - A sold sheet keeps its edition and its number. No other sheet goes live with that number until an
-  earlier change has recorded the sold one as destroyed, and no sheet ever comes back to life.
-- A sheet is recorded as destroyed only by a request to destroy that sheet, and then stays so.
-- A destroyed sheet's sold number is kept until it's replaced. No other live sheet has it, and the
-  limit can't fall below it. The etcher's replacement, from the same reworking, is always accepted,
-  as is that of a live, damaged sheet that was never sold.
+  earlier change has recorded the sold one as destroyed.
+- A sheet is recorded as destroyed only by a request to destroy that sheet, and stays so unless it's
+  restored.
+- A sheet comes back to life only by the etcher's request to restore that sheet, and a merged entry
+  never does. A restore changes that sheet's status and nothing else, and a refused one changes nothing.
+- Her restore is accepted just if the sheet is destroyed or withdrawn, it hasn't been replaced, and its
+  number is within the limit, isn't a live sheet's, and isn't kept for another's replacement.
+- A destroyed sheet's sold number is kept until it's replaced or restored. No other live sheet has it,
+  and the limit can't fall below it. Until then the etcher can always restore it, or replace it from
+  the same reworking. She can always replace a live, damaged sheet that was never sold, too.
 - A sheet is replaced at most once, by a new sheet with its edition, its number and its buyer.
 - A swap is accepted just if it's the etcher's, and is of two live sheets of one edition that were
   never sold. It exchanges their numbers and changes nothing else, and a refused one changes nothing.
@@ -111,8 +117,9 @@ it's proved to keep these promises (src/promises.stet, src/privacy.stet):
 - Whether the book refuses a gallery's change, and why, depends only on the sheets that it holds.
 
 Around that function, it's proved that the pages which it left are the ones sent to be saved, that
-only the destroy route asks it to destroy a sheet, and that a gallery is let in under its own id,
-and never as the etcher, if signing in found the right account and role.
+only the destroy route asks it to destroy a sheet and only the restore route to restore one, and that
+a gallery is let in under its own id, and never as the etcher, if signing in found the right account
+and role.
 
 Of histories and statements, this much is proved (src/register.stet, src/statements.stet,
 src/money.stet):
@@ -132,7 +139,8 @@ can also refuse a change before the book sees it, as when a gallery names anothe
 At each commit, Postgres checks these again, even of plain SQL (src/database.stet): that live and
 kept numbers are unique and within the limit, that a promised limit doesn't rise, that a sold sheet
 keeps its number and doesn't pass straight to another buyer, that a sheet keeps its edition's
-reworking and isn't deleted or revived, and that it's replaced once, with its number and its buyer.
+reworking and isn't deleted, that it comes back only as it was, and never once merged or replaced,
+and that it's replaced once, with its number and its buyer.
 It also refuses to change or delete an entry or a line, or to let two lines cancel the same one.
 Postgres doesn't know who asked for a change, or by which request, and doesn't check that plain SQL
 leaves an entry or a line.
@@ -149,6 +157,6 @@ The rest is only tested:
   withdrawn or otherwise left the edition, the name of another gallery's buyer, or that gallery's
   prices, commission or payments. Ids do give away some counts (NOTES.md).
 - The quotas on a plate and on a gallery.
-- Which reason a refused swap is given.
+- Which reason a refused swap or restore is given.
 - Loading, locking and saving a plate under races, crashes and lost replies, that a change is saved
   with its entries and lines or not at all, and that nobody sees a swap half done.
