@@ -96,18 +96,20 @@ it's proved to keep these promises (src/promises.stet, src/privacy.stet):
   restored.
 - A sheet comes back to life only by the etcher's request to restore that sheet, and a merged entry
   never does. A restore changes that sheet's status and nothing else, and a refused one changes nothing.
-- Her restore is accepted just if the sheet is destroyed or withdrawn, it hasn't been replaced, and its
-  number is within the limit, isn't a live sheet's, and isn't kept for another's replacement.
+- The etcher can restore a sheet exactly when it's destroyed or withdrawn, it hasn't been replaced, and
+  its number is within the limit and free. A number isn't free if a live sheet has it, or it's kept
+  for another sheet's replacement.
 - A destroyed sheet's sold number is kept until it's replaced or restored. No other live sheet has it,
   and the limit can't fall below it. Until then the etcher can always restore it, or replace it from
   the same reworking. She can always replace a live, damaged sheet that was never sold, too.
 - A sheet is replaced at most once, by a new sheet with its edition, its number and its buyer.
-- A swap is accepted just if it's the etcher's, and is of two live sheets of one edition that were
-  never sold. It exchanges their numbers and changes nothing else, and a refused one changes nothing.
-  It never moves a number that a live sold sheet has, or that's kept for a replacement.
+- Only the etcher can swap numbers, and she can exactly when the two sheets are live, never sold and
+  of one edition. A swap exchanges their numbers and changes nothing else, and a refused one changes
+  nothing. It never moves a number that a live sold sheet has, or that's kept for a replacement.
 - Sheets from different reworkings never share an edition, and each keeps the reworking that it was
   entered with.
-- A sheet gets a buyer only by its sale, or as a replacement. They keep it unless that's canceled.
+- A sheet gets a buyer only by its sale, or as a replacement. They keep it unless the sale is
+  canceled.
 - A sheet is sold only while it's live and has no buyer. Its sale is canceled only while it has one,
   and hasn't been replaced.
 - A gallery gets a sheet only by its consignment, or in place of a double entry that it held. It stops
@@ -116,18 +118,22 @@ it's proved to keep these promises (src/promises.stet, src/privacy.stet):
   only return, sell or destroy one, or record its condition. For a live sheet, each is accepted.
 - Whether the book refuses a gallery's change, and why, depends only on the sheets that it holds.
 
-Around that function, it's proved that the pages which it left are the ones sent to be saved, that
-only the destroy route asks it to destroy a sheet and only the restore route to restore one, and that
-a gallery is let in under its own id, and never as the etcher, if signing in found the right account
+In those promises, a request is what a route asks of that function. It's proved that only the destroy
+route asks it to destroy a sheet, and only the restore route to restore one. Beyond that, it's only
+tested that a route asks for just the change that its caller sent, and doesn't also cancel a sale, say.
+
+It's also proved that the editions and sheets sent to be saved are the ones that the function made,
+and that a gallery acts under its own id, never as the etcher, if signing in found the right account
 and role.
 
 Of histories and statements, this much is proved (src/register.stet, src/statements.stet,
 src/money.stet):
 
-- Every accepted change passes on just the sheets that it created or altered, each as it was and as
-  it now is, to be written to their histories. Writing and listing the entries is only tested.
-- A change to the book asks for one line at most, and only if it's a sale or a cancellation. A sale
-  asks for one just if a gallery held the sheet, and in that gallery's statement.
+- Every accepted change sends each sheet that it created or altered to be written to its history, as
+  it was and as it now is. That each gets exactly one entry, and no other sheet does, is only tested.
+- A sale of a sheet that a gallery held is sent to that gallery's statement. The step that does so
+  adds no line for a sale from the studio, or for any change but a sale or a cancellation. That a
+  sale is charged only once, and that canceling it reverses the charge, is only tested.
 - Given a price and a commission, the gallery's cut is rounded down and the rest is due, which is
   never negative or above the price. Given a sale's line, its cancellation has the same sheet, price
   and commission, and the opposite `due`. A payment's `due` is minus its amount.
@@ -149,9 +155,9 @@ The rest is only tested:
 
 - That other fair changes are accepted and do what was asked, what each person's lists show, and the
   counts of other and withdrawn sheets. The book and the running server are both compared with a model.
-- What each history and statement shows, which price and commission a line gets, finding the sale
-  that a cancellation reverses, and so that a balance is her share of uncanceled sales less payments.
-  Those are compared with a model too.
+- What each history and statement shows, which kind, price and commission a line gets, and which sale
+  a cancellation reverses. So it's only tested that a gallery's balance is the etcher's share of its
+  uncanceled sales, less its payments. Those are compared with a model too.
 - Signing in, who may call each route, and that no change outlasts the token that it was sent with.
 - That no reply tells a gallery or a buyer who holds or bought another sheet, which other sheet was
   withdrawn or otherwise left the edition, the name of another gallery's buyer, or that gallery's
