@@ -687,6 +687,34 @@ test "a buyer is told of each withdrawn sheet of their edition, and of no merged
   })
 }
 
+fn in_other_editions(buyer: Person, sheet: Int) -> Int {
+  buyer.client.get("/prints/{sheet}").int_at("in_other_editions")
+}
+
+test "a buyer is told of the sheets in the plate's other editions, of any reworking" {
+  with_server(() => {
+    (ann, bob) = (add_person("Ann", "buyer"), add_person("Bob", "buyer"))
+    FullEdition { plate, a, .. } = FullEdition()
+    _ = sell(a, ann)
+    expect in_other_editions(ann, a) == 0
+
+    d = add_sheet(open_edition(plate, 3).int_at("id"), 1).int_at("id")
+    _ = sell(d, bob)
+    expect counts_shown(ann, a) == (2, 0) and in_other_editions(ann, a) == 1
+    expect counts_shown(bob, d) == (0, 0) and in_other_editions(bob, d) == 3
+
+    _ = rework(plate)
+    e = add_sheet(open_edition(plate, 3, reworking: 1).int_at("id"), 1, reworking: 1).int_at("id")
+    expect in_other_editions(ann, a) == 2
+    expect withdraw(e).status() == 200
+    expect counts_shown(ann, a) == (2, 0) and in_other_editions(ann, a) == 2
+    _ = destroy(e)
+    expect in_other_editions(ann, a) == 1
+    _ = seven_of_twenty()
+    expect in_other_editions(ann, a) == 1
+  })
+}
+
 // ## History
 
 test "a sheet's history says who did what to it, and when" {
