@@ -1,9 +1,9 @@
 // Compares the running server with the model. That covers what lies around `Book.apply`: the
 // routes, saving and loading, the queries behind each list, and that Postgres refuses no fair
 // change.
-import json
+import json { Json }
 import server/scenarios { Reply, TestClient }
-import ./book { Actor, Change, Sheet }
+import ./book { Actor, Change, Sheet, Status }
 import ./book_model { Model, Step, after_first_sheet, reworking_of }
 import ./clients { Person, etcher }
 import ./trade_model { Entry, Line, Trade }
@@ -123,10 +123,25 @@ fn Served.check_sheets(self, model: Model) {
 
 fn Served.check_prints(self, model: Model) {
   for n in 1..=3 {
-    expect @buyer(n).client.get("/prints").json_at("items")
+    prints = @buyer(n).client.get("/prints")
+    expect prints.json_at("items")
       == listed(model, sheet => sheet.buyer_id == n, at => @print_json(model, at))
+    check_nothing_is_uncounted(model, json.decode<List<Counts>>(prints.json_at("items")))
   }
 }
+
+data Counts is Json { status: Status, others: Int, withdrawn: Int, in_other_editions: Int = 0 }
+
+// Whichever count a sheet belongs in, a buyer is told of every paper from the plate, just once.
+fn check_nothing_is_uncounted(model: Model, prints: [Counts]) {
+  papers = model.sheets.count(sheet => is_on_paper(sheet.status))
+  for print in prints {
+    own = if is_on_paper(print.status) { 1 } else { 0 }
+    expect print.others + print.withdrawn + print.in_other_editions == papers - own
+  }
+}
+
+fn is_on_paper(status: Status) -> Bool { status is not :destroyed | :merged }
 
 // Whole lists are compared, so a field that's shown to a buyer by mistake fails the test too.
 fn listed(model: Model, is_shown: fn(Sheet) -> Bool, item: fn(Int) -> Text) -> Text {
