@@ -22,11 +22,11 @@
 5. Sheets from different reworkings of a plate never share an edition.
 6. A gallery sees and updates only the sheets that it holds, apart from the lines of its statement.
    It can return, sell or destroy one, or record its condition, and nothing else.
-7. A buyer sees only their own prints, and counts of the other live and withdrawn sheets, and changes
-   nothing.
+7. A buyer sees only their own prints, and counts of the plate's other live and withdrawn sheets, and
+   changes nothing. They learn nothing else of its other editions.
 8. Once the etcher has been told that a token is revoked or replaced, nothing more is saved by it.
-9. A buyer's `others` and `withdrawn` add up to all the other sheets of the edition that the book
-   knows to exist on paper.
+9. A buyer's `others`, `withdrawn` and `in_other_editions` add up to all the other sheets of the plate
+   that the book knows to exist on paper.
 10. A swap changes the two sheets' numbers and nothing else. A refused swap changes nothing, and
     nobody ever sees one half done.
 11. No swap moves the number of a sheet that has been sold, even by a sale that was canceled.

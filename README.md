@@ -68,7 +68,7 @@ A later build that has no restores can keep running, but gives 500 for a restore
 | `POST /sheets/:id/move` | `edition_id`, `number` | etcher | Moves it to another edition of its reworking |
 | `POST /sheets/:id/merge` | `into` | etcher | Merges this double entry into the sheet with that id, and returns that |
 | `GET /sheets/:id/history` | | etcher | Lists its changes, each with `at`, `by`, `action`, `price`, and the sheet `before` and `after` |
-| `GET /prints`, `/prints/:id` | | buyer | Shows their prints, each with counts of its edition's live `others` and `withdrawn` sheets |
+| `GET /prints`, `/prints/:id` | | buyer | Shows their prints, each with counts of its edition's live `others` and `withdrawn` sheets, and of both kinds `in_other_editions` of its plate, of any reworking |
 | `GET /healthz` | | anyone | Says whether the server is ready. It doesn't ask the database |
 
 A sheet's `status` is `live`, `withdrawn`, `destroyed` or `merged`. A list has up to 100 `items`, and
@@ -153,8 +153,8 @@ leaves an entry or a line.
 
 The rest is only tested:
 
-- That other fair changes are accepted and do what was asked, what each person's lists show, and the
-  counts of other and withdrawn sheets. The book and the running server are both compared with a model.
+- That other fair changes are accepted and do what was asked, what each person's lists show, and a
+  buyer's three counts. The book and the running server are both compared with a model.
 - What each history and statement shows, which kind, price and commission a line gets, and which sale
   a cancellation reverses. So it's only tested that a gallery's balance is the etcher's share of its
   uncanceled sales, less its payments. Those are compared with a model too.

@@ -226,7 +226,11 @@ pub fn own_prints(buyer: http.SignedIn<Caller>) -> sql.Rows<PrintView> {
     ) as others, (
       select count(*) from {Sheets.rows()} other
       where other.edition_id = own.edition_id and other.status = 'withdrawn'
-    ) as withdrawn
+    ) as withdrawn, (
+      select count(*) from {Sheets.rows()} other
+      where other.plate_id = own.plate_id and other.edition_id <> own.edition_id
+        and other.status in ('live', 'withdrawn')
+    ) as in_other_editions
     from {all_sheets()} own
     where own.buyer_id = {buyer.id.account_id}
     """

@@ -130,7 +130,7 @@ fn Served.check_prints(self, model: Model) {
   }
 }
 
-data Counts is Json { status: Status, others: Int, withdrawn: Int, in_other_editions: Int = 0 }
+data Counts is Json { status: Status, others: Int, withdrawn: Int, in_other_editions: Int }
 
 // Whichever count a sheet belongs in, a buyer is told of every paper from the plate, just once.
 fn check_nothing_is_uncounted(model: Model, prints: [Counts]) {
@@ -167,11 +167,13 @@ fn Served.sheet_json(self, model: Model, at: Int) -> Text {
 fn Served.print_json(self, model: Model, at: Int) -> Text {
   sheet = model.sheets[at]
   edition = model.sheets.filter(other => other.edition_id == sheet.edition_id)
+  elsewhere = model.sheets.filter(other => other.edition_id != sheet.edition_id)
   live = edition.count(other => other.status is :live)
   @label(model, at)
     .put("replaced_by", sheet.replaced_by.map(other => @sheet_ids[other]))
     .put("others", if sheet.status is :live { live - 1 } else { live })
     .put("withdrawn", edition.count(other => other.status is :withdrawn))
+    .put("in_other_editions", elsewhere.count(other => other.status is :live | :withdrawn))
     .finish()
 }
 

@@ -55,8 +55,9 @@ pub data PrintView {
   status: Status,
   is_damaged: Bool,
   replaced_by: Int?,
-  others: Int,     // how many other live sheets its edition has
-  withdrawn: Int,  // how many withdrawn ones it has. A sold sheet is never one of those.
+  others: Int,             // how many other live sheets its edition has
+  withdrawn: Int,          // how many withdrawn ones it has. A sold sheet is never one of those.
+  in_other_editions: Int,  // how many live and withdrawn sheets the rest of its plate has
 }
 
 pub PrintView is Json { writes_null = true }
