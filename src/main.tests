@@ -298,6 +298,33 @@ test "a limit can't rise after the first sale, even if that's canceled" {
   })
 }
 
+test "after the first sale, a limit falls only if that's confirmed" {
+  with_server(() => {
+    ann = add_person("Ann", "buyer")
+    FullEdition { edition, a, .. } = FullEdition()
+    expect set_limit(edition, 30).status() == 200 and set_limit(edition, 20).status() == 200
+    _ = sell(a, ann)
+
+    path = "/editions/{edition}"
+    as_sold = etcher().get(path).body
+    for (body, code) in [
+      (`{"limit":2}`, "limit_too_low"),
+      (`{"limit":5,"name":"Sepia"}`, "needs_confirming"),
+      (`{"limit":5,"confirm":false}`, "needs_confirming"),
+      (`{"limit":2,"confirm":true}`, "limit_too_low"),
+    ] {
+      expect conflict(etcher().patch(path, body)) == code and etcher().get(path).body == as_sold
+    }
+
+    expect set_limit(edition, 20).status() == 200
+    expect etcher().patch(path, `{"limit":5,"confirm":true}`).status() == 200
+    expect ann.client.get("/prints/{a}").int_at("edition.limit") == 5
+    expect conflict(etcher().patch(path, `{"limit":20,"confirm":true}`)) == "limit_is_promised"
+    _ = cancel_sale(a)
+    expect conflict(set_limit(edition, 4)) == "needs_confirming"
+  })
+}
+
 test "when two sales and a rise in the limit race, one buyer gets the limit that they were shown" {
   with_server(() => {
     buyers = [add_person("Ann", "buyer"), add_person("Bo", "buyer"), add_person("Cy", "buyer")]
