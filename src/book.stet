@@ -55,7 +55,7 @@ pub fn Actor.gallery_id(self) -> Int? {
 
 pub type Change =
   | open_edition(id: Int, edition: Edition)
-  | amend_edition(id: Int, name: Text?, limit: Number?)
+  | amend_edition(id: Int, name: Text?, limit: Number?, is_confirmed: Bool)
   | add_sheet(id: Int, place: Place, reworking: Int)
   | on_sheet(id: Int, action: Action)
 
@@ -110,6 +110,10 @@ pub fn Book.apply(edit self, actor: Actor, change: Change) {
   }
 
   claim if succeeds { promises.promised_limits_never_rise(old self, self) }
+  claim if succeeds {
+    promises.promised_limits_change_only_if_confirmed(old self, self, change)
+  }
+
   claim if succeeds {
     promises.editions_amended_only_on_request(old self, self, change)
   }
@@ -182,7 +186,7 @@ pub fn Book.apply(edit self, actor: Actor, change: Change) {
   if actor is :gallery(gallery_id) { @check_gallery(gallery_id, change) }
   match change {
     :open_edition(id, edition) => @open_edition(id, edition)
-    :amend_edition(id, name, limit) => @amend_edition(id, name, limit)
+    :amend_edition(id, name, limit, _) => @amend_edition(id, name, limit)
     :add_sheet(id, place, reworking) => @add_sheet(id, place, reworking)
     :on_sheet(id, action) => @act_on_sheet(id, action)
   }

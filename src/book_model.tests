@@ -10,7 +10,7 @@ pub type Reworking = Int where 0 <= it <= 1
 pub type Step =
   | add(edition: Small, number: Small)
   | add_from(reworking: Reworking, edition: Small, number: Small)
-  | set_limit(edition: Small, limit: Small)
+  | set_limit(edition: Small, limit: Small, is_confirmed: Bool)
   | consign(sheet: Pick, gallery: Small)
   | return_to_studio(sheet: Pick)
   | sell(sheet: Pick, buyer: Small, price: Price?)
@@ -50,7 +50,7 @@ pub fn Model.change_for(self, step: Step) -> Change {
       :add_sheet(count, Place { edition_id, number }, reworking_of(edition_id))
     :add_from(reworking, edition_id, number) =>
       :add_sheet(count, Place { edition_id, number }, reworking)
-    :set_limit(edition, limit) => :amend_edition(edition, none, limit)
+    :set_limit(edition, limit, is_confirmed) => :amend_edition(edition, none, limit, is_confirmed)
     :consign(at, gallery) => :on_sheet(at % count, :consign(gallery))
     :return_to_studio(at) => :on_sheet(at % count, :return_to_studio)
     :sell(at, buyer, price) => :on_sheet(at % count, :sell(buyer, price))
@@ -84,12 +84,16 @@ pub fn is_for_galleries(change: Change) -> Bool {
   change is :on_sheet(_, :return_to_studio | :sell(_, _) | :set_damaged(_) | :destroy)
 }
 
-// Returns whether the change makes sense, with no thought for numbers or limits.
+// Returns whether the change makes sense, with no thought for whether the numbers fit.
 fn Model.make(edit self, change: Change) -> Bool {
   match change {
     :add_sheet(_, Place { edition_id, number }, reworking) =>
       @sheets.push(Sheet { edition_id, number, reworking })
-    :amend_edition(id, _, some(limit)) => @limits[id] = limit
+    :amend_edition(id, _, some(limit), is_confirmed) => {
+      has_had_sale = @sheets.any(sheet => sheet.edition_id == id and sheet.was_sold)
+      if has_had_sale and limit < @limits[id] and not is_confirmed { return false }
+      @limits[id] = limit
+    }
     :on_sheet(id, action) => return @act(id, action)
     else => panic("no step makes this change")
   }

@@ -44,8 +44,15 @@ pub fn open_edition(plate: Int, limit: Int, reworking: Int = 0, name: Str = "Bla
   etcher().post("/plates/{plate}/editions", body)
 }
 
-pub fn set_limit(edition: Int, limit: Int, by: TestClient = etcher()) -> Reply {
-  by.patch("/editions/{edition}", json.object().put("limit", limit).finish())
+pub fn set_limit(
+  edition: Int,
+  limit: Int,
+  by: TestClient = etcher(),
+  is_confirmed: Bool = false,
+) -> Reply {
+  var amendment = json.object().put("limit", limit)
+  if is_confirmed { amendment = amendment.put("confirm", true) }
+  by.patch("/editions/{edition}", amendment.finish())
 }
 
 pub fn add_sheet(

@@ -43,7 +43,7 @@ fn open_edition(etcher: Etcher, edit tx: Tx, id: Int, new: NewEdition) -> Create
   Created(show_edition(etcher, edit tx, edition_id))
 }
 
-data Amendment { name: Name?, limit: Number? }
+data Amendment { name: Name?, limit: Number?, confirm: Bool = false }
 Amendment is Json { null_is_none = false }
 
 fn amend_edition(etcher: Etcher, edit tx: Tx, id: Int, wanted: Amendment) -> EditionView {
@@ -52,7 +52,7 @@ fn amend_edition(etcher: Etcher, edit tx: Tx, id: Int, wanted: Amendment) -> Edi
     edit tx,
     access.as_dealer(etcher),
     plate_id,
-    :amend_edition(id, wanted.name, wanted.limit),
+    :amend_edition(id, wanted.name, wanted.limit, wanted.confirm),
   )
   show_edition(etcher, edit tx, id)
 }

@@ -85,7 +85,8 @@ Deed is Json {
 
 fn deed_of(change: Change) -> Deed {
   match change {
-    :open_edition(_, _) | :amend_edition(_, _, _) => panic("a change to an edition altered a sheet")
+    :open_edition(_, _) | :amend_edition(_, _, _, _) =>
+      panic("a change to an edition altered a sheet")
     :add_sheet(_, _, _) => :enter
     :on_sheet(_, action) => match action {
       :consign(_) => :consign

@@ -120,11 +120,25 @@ pub spec fn promised_limits_never_rise(was: Book, now: Book) -> Bool {
   }
 }
 
-// The rule above starts after the first sale. This keeps the limit from rising along with that
+// A fall can't be undone, so a sold edition's limit stays as it is, or becomes one that was
+// confirmed.
+pub spec fn promised_limits_change_only_if_confirmed(was: Book, now: Book, change: Change) -> Bool {
+  every _, sheet in was.sheets {
+    if sheet.was_sold and was.editions.get(sheet.edition_id) is some(promised) {
+      now.editions.get(sheet.edition_id) is some(edition) and match change {
+        :amend_edition(id, _, some(limit), true) if id == sheet.edition_id => edition.limit == limit
+        else => edition.limit == promised.limit
+      }
+    }
+  }
+}
+
+// The rules above start after the first sale. This keeps the limit from rising along with that
 // sale, or to make room for a sheet.
 pub spec fn editions_amended_only_on_request(was: Book, now: Book, change: Change) -> Bool {
   every id, edition in was.editions {
-    now.editions.get(id) == edition or (change is :amend_edition(asked_id, _, _) and asked_id == id)
+    now.editions.get(id) == edition
+      or (change is :amend_edition(asked_id, _, _, _) and asked_id == id)
   }
 }
 

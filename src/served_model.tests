@@ -85,8 +85,9 @@ fn Served.send(self, actor: Actor, change: Change) -> Reply {
   by = if actor is :gallery(n) { @gallery(n).client } else { etcher() }
   (id, action) = match change {
     :open_edition(_, _) => panic("no step opens an edition")
-    :amend_edition(edition, _, limit) =>
-      return clients.set_limit(edition, limit else panic("no step renames an edition"), by)
+    :amend_edition(_, _, none, _) => panic("no step renames an edition")
+    :amend_edition(edition, _, some(limit), is_confirmed) =>
+      return clients.set_limit(edition, limit, by, is_confirmed)
     :add_sheet(_, place, reworking) =>
       return clients.add_sheet(place.edition_id, place.number, reworking, by)
     :on_sheet(at, wanted) => (@sheet_ids[at], wanted)
