@@ -16,7 +16,8 @@
 
 1. An edition never has two live sheets with one number.
 2. An edition never has more live sheets than its limit, and none of them is number 21 of 20.
-3. Once a sheet of an edition has been sold, its limit never rises.
+3. Once a sheet of an edition has been sold, its limit never rises, and falls only when the etcher
+   confirms it.
 4. My sold number goes to another sheet only after mine is recorded as destroyed, by a request to
    destroy it. It then goes only to its one replacement, which is mine unless my sale was canceled.
 5. Sheets from different reworkings of a plate never share an edition.
@@ -54,7 +55,8 @@
   entered under the wrong plate or reworking is withdrawn, and entered again.
 - A sheet that has been sold keeps its number and its edition, and can't be merged away.
 - A limit may fall after a sale, down to the highest number that's live or kept for a replacement. It
-  can't be raised back, and a buyer then sees the lower limit.
+  can't be raised back, and a buyer then sees the lower limit. `needs_confirming` comes after every
+  other refusal, and a `confirm` that's null gets 400.
 - A canceled sale still counts as a sale, for the limit and for the number. The sheet can be resold.
   If it's destroyed and replaced instead, the replacement is unsold, and can give up the number.
 - A gallery stops holding a sheet, and seeing it, once it's sold, returned, destroyed, merged away or

@@ -51,7 +51,7 @@ A later build that has no restores can keep running, but gives 500 for a restore
 | `GET`, `POST /plates/:id/reworkings` | `note` | etcher | Lists or adds reworkings. Number 0 is the plate as first etched |
 | `POST /plates/:id/editions` | `name`, `reworking`, `limit` | etcher | Opens an edition of the reworking with that number |
 | `GET /editions`, `/editions/:id` | | etcher | Shows editions. Filter by `plate_id` |
-| `PATCH /editions/:id` | `name`, `limit` or both | etcher | Corrects an edition |
+| `PATCH /editions/:id` | any of `name`, `limit`, `confirm` | etcher | Corrects an edition. Once it has had a sale, a lower limit is final, so it needs `"confirm": true` |
 | `POST /editions/:id/sheets` | `number`, `reworking` | etcher | Enters a sheet that was pulled from that reworking |
 | `GET /sheets`, `/sheets/:id` | | etcher, holder | Shows sheets. Filter by `edition_id`, `gallery_id` or `status` |
 | `POST /sheets/:id/consign` | `gallery_id` | etcher | Makes a gallery its holder |
@@ -89,7 +89,7 @@ it's proved to keep these promises (src/promises.stet, src/privacy.stet):
 - An edition never has two live sheets with one number, a live sheet numbered above its limit, or
   more live sheets than its limit.
 - An edition changes only by a request to amend it. Once one of its sheets has had a buyer, its limit
-  never rises.
+  never rises, and falls only by a request that confirms it.
 - A sold sheet keeps its edition and its number. No other sheet goes live with that number until an
   earlier change has recorded the sold one as destroyed.
 - A sheet is recorded as destroyed only by a request to destroy that sheet, and stays so unless it's

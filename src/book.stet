@@ -186,7 +186,7 @@ pub fn Book.apply(edit self, actor: Actor, change: Change) {
   if actor is :gallery(gallery_id) { @check_gallery(gallery_id, change) }
   match change {
     :open_edition(id, edition) => @open_edition(id, edition)
-    :amend_edition(id, name, limit, _) => @amend_edition(id, name, limit)
+    :amend_edition(id, name, limit, is_confirmed) => @amend_edition(id, name, limit, is_confirmed)
     :add_sheet(id, place, reworking) => @add_sheet(id, place, reworking)
     :on_sheet(id, action) => @act_on_sheet(id, action)
   }
@@ -212,7 +212,7 @@ fn Book.has_sold_from(self, edition_id: Int) -> Bool {
   @sheets.any((_, sheet) => sheet.edition_id == edition_id and sheet.was_sold)
 }
 
-fn Book.amend_edition(edit self, id: Int, name: Text?, limit: Number?) {
+fn Book.amend_edition(edit self, id: Int, name: Text?, limit: Number?, is_confirmed: Bool) {
   var edition = @editions.get(id) else fail Refusal.no_such_edition
   if name is some(new_name) { edition.name = new_name }
   if limit is some(new_limit) {
@@ -221,6 +221,10 @@ fn Book.amend_edition(edit self, id: Int, name: Text?, limit: Number?) {
       (_, sheet) => sheet.edition_id == id and sheet.holds_number() and sheet.number > new_limit
     ) {
       fail Refusal.limit_too_low
+    }
+
+    if new_limit < edition.limit and @has_sold_from(id) and not is_confirmed {
+      fail Refusal.needs_confirming
     }
 
     edition.limit = new_limit

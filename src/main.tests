@@ -289,7 +289,8 @@ test "a limit can't rise after the first sale, even if that's canceled" {
     expect set_limit(edition, 25).status() == 200
     _ = sell(seven, add_person("Ann", "buyer"))
     expect conflict(set_limit(edition, 26)) == "limit_is_promised"
-    expect set_limit(edition, 25).status() == 200 and set_limit(edition, 10).status() == 200
+    expect set_limit(edition, 25).status() == 200
+    expect set_limit(edition, 10, is_confirmed: true).status() == 200
 
     expect etcher().post("/sheets/{seven}/cancel-sale", "").json_at("buyer_id") == "null"
     expect conflict(etcher().post("/sheets/{seven}/cancel-sale", "")) == "not_sold"
@@ -322,6 +323,24 @@ test "after the first sale, a limit falls only if that's confirmed" {
     expect conflict(etcher().patch(path, `{"limit":20,"confirm":true}`)) == "limit_is_promised"
     _ = cancel_sale(a)
     expect conflict(set_limit(edition, 4)) == "needs_confirming"
+  })
+}
+
+test "confirm is true or false, and does nothing where it isn't needed" {
+  with_server(() => {
+    FullEdition { plate, edition, a, .. } = FullEdition()
+    _ = sell(a, add_person("Ann", "buyer"))
+    path = "/editions/{edition}"
+    as_sold = etcher().get(path).body
+    expect etcher().patch(path, `{"confirm":true}`).body == as_sold
+    expect etcher().patch(path, `{"name":"Sepia","confirm":false}`).text_at("name") == "Sepia"
+    for body in [`{"confirm":null}`, `{"confirm":1}`, `{"confirm":"true"}`] {
+      expect etcher().patch(path, body).status() == 400
+    }
+
+    unsold = open_edition(plate, 20).int_at("id")
+    expect set_limit(unsold, 10).status() == 200
+    expect set_limit(unsold, 30, is_confirmed: true).status() == 200
   })
 }
 

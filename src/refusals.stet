@@ -15,6 +15,7 @@ pub table Refusal   | status: u16 | message: Literal {
   already_sold      | 409         | "a buyer owns the sheet"
   not_sold          | 409         | "no buyer owns the sheet"
   limit_is_promised | 409         | "an edition's limit can't rise after its first sale"
+  needs_confirming  | 409         | "after a sale, a lower limit is final, so it has to be confirmed"
   number_is_sold    | 409         | "a sheet that has been sold keeps its number and its edition"
   not_damaged       | 409         | "only a damaged or destroyed sheet can be replaced"
   not_destroyed     | 409         | "a sold sheet has to be recorded as destroyed before it's replaced"
