@@ -531,6 +531,28 @@ test "of a double entry, the sold one has to be kept" {
   })
 }
 
+test "an entry that a gallery holds isn't merged into one that has a buyer" {
+  with_server(() => {
+    Trade { north, ann, .. } = Trade()
+    FullEdition { a, b, c, .. } = FullEdition()
+    _ = consign(b, north)
+    _ = sell(a, ann, price: 10_000)
+    expect conflict(merge(b, into: a)) == "still_consigned"
+    expect column(north.client.get("/sheets"), "id") == "{b}"
+    expect actions_of(a) == "enter sell" and actions_of(b) == "enter consign"
+    expect conflict(merge(a, into: b)) == "number_is_sold"
+
+    _ = cancel_sale(a)
+    expect merge(b, into: a).status() == 200 and column(north.client.get("/sheets"), "id") == "{a}"
+    _ = sell(a, ann, price: 10_000)
+    expect balance_of(north) == 6000
+
+    _ = consign(c, north)
+    _ = return_to_studio(c)
+    expect merge(c, into: a).status() == 200 and balance_of(north) == 6000
+  })
+}
+
 test "entries that can't be of one sheet aren't merged" {
   with_server(() => {
     plate = add_plate()
