@@ -174,6 +174,10 @@ pub fn Book.apply(edit self, actor: Actor, change: Change) {
   }
 
   claim if succeeds { promises.held_only_on_request(old self, self, change) }
+  claim if succeeds {
+    promises.galleries_answer_for_their_sheets(old self, self, change)
+  }
+
   claim if succeeds and actor is :gallery(gallery_id) {
     promises.only_held_sheets_change(old self, self, gallery_id)
       and promises.is_gallery_update(old self, self, change)

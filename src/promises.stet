@@ -344,6 +344,21 @@ pub spec fn held_only_on_request(was: Book, now: Book, change: Change) -> Bool {
   }
 }
 
+// This is what the etcher cares about: a gallery has her sheet until a request says what became of
+// it. A merge only changes which entry stands for it.
+pub spec fn galleries_answer_for_their_sheets(was: Book, now: Book, change: Change) -> Bool {
+  every id, sheet in was.sheets {
+    if sheet.gallery_id is some(gallery_id) {
+      match change {
+        :on_sheet(asked_id, :consign(_) | :return_to_studio | :sell(_, _) | :destroy)
+          if asked_id == id => true
+        :on_sheet(asked_id, :merge(kept_id)) if asked_id == id => holder(now, kept_id) == gallery_id
+        else => holder(now, id) == gallery_id
+      }
+    }
+  }
+}
+
 spec fn holder(pages: Book, id: Int) -> Int? { pages.sheets.get(id)?.gallery_id }
 
 pub spec fn only_held_sheets_change(was: Book, now: Book, gallery_id: Int) -> Bool {
