@@ -39,6 +39,7 @@
 15. A sheet comes back only by the etcher's request to restore that sheet, and an entry that was merged
     away never does.
 16. A restore changes that sheet's status, and nothing else about any sheet or edition.
+17. After a merge, a gallery that held either entry holds the one that's kept.
 
 ## Other rules
 
@@ -72,8 +73,8 @@
 - A refused restore gets the first of these that applies: `already_live`, `was_merged`,
   `already_replaced`, `over_limit`, `number_taken`.
 - Two entries merge only if both are live, they're of one plate and reworking, and different
-  galleries don't hold them. The kept one takes the other's damage, and its gallery unless a buyer
-  has the sheet.
+  galleries don't hold them. The kept one takes the other's damage and its gallery. So if nothing else
+  refuses it, merging an entry that a gallery holds into one that has a buyer gets `still_consigned`.
 - An unsold replacement may swap its number, even one that a canceled sale once had (settled).
 - Only the etcher swaps numbers, and she can in an edition that has had sales. An unknown sheet, or a
   second one of another plate, gets 404. Then the first of these gets 409: `same_sheet`; `not_live`

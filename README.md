@@ -113,7 +113,8 @@ it's proved to keep these promises (src/promises.stet, src/privacy.stet):
 - A sheet is sold only while it's live and has no buyer. Its sale is canceled only while it has one,
   and hasn't been replaced.
 - A gallery gets a sheet only by its consignment, or in place of a double entry that it held. It stops
-  holding one that's returned, sold, destroyed, merged away or consigned elsewhere.
+  holding one exactly when that's returned, sold, destroyed, merged away or consigned elsewhere. After
+  a merge, a gallery that held either entry holds the one that's kept.
 - A gallery changes no edition, and no sheet but those that it holds, which no buyer owns. It can
   only return, sell or destroy one, or record its condition. For a live sheet, each is accepted.
 - Whether the book refuses a gallery's change, and why, depends only on the sheets that it holds.

@@ -392,8 +392,7 @@ fn Book.swap_numbers(edit self, id: Int, other_id: Int) {
   @sheets[other_id] = Sheet { ..other, number: sheet.number }
 }
 
-// The entry that's kept takes on the duplicate's damage, and its gallery unless a buyer has the
-// sheet.
+// The entry that's kept takes on the duplicate's damage and its gallery.
 fn Book.merge_entries(edit self, duplicate_id: Int, kept_id: Int) {
   if duplicate_id == kept_id { fail Refusal.same_sheet }
   duplicate = @sheet(duplicate_id)
@@ -402,7 +401,8 @@ fn Book.merge_entries(edit self, duplicate_id: Int, kept_id: Int) {
   kept.check_live()
   if duplicate.reworking != kept.reworking { fail Refusal.other_reworking }
 
-  if duplicate.gallery_id is some(holder) and kept.buyer_id is none {
+  if duplicate.gallery_id is some(holder) {
+    if kept.buyer_id is not none { fail Refusal.still_consigned }
     if kept.gallery_id is some(other) and other != holder { fail Refusal.galleries_differ }
     kept.gallery_id = holder
   }

@@ -163,10 +163,7 @@ fn Model.act(edit self, id: Int, action: Action) -> Bool {
     :merge(kept_id) => {
       kept = @sheets[kept_id]
       @sheets[kept_id].is_damaged = kept.is_damaged or was.is_damaged
-      if kept.buyer_id is none {
-        @sheets[kept_id].gallery_id = kept.gallery_id else was.gallery_id
-      }
-
+      @sheets[kept_id].gallery_id = kept.gallery_id else was.gallery_id
       @sheets[id] = Sheet { ..was, status: :merged, merged_into: kept_id, gallery_id: none }
       in_two_places = was.gallery_id is some(a) and kept.gallery_id is some(b) and a != b
       id != kept_id
@@ -188,5 +185,6 @@ fn Model.keeps_rules_since(self, before: Model) -> Bool {
     and numbered.all(sheet => sheet.number <= @limits[sheet.edition_id])
     and sold.all(sheet => @limits[sheet.edition_id] <= before.limits[sheet.edition_id])
     and sold.all(sheet => sheet.status is :live | :destroyed)
+    and @sheets.all(sheet => sheet.gallery_id is none or sheet.buyer_id is none)
     and @sheets.all(sheet => sheet.reworking == reworking_of(sheet.edition_id))
 }

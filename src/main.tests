@@ -526,6 +526,7 @@ test "of a double entry, the sold one has to be kept" {
     _ = sell(seven, ann)
     expect conflict(merge(seven, into: duplicate)) == "number_is_sold"
 
+    _ = return_to_studio(duplicate)
     kept = merge(duplicate, into: seven)
     expect kept.int_at("buyer_id") == ann.id and kept.json_at("gallery_id") == "null"
   })
@@ -550,6 +551,23 @@ test "an entry that a gallery holds isn't merged into one that has a buyer" {
     _ = consign(c, north)
     _ = return_to_studio(c)
     expect merge(c, into: a).status() == 200 and balance_of(north) == 6000
+  })
+}
+
+test "a merge's other refusals come before still_consigned" {
+  with_server(() => {
+    Trade { north, ann, .. } = Trade()
+    FullEdition { plate, a, b, c, .. } = FullEdition()
+    _ = rework(plate)
+    reworked = add_sheet(open_edition(plate, 3, 1).int_at("id"), 1, 1).int_at("id")
+    for sheet in [a, b] { _ = sell(sheet, ann) }
+    _ = cancel_sale(b)
+    for sheet in [b, c, reworked] { _ = consign(sheet, north) }
+
+    expect conflict(merge(b, into: a)) == "number_is_sold"
+    expect conflict(merge(reworked, into: a)) == "other_reworking"
+    _ = destroy(a)
+    expect conflict(merge(c, into: a)) == "not_live"
   })
 }
 

@@ -25,6 +25,7 @@ pub table Refusal   | status: u16 | message: Literal {
   same_sheet        | 409         | "that takes two different sheets"
   editions_differ   | 409         | "only sheets of one edition can swap numbers"
   galleries_differ  | 409         | "different galleries hold the two entries, so they aren't one sheet"
+  still_consigned   | 409         | "a gallery still holds this entry, and a buyer owns the other"
 }
 
 pub fn Refusal.error(self) -> error.Error { error.new(@status, "{@message}", code: "{self}") }
