@@ -1289,6 +1289,46 @@ test "a sheet that has been replaced isn't restored, whatever became of its repl
   })
 }
 
+// ## Input
+
+test "a query parameter that the route doesn't take gets 400" {
+  with_server(() => {
+    Trade { north, ann, .. } = Trade()
+    FullEdition { a, b, .. } = FullEdition()
+    _ = consign(a, north)
+    sale = json.object().put("buyer_id", ann.id).finish()
+    expect north.client.post("/sheets/{a}/sell?price=10000", sale).status() == 400
+    expect north.client.get("/sheets/{a}").status() == 200
+    expect statement_of(north).int_at("items.size") == 0
+
+    for query in [
+      "buyer_id=5", "plate_id=1", "status=live&x", "Limit=1", "=1", "%FF=1", "?limit=1",
+    ] {
+      expect etcher().get("/sheets?{query}").status() == 400
+    }
+
+    expect etcher().get("/sheets/{a}?status=live").status() == 400
+    expect ["", "&", "%6Cimit=1&"].all(query => etcher().get("/sheets?{query}").status() == 200)
+
+    next = etcher().get("/sheets?status=live&limit=1").text_at("next")
+    expect column(etcher().get("/sheets?status=live&limit=1&after={next}"), "id") == "{b}"
+    expect anonymous().get("/healthz?x=1").status() == 200
+  })
+}
+
+test "a change that takes no body accepts none or an empty object, and no other" {
+  with_server(() => {
+    FullEdition { b, c, .. } = FullEdition()
+    _ = withdraw(b)
+    expect etcher().post("/sheets/{b}/restore", `{"number":3}`).status() == 400
+    expect etcher().post("/sheets/{c}/destroy", "nonsense").status() == 400
+    expect column(etcher().get("/sheets"), "status") == "live withdrawn live"
+
+    expect etcher().post("/sheets/{b}/restore", each(`{}`, " \{ }\n")).status() == 200
+    expect etcher().post("/sheets/{c}/destroy", "", :json).status() == 200
+  })
+}
+
 // ## Privacy
 
 type Secret = consignment | sale | buyer_name | which_sheet_left | which_was_withdrawn
