@@ -7,7 +7,7 @@ import server/access_test { Customer }
 import server/db { Schema }
 import server/rate
 import server/request_search
-import server/scenarios { TestClient, anonymous, wait }
+import server/scenarios { TestClient, anonymous, served_routes, wait }
 import server/test_db
 import server/two_worlds
 import ./book_model { Step }
@@ -1326,6 +1326,31 @@ test "a change that takes no body accepts none or an empty object, and no other"
 
     expect etcher().post("/sheets/{b}/restore", each(`{}`, " \{ }\n")).status() == 200
     expect etcher().post("/sheets/{c}/destroy", "", :json).status() == 200
+  })
+}
+
+// No parameter can have this value. So a route has to refuse it, whether or not it takes that name.
+test "no route ignores a query parameter" {
+  with_server(() => {
+    for (method, pattern) in served_routes().filter(route => route.1 != "/healthz") {
+      for name in [
+        "after", "limit", "plate_id", "edition_id", "gallery_id", "status", "price", "id",
+      ] {
+        path: Text = "{pattern.replace(":id", "1")}?{name}=*"
+        reply = etcher().call(method, path, "")
+        expect reply.status() == 400 and reply.text_at("error").starts_with(name)
+      }
+    }
+  })
+}
+
+test "no change ignores a body" {
+  with_server(() => {
+    for (method, pattern) in served_routes().filter(route => route.0 != "GET") {
+      for body in [`{"stray":null}`, `{}{}`, "[]", "null", "0", `""`, " ", "nonsense"] {
+        expect etcher().call(method, pattern.replace(":id", "1"), body).status() == 400
+      }
+    }
   })
 }
 
