@@ -99,4 +99,6 @@
 - A gallery can send 10,000 changes at once, and regains that many in a day. Past that they get 429.
   Each that's to a sheet or has an `Idempotency-Key` counts once, even if it's refused, is a repeat or
   alters nothing. Each copy of the server counts for itself, from when it started.
+- A stray query parameter gets its 400 after any 401, 403 or 429, even if it has no value. The body of
+  a `GET` is ignored.
 - A gallery adds up to 100,000 buyers. A name has at most 200 characters, and a note 2,000.

@@ -71,10 +71,14 @@ A later build that has no restores can keep running, but gives 500 for a restore
 | `GET /prints`, `/prints/:id` | | buyer | Shows their prints, each with counts of its edition's live `others` and `withdrawn` sheets, and of both kinds `in_other_editions` of its plate, of any reworking |
 | `GET /healthz` | | anyone | Says whether the server is ready. It doesn't ask the database |
 
-A sheet's `status` is `live`, `withdrawn`, `destroyed` or `merged`. A list has up to 100 `items`, and
-a `next` to pass as `?after=`. A refusal has an `error`, and if it's by one of the book's rules, a
-`code` from src/refusals.stet. To retry a change safely, send it with an `Idempotency-Key` header.
-NOTES.md has the decisions that the spec left open.
+A sheet's `status` is `live`, `withdrawn`, `destroyed` or `merged`. A list has up to 100 `items`, or
+fewer by `?limit=`, and a `next` to pass as `?after=`. A refusal has an `error`, and if it's by one of
+the book's rules, a `code` from src/refusals.stet. To retry a change safely, send it with an
+`Idempotency-Key` header.
+
+A query parameter that the route doesn't take gets 400, except on `/healthz`. A change that takes no
+body accepts none or `{}`, and gives 400 for any other. NOTES.md has the decisions that the spec left
+open.
 
 Money is in whole cents, and times are in UTC. Histories and statements are oldest first. An entry's
 `action` is `enter`, or else its route's last word. A line's `kind` is `sale`, `cancellation` or

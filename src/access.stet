@@ -15,6 +15,7 @@ import server/tables
 import server/verbs
 import ./book { Actor }
 import ./money { PlacedLine }
+import ./queries
 import ./views { AccountView, EditionView, LineView, PrintView, SheetView }
 
 // ## Callers
@@ -27,7 +28,34 @@ pub Role is Row
 // Whose account a request is from, and by which token. The etcher's token isn't stored.
 pub type Caller { account_id: Int, token_hash: List<u8>? }
 
-pub type Etcher = http.Staff<Caller>
+// Each kind of caller refuses an unknown query parameter, so no route can forget to, and a 401 or a
+// 403 still comes first.
+pub check Etcher {}
+
+pub Etcher is verbs.Caller<Caller> {
+  checks = []
+  never_refuses = true
+
+  fn enter(_: http.Staff<Caller>, request: http.Request) { queries.refuse_unknown(request) }
+
+  fn admit(take _by: http.Staff<Caller>, _given: (), edit _tx: verbs.NoDatabase) -> Etcher {
+    Etcher {}
+  }
+}
+
+// Anyone who's signed in, though only a buyer has prints.
+pub check Buyer { account_id: Int }
+
+pub Buyer is verbs.Caller<Caller> {
+  checks = []
+  never_refuses = true
+
+  fn enter(_: http.SignedIn<Caller>, request: http.Request) { queries.refuse_unknown(request) }
+
+  fn admit(take by: http.SignedIn<Caller>, _given: (), edit _tx: verbs.NoDatabase) -> Buyer {
+    Buyer { account_id: by.id.account_id }
+  }
+}
 
 // The etcher or a gallery. A buyer gets 403.
 pub check Dealer { pub readonly actor: Actor }
@@ -40,6 +68,12 @@ pub fn Dealer.account_id(self) -> Int { @actor.gallery_id() else etcher_id }
 // for a day. This stops one gallery from filling the database with those.
 pub const changes_per_gallery = rate.Rate { name: "changes", n: 10_000, per: 24h, burst: 10_000 }
 
+fn count_change(gallery: Caller, request: http.Request) {
+  if request.route().starts_with("/sheets/") or request.header("idempotency-key") is not none {
+    rate.enforce(changes_per_gallery, "{gallery.account_id}")
+  }
+}
+
 data Sent { request: http.Request }
 
 pub Dealer is verbs.Caller<Caller> {
@@ -47,10 +81,8 @@ pub Dealer is verbs.Caller<Caller> {
   role = Int(Role.gallery)
 
   fn enter(by: http.SignedIn<Caller>, request: http.Request) {
-    if by.role == Int(Role.etcher) or not request.may_write() { return }
-    if request.route().starts_with("/sheets/") or request.header("idempotency-key") is not none {
-      rate.enforce(changes_per_gallery, "{by.id.account_id}")
-    }
+    if by.role != Int(Role.etcher) and request.may_write() { count_change(by.id, request) }
+    queries.refuse_unknown(request)
   }
 
   fn admit(take by: http.SignedIn<Caller>, given: Sent, edit tx: Tx) -> Dealer {
@@ -218,7 +250,7 @@ pub fn SeenSheet.view(self, edit tx: Tx) -> SheetView {
   row.required(tx.find<SheetView>(all_sheets(), @id))
 }
 
-pub fn own_prints(buyer: http.SignedIn<Caller>) -> sql.Rows<PrintView> {
+pub fn own_prints(buyer: Buyer) -> sql.Rows<PrintView> {
   """
     select own.*, (
       select count(*) from {Sheets.rows()} other
@@ -232,7 +264,7 @@ pub fn own_prints(buyer: http.SignedIn<Caller>) -> sql.Rows<PrintView> {
         and other.status in ('live', 'withdrawn')
     ) as in_other_editions
     from {all_sheets()} own
-    where own.buyer_id = {buyer.id.account_id}
+    where own.buyer_id = {buyer.account_id}
     """
 }
 

@@ -7,7 +7,7 @@ import server/http { Created }
 import server/row
 import server/verbs { Verbs }
 import ./access { Caller, Dealer, Etcher, Role }
-import ./fields { Name, Paging }
+import ./fields { Name, NoBody, Paging }
 import ./money { Commission }
 import ./views { AccountView }
 
@@ -70,7 +70,7 @@ fn set_commission(etcher: Etcher, edit tx: Tx, id: Int, terms: Terms) -> Account
 
 // Only the etcher hands out tokens, or a gallery could sign in as one of its buyers. Her own is a
 // setting, so that changing the setting is enough to shut out whoever has learned it.
-fn replace_token(etcher: Etcher, edit tx: Tx, id: Int) -> http.Response {
+fn replace_token(etcher: Etcher, edit tx: Tx, id: Int, _: NoBody) -> http.Response {
   token = auth.new_token()
   tx.must_change(
     "update {access.other_accounts(etcher)} set token_hash = {token.hash} where id = {id}"
@@ -78,6 +78,6 @@ fn replace_token(etcher: Etcher, edit tx: Tx, id: Int) -> http.Response {
   http.json_with_token(201, "token", token)
 }
 
-fn revoke_token(etcher: Etcher, edit tx: Tx, id: Int) {
+fn revoke_token(etcher: Etcher, edit tx: Tx, id: Int, _: NoBody) {
   tx.must_change("update {access.other_accounts(etcher)} set token_hash = null where id = {id}")
 }

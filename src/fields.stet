@@ -1,5 +1,7 @@
 // The inputs that several routes share.
+import json { Json }
 import unicode
+import server/http
 import server/owned
 
 pub type Name = Text
@@ -10,3 +12,8 @@ pub type Note = Text where it.char_count() <= 2000
 
 // A list's `after` and `limit`, from the query string.
 pub type Paging = owned.Wanted<100>
+
+// A change that has no body takes this, or the library would ignore one that's sent.
+pub type NoBody = http.Body
+  where it.bytes.is_empty() or json.try_decode<Map<Text, Int>>(it.bytes.utf8_lossy())?.size == 0,
+    "the body must be left out, or be an empty object"

@@ -1329,26 +1329,60 @@ test "a change that takes no body accepts none or an empty object, and no other"
   })
 }
 
+test "stray input is judged after the caller, and counts toward a gallery's quota"
+    with rate.Rates = rate.Meter.new() {
+  with_server(() => {
+    Trade { north, ann, .. } = Trade()
+    rate.enforce(access.changes_per_gallery, "{north.id}", 9999)
+    (query, body) = each(("?x=1", ""), ("", "nonsense"))
+    expect anonymous().post("/sheets/1/destroy{query}", body).status() == 401
+    expect ann.client.post("/sheets/1/destroy{query}", body).status() == 403
+    expect north.client.post("/sheets/1/restore{query}", body).status() == 403
+    expect etcher().post("/sheets/1/frame{query}", body).status() == 404
+    for status in [400, 429] {
+      expect north.client.post("/sheets/1/destroy{query}", body).status() == status
+    }
+  })
+}
+
+// Returns a method and a path for each route but the health check. A gallery, a plate, an edition
+// and a sheet are added with the id that's in the paths.
+fn routes_to_rows() -> List<(Text, Text)> {
+  expect add_person("North", "gallery").id == 2
+  expect seven_of_twenty() == (1, 1) and seven_of_twenty() == (2, 2)
+  served_routes()
+    .filter(((_, pattern)) => pattern != "/healthz")
+    .map(((method, pattern)) => (method, pattern.replace(":id", "2")))
+}
+
 // No parameter can have this value. So a route has to refuse it, whether or not it takes that name.
 test "no route ignores a query parameter" {
   with_server(() => {
-    for (method, pattern) in served_routes().filter(route => route.1 != "/healthz") {
+    for (method, path) in routes_to_rows() {
       for name in [
         "after", "limit", "plate_id", "edition_id", "gallery_id", "status", "price", "id",
       ] {
-        path: Text = "{pattern.replace(":id", "1")}?{name}=*"
-        reply = etcher().call(method, path, "")
+        reply = etcher().call(method, "{path}?{name}=*", "")
         expect reply.status() == 400 and reply.text_at("error").starts_with(name)
       }
     }
   })
 }
 
+test "a route takes after and limit just if it's a list" {
+  with_server(() => {
+    for (_, path) in routes_to_rows().filter(route => route.0 == "GET") {
+      is_list = etcher().get(path).body.contains(`"items":`)
+      expect etcher().get("{path}?after=&limit=1").status() == if is_list { 200 } else { 400 }
+    }
+  })
+}
+
 test "no change ignores a body" {
   with_server(() => {
-    for (method, pattern) in served_routes().filter(route => route.0 != "GET") {
+    for (method, path) in routes_to_rows().filter(route => route.0 != "GET") {
       for body in [`{"stray":null}`, `{}{}`, "[]", "null", "0", `""`, " ", "nonsense"] {
-        expect etcher().call(method, pattern.replace(":id", "1"), body).status() == 400
+        expect etcher().call(method, path, body).status() == 400
       }
     }
   })

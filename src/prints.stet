@@ -1,9 +1,9 @@
 // A buyer's own prints.
 import error
 import server/db { Page, Tx }
-import server/http { SignedIn }
+import server/http
 import server/verbs { Verbs }
-import ./access { Caller }
+import ./access { Buyer, Caller }
 import ./fields { Paging }
 import ./views { PrintView }
 
@@ -12,10 +12,10 @@ pub fn add_routes(edit router: http.Router<Caller>) {
   router.query("GET /prints/:id", show_print)
 }
 
-fn list_prints(buyer: SignedIn<Caller>, paging: Paging) -> Page<PrintView> {
+fn list_prints(buyer: Buyer, paging: Paging) -> Page<PrintView> {
   db.page<PrintView>(access.own_prints(buyer), "id", paging.page())
 }
 
-fn show_print(buyer: SignedIn<Caller>, edit tx: Tx, id: Int) -> PrintView {
+fn show_print(buyer: Buyer, edit tx: Tx, id: Int) -> PrintView {
   error.found(tx.find<PrintView>(access.own_prints(buyer), id))
 }

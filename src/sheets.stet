@@ -9,7 +9,7 @@ import ./access { Caller, Dealer, Etcher }
 import ./accounts
 import ./book { Action, Number, Place, Status }
 import ./editions
-import ./fields { Paging }
+import ./fields { NoBody, Paging }
 import ./money { Price }
 import ./register
 import ./views { SheetView }
@@ -93,7 +93,7 @@ fn consign(etcher: Etcher, edit tx: Tx, id: Int, to: Consignment) -> SheetView {
   act(edit tx, dealer, id, :consign(to.gallery_id))
 }
 
-fn return_to_studio(dealer: Dealer, edit tx: Tx, id: Int) -> SheetView {
+fn return_to_studio(dealer: Dealer, edit tx: Tx, id: Int, _: NoBody) -> SheetView {
   act(edit tx, dealer, id, :return_to_studio)
 }
 
@@ -104,7 +104,7 @@ fn sell(dealer: Dealer, edit tx: Tx, id: Int, sale: Sale) -> SheetView {
   act(edit tx, dealer, id, :sell(sale.buyer_id, sale.price))
 }
 
-fn cancel_sale(etcher: Etcher, edit tx: Tx, id: Int) -> SheetView {
+fn cancel_sale(etcher: Etcher, edit tx: Tx, id: Int, _: NoBody) -> SheetView {
   act(edit tx, access.as_dealer(etcher), id, :cancel_sale)
 }
 
@@ -116,16 +116,16 @@ fn set_condition(dealer: Dealer, edit tx: Tx, id: Int, condition: Condition) -> 
   act(edit tx, dealer, id, :set_damaged(condition.is_damaged))
 }
 
-fn withdraw(etcher: Etcher, edit tx: Tx, id: Int) -> SheetView {
+fn withdraw(etcher: Etcher, edit tx: Tx, id: Int, _: NoBody) -> SheetView {
   act(edit tx, access.as_dealer(etcher), id, :withdraw)
 }
 
-fn destroy(dealer: Dealer, edit tx: Tx, id: Int) -> SheetView {
+fn destroy(dealer: Dealer, edit tx: Tx, id: Int, _: NoBody) -> SheetView {
   asks_to_destroy(id)
   act(edit tx, dealer, id, :destroy)
 }
 
-fn restore(etcher: Etcher, edit tx: Tx, id: Int) -> SheetView {
+fn restore(etcher: Etcher, edit tx: Tx, id: Int, _: NoBody) -> SheetView {
   asks_to_restore(id)
   act(edit tx, access.as_dealer(etcher), id, :restore)
 }
