@@ -1388,6 +1388,23 @@ test "no change ignores a body" {
   })
 }
 
+test "a title or a name can't be invisible, but may have an invisible character" {
+  with_server(() => {
+    FullEdition { plate, edition, .. } = FullEdition()
+    (name, is_blank) = each(("\u{200B}", true), (" \u{FEFF} ", true), ("He\u{200D}ron", false))
+    title = json.object().put("title", name).finish()
+    for (field, reply) in [
+      ("title", etcher().post("/plates", title)),
+      ("title", etcher().patch("/plates/{plate}", title)),
+      ("name", open_edition(plate, 3, name: name)),
+      ("name", etcher().patch("/editions/{edition}", json.object().put("name", name).finish())),
+      ("name", add_account(etcher(), name, "buyer")),
+    ] {
+      expect if is_blank { reply.status() == 400 } else { reply.text_at(field) == name }
+    }
+  })
+}
+
 // ## Privacy
 
 type Secret = consignment | sale | buyer_name | which_sheet_left | which_was_withdrawn
