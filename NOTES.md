@@ -102,3 +102,5 @@
 - A stray query parameter gets its 400 after any 401, 403 or 429, even if it has no value. The body of
   a `GET` is ignored.
 - A gallery adds up to 100,000 buyers. A name has at most 200 characters, and a note 2,000.
+- A title or a name can't be blank, which is to have only white space, U+200B to U+200D, U+2060 or
+  U+FEFF. Any other is saved as it's sent. Blank ones that are already saved stay readable.

@@ -1,11 +1,15 @@
 // The inputs that several routes share.
 import json { Json }
-import unicode
 import server/http
 import server/owned
 
+fn is_blank(char: Char) -> Bool {
+  char.is_space() or char is '\u{200B}'..='\u{200D}' | '\u{2060}' | '\u{FEFF}'
+}
+
+// Read a saved title or name as a Text, since an older build accepted some that are blank.
 pub type Name = Text
-  where it.char_count() <= 200 and not unicode.trim(it).is_empty(),
+  where it.char_count() <= 200 and not it.chars.all(is_blank),
     "must have 1 to 200 characters, and not be blank"
 
 pub type Note = Text where it.char_count() <= 2000

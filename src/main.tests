@@ -1405,6 +1405,23 @@ test "a title or a name can't be invisible, but may have an invisible character"
   })
 }
 
+const book_with_blank_names: Sql = """
+  insert into account (name, role) values (chr(8203), 'buyer');
+  insert into plate (title) values (chr(8203));
+  insert into reworking (plate_id, number, note) values (1, 0, 'As first etched');
+  insert into edition (plate_id, reworking, name, size_limit) values (1, 0, chr(8203), 3)
+  """
+
+test "a blank title or name in an older book can still be read, used and corrected" {
+  test_db.run(main, database.Migrations.steps[..40], inserts: [book_with_blank_names], () => {
+    expect column(etcher().get("/plates"), "title") == "\u{200B}"
+    expect etcher().get("/accounts").text_at("items.1.name") == "\u{200B}"
+    sold = sell(add_sheet(1, 1).int_at("id"), clients.signed_in("Ann", 2))
+    expect sold.text_at("edition.name") == "\u{200B}"
+    expect etcher().patch("/plates/1", `{"title":"Heron"}`).text_at("title") == "Heron"
+  })
+}
+
 // ## Privacy
 
 type Secret = consignment | sale | buyer_name | which_sheet_left | which_was_withdrawn
