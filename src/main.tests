@@ -729,6 +729,40 @@ test "a buyer can follow a destroyed print to its replacement" {
   })
 }
 
+// Returns the ids in a buyer's list. They have to be just the sheets that the buyer can look up.
+fn prints_of(buyer: Person) -> Text {
+  listed = column(buyer.client.get("/prints"), "id")
+  for id in column(etcher().get("/sheets"), "id").words() {
+    expect buyer.client.get("/prints/{id}").status()
+      == if listed.words().has(id) { 200 } else { 404 }
+  }
+
+  listed
+}
+
+test "a buyer sees a replaced print only while the last of its replacements is theirs" {
+  with_server(() => {
+    (ann, bob) = (add_person("Ann", "buyer"), add_person("Bob", "buyer"))
+    FullEdition { a, .. } = FullEdition()
+    _ = sell(a, ann)
+    d = destroy_and_replace(a)
+    e = destroy_and_replace(d)
+    expect prints_of(ann) == "{a} {d} {e}"
+
+    _ = cancel_sale(e)
+    expect prints_of(ann) == ""
+    expect [a, d].all(id => etcher().get("/sheets/{id}").int_at("buyer_id") == ann.id)
+    expect actions_of(a) == "enter sell destroy replace"
+    expect actions_of(d) == "replace destroy replace"
+
+    _ = sell(e, bob)
+    expect prints_of(bob) == "{e}" and prints_of(ann) == ""
+    _ = cancel_sale(e)
+    _ = sell(e, ann)
+    expect prints_of(ann) == "{a} {d} {e}"
+  })
+}
+
 // Returns a print's `others` and `withdrawn`. Its buyer's list has to show just the same print.
 fn counts_shown(buyer: Person, sheet: Int) -> (Int, Int) {
   print = buyer.client.get("/prints/{sheet}")
