@@ -80,6 +80,14 @@ pub fn Model.permits(self, actor: Actor, change: Change) -> Bool {
   is_for_galleries(change) and change is :on_sheet(id, _) and @sheets[id].gallery_id == gallery
 }
 
+// A replaced sheet keeps its buyer for good, so it's the last replacement that says whether they
+// still have the print.
+pub fn Model.shows_buyer(self, buyer: Int, sheet: Sheet) -> Bool {
+  var last = sheet
+  while last.replaced_by is some(next) { last = @sheets[next] }
+  sheet.buyer_id == buyer and last.buyer_id == buyer
+}
+
 pub fn is_for_galleries(change: Change) -> Bool {
   change is :on_sheet(_, :return_to_studio | :sell(_, _) | :set_damaged(_) | :destroy)
 }

@@ -763,6 +763,25 @@ test "a buyer sees a replaced print only while the last of its replacements is t
   })
 }
 
+test "only the last replacement counts, whoever had one before it and wherever it was moved" {
+  with_server(() => {
+    (ann, bob) = (add_person("Ann", "buyer"), add_person("Bob", "buyer"))
+    FullEdition { plate, edition, a, .. } = FullEdition()
+    _ = sell(a, ann)
+    d = destroy_and_replace(a)
+    _ = cancel_sale(d)
+    _ = sell(d, bob)
+    e = destroy_and_replace(d)
+    _ = cancel_sale(e)
+    f = destroy_and_replace(e)
+    expect move_sheet(f, open_edition(plate, 3).int_at("id"), 2).status() == 200
+    _ = sell(f, ann)
+
+    same_number = sell(add_sheet(edition, 1).int_at("id"), bob).int_at("id")
+    expect prints_of(ann) == "{a} {f}" and prints_of(bob) == "{same_number}"
+  })
+}
+
 // Returns a print's `others` and `withdrawn`. Its buyer's list has to show just the same print.
 fn counts_shown(buyer: Person, sheet: Int) -> (Int, Int) {
   print = buyer.client.get("/prints/{sheet}")

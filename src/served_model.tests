@@ -126,7 +126,7 @@ fn Served.check_prints(self, model: Model) {
   for n in 1..=3 {
     prints = @buyer(n).client.get("/prints")
     expect prints.json_at("items")
-      == listed(model, sheet => sheet.buyer_id == n, at => @print_json(model, at))
+      == listed(model, sheet => model.shows_buyer(n, sheet), at => @print_json(model, at))
     check_nothing_is_uncounted(model, json.decode<List<Counts>>(prints.json_at("items")))
   }
 }
