@@ -83,7 +83,9 @@
   are withdrawn now, whatever their numbers and wherever they are, so no destroyed or merged ones.
 - An entry that was withdrawn as a mistake counts in `withdrawn` until it's recorded as destroyed
   (settled).
-- A buyer goes on seeing a print of theirs that was destroyed.
+- A buyer goes on seeing a print of theirs that was destroyed. Once it's replaced, they see it only
+  while the last in its line of replacements is theirs too, whoever had those between. Otherwise it's
+  unlisted, and gets 404. The etcher still sees them as its buyer.
 - A sheet that's sold while a gallery holds it adds a `sale` to that gallery's statement, whoever
   records it. The gallery's cut is rounded down, and the rest is due. A null price is no price.
 - Canceling a sale reverses its line, if it has one, at the commission that it was sold at. Canceling

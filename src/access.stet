@@ -250,6 +250,7 @@ pub fn SeenSheet.view(self, edit tx: Tx) -> SheetView {
   row.required(tx.find<SheetView>(all_sheets(), @id))
 }
 
+// A replaced sheet keeps its buyer even if they're refunded, so that alone doesn't make it theirs.
 pub fn own_prints(buyer: Buyer) -> sql.Rows<PrintView> {
   """
     select own.*, (
@@ -265,6 +266,25 @@ pub fn own_prints(buyer: Buyer) -> sql.Rows<PrintView> {
     ) as in_other_editions
     from {all_sheets()} own
     where own.buyer_id = {buyer.account_id}
+      and (own.replaced_by is null or own.id in (select id from {sheets_leading_to(buyer)} earlier))
+    """
+}
+
+data SheetId is Row { id: Int }
+
+// The sheets whose line of replacements ends with one of the buyer's. Going back from those visits
+// each sheet once, where going forward from every print would cover a long line again and again.
+// Each step back is one row, or Postgres would expect millions, and take 0.4 s to compile the
+// query.
+fn sheets_leading_to(buyer: Buyer) -> sql.Rows<SheetId> {
+  """
+    with recursive step (ids) as (
+      select array(
+        select id from {Sheets.rows()} where buyer_id = {buyer.account_id} and replaced_by is null)
+      union all
+      select array(select id from {Sheets.rows()} where replaced_by = any(step.ids))
+      from step where cardinality(step.ids) > 0)
+    select unnest(ids) as id from step
     """
 }
 
