@@ -200,7 +200,13 @@ def cancel_after_a_plateful_of_replacements():
         alter table sheet enable trigger replacement_fits
     """)
     newest = ok("POST", f"/sheets/{last}/replace", {"reworking": 0})["id"]
+    token = ok("POST", f"/accounts/{buyer}/token")["token"]
+    assert len(ok("GET", "/prints", token=token)["items"]) == 100
+    ok("GET", f"/prints/{first}", token=token)
+
     ok("POST", f"/sheets/{newest}/cancel-sale")
+    assert ok("GET", "/prints", token=token)["items"] == []
+    assert call("GET", f"/prints/{first}", token=token)[0] == 404
     lines = all_items(f"/accounts/{gallery}/statement")
     charged = [(line["sheet_id"], line["due"]) for line in lines]
     assert charged == [(first, MAX_CENTS), (first, -MAX_CENTS)], lines
@@ -264,6 +270,19 @@ def swap_and_withdraw_in_a_full_edition():
     shown = ok("GET", f"/prints/{first}", token=token)
     assert (shown["others"], shown["withdrawn"]) == (0, MAX_SHEETS - 1), shown
 
+    other = open_edition(plate, MAX_SHEETS)
+    run_sql(f"update sheet set edition_id = {other} where edition_id = {edition} and not was_sold")
+    shown = ok("GET", f"/prints/{first}", token=token)
+    assert (shown["withdrawn"], shown["in_other_editions"]) == (0, MAX_SHEETS - 1), shown
+
+
+def send_the_most_stray_input():
+    sheet = add_sheet(open_edition(ok("POST", "/plates", {"title": "Fen"})["id"], 1), 1)[1]["id"]
+    path = f"/sheets/{sheet}/destroy"
+    assert call("POST", f"{path}?{'x&' * 16_000}")[0] == 400
+    assert call("POST", path, {f"{n}": 0 for n in range(6000)})[0] == 400
+    assert ok("POST", path, {})["status"] == "destroyed"
+
 
 def flood(has_keys):
     gallery, token = add_gallery("North")
@@ -300,6 +319,7 @@ def main():
         cancel_after_a_plateful_of_replacements()
         fill_a_plate(buyer)
         swap_and_withdraw_in_a_full_edition()
+        send_the_most_stray_input()
         flood(has_keys=True)
         flood(has_keys=False)
     finally:
