@@ -1,5 +1,6 @@
 // The inputs that several routes share.
-import json { Json }
+import error
+import json
 import server/http
 import server/owned
 
@@ -18,6 +19,14 @@ pub type Note = Text where it.char_count() <= 2000
 pub type Paging = owned.Wanted<100>
 
 // A change that has no body takes this, or the library would ignore one that's sent.
-pub type NoBody = http.Body
-  where it.bytes.is_empty() or json.try_decode<Map<Text, Int>>(it.bytes.utf8_lossy())?.size == 0,
-    "the body must be left out, or be an empty object"
+pub type NoBody {}
+
+pub NoBody is http.Input {
+  source = :body
+
+  fn read(request: http.Request, _name: Str) -> NoBody {
+    body = request.any_sent().body().utf8_lossy()
+    if body.is_empty() or json.try_decode<Map<Text, Int>>(body)?.size == 0 { return NoBody {} }
+    fail error.bad_request("this route takes no body")
+  }
+}

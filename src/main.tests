@@ -1373,7 +1373,8 @@ test "a change that takes no body accepts none or an empty object, and no other"
   with_server(() => {
     FullEdition { b, c, .. } = FullEdition()
     _ = withdraw(b)
-    expect etcher().post("/sheets/{b}/restore", `{"number":3}`).status() == 400
+    refused = etcher().post("/sheets/{b}/restore", `{"number":3}`)
+    expect refused.status() == 400 and refused.text_at("error").contains("takes no body")
     expect etcher().post("/sheets/{c}/destroy", "nonsense").status() == 400
     expect column(etcher().get("/sheets"), "status") == "live withdrawn live"
 
