@@ -1,17 +1,5 @@
 # Notes
 
-## Open questions
-
-- The etcher asked to restore any destroyed or withdrawn sheet, but some restores would break rules 1,
-  2 or 4, and rule 16 lets none make room for itself. The rules win, and those get 409. Is that right?
-  - `number_taken`: its number is now a live sheet's, or is kept for another's replacement. She can
-    free the number first, unless it has been sold.
-  - `over_limit`: the limit has fallen below its number. She can raise it first, unless there's been a
-    sale.
-  - `already_replaced`: it has been replaced, even if its number is free again. It has had its one
-    replacement, so whoever owned it next couldn't have theirs (rule 4). So a lost print that turns up
-    after it was replaced stays recorded as destroyed. Should there be a way to undo a replacement?
-
 ## Rules that must always hold
 
 1. An edition never has two live sheets with one number.
@@ -71,7 +59,7 @@
 - A restore makes a destroyed or withdrawn sheet live, however long it has been, and adds no line. A
   gallery keeps a withdrawn one that it holds, but doesn't get a destroyed one back.
 - A refused restore gets the first of these that applies: `already_live`, `was_merged`,
-  `already_replaced`, `over_limit`, `number_taken`.
+  `already_replaced`, `over_limit`, `number_taken`. No replacement is ever undone (settled).
 - Two entries merge only if both are live, they're of one plate and reworking, and different
   galleries don't hold them. The kept one takes the other's damage and its gallery. So if nothing else
   refuses it, merging an entry that a gallery holds into one that has a buyer gets `still_consigned`.

@@ -36,6 +36,7 @@ book /accounts/2/token -X POST                    # Ann's token, for GET /prints
 When you upgrade from a build that kept no history, stop every copy of it first. One that's still
 running would change sheets with no entries or lines. It can't start again afterward.
 A later build that has no restores can keep running, but gives 500 for a restored sheet's history.
+Any older copy goes by its own rules, so it may lower a limit that you haven't confirmed.
 
 ## Routes
 
@@ -84,6 +85,20 @@ Money is in whole cents, and times are in UTC. Histories and statements are olde
 `action` is `enter`, or else its route's last word. A line's `kind` is `sale`, `cancellation` or
 `payment`, and its `due` is what it adds to the gallery's debt. It has its time in `at`, and unless
 it's a payment, the sale's `sheet_id`, `plate`, `edition`, `number`, `price` and `commission`.
+
+## What to do when
+
+- **A lost print turns up after it was replaced.** Destroy one of the two papers. No replacement is
+  ever undone, so the original stays recorded as destroyed, and no count shows it.
+- **A double entry was sold, and you've canceled that sale.** It can't be merged away. Record it as
+  destroyed, and replace it when you pull the real sheet with its number.
+- **You restore a sheet that a gallery recorded as destroyed.** Consign it again. Until then the book
+  has it in the studio, and its sale isn't charged to the gallery.
+- **You correct a price after the gallery's commission has changed.** Set the old commission back
+  first. Then cancel the sale, consign the sheet, sell it at the right price, and set the new commission
+  again. Any other sale of that gallery's in the meantime is charged at the old one too.
+- **You restore the database from a backup.** Tokens that you've revoked or replaced since it was made
+  work again, so revoke or replace them again.
 
 ## What's proved, and what's tested
 
@@ -167,7 +182,8 @@ The rest is only tested:
 - That no reply tells a gallery or a buyer who holds or bought another sheet, which other sheet was
   withdrawn or otherwise left the edition, the name of another gallery's buyer, or that gallery's
   prices, commission or payments. Ids do give away some counts (NOTES.md).
-- The quotas on a plate and on a gallery.
-- Which reason a refused swap or restore is given.
+- That a buyer sees a replaced print only while the last of its replacements is theirs.
+- The quotas on a plate and on a gallery, and that blank names and stray input are refused.
+- Which reason a refused swap, restore, merge or limit is given.
 - Loading, locking and saving a plate under races, crashes and lost replies, that a change is saved
   with its entries and lines or not at all, and that nobody sees a swap half done.

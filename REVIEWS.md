@@ -1,5 +1,9 @@
 # Reviews
 
+The owner has decided all of the cases below. A second edition, a mistyped limit, merging a gallery's
+entry into a sold one, ignored input and a refunded buyer have been fixed. The rest stay as they are,
+and README.md says what to do about several.
+
 ## 2027-01-08, at 3fe3d86
 
 **No bug found.** These were tried on the built server and a real Postgres:

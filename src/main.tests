@@ -554,6 +554,20 @@ test "an entry that a gallery holds isn't merged into one that has a buyer" {
   })
 }
 
+test "a double entry whose sale was canceled is destroyed, and later replaced by the real sheet" {
+  with_server(() => {
+    ann = add_person("Ann", "buyer")
+    FullEdition { a, b, .. } = FullEdition()
+    for sheet in [a, b] { _ = sell(sheet, ann) }
+    _ = cancel_sale(b)
+    expect conflict(merge(b, into: a)) == "number_is_sold"
+
+    expect destroy(b).status() == 200 and counts_shown(ann, a) == (1, 0)
+    real = replace_sheet(b)
+    expect real.int_at("number") == 2 and real.json_at("was_sold") == "false"
+  })
+}
+
 test "a merge's other refusals come before still_consigned" {
   with_server(() => {
     Trade { north, ann, .. } = Trade()
