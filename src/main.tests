@@ -1492,7 +1492,13 @@ test "a blank title or name in an older book can still be read, used and correct
 
 // ## Privacy
 
-type Secret = consignment | sale | buyer_name | which_sheet_left | which_was_withdrawn
+type Secret =
+  | consignment
+  | sale
+  | buyer_name
+  | which_sheet_left
+  | which_was_withdrawn
+  | other_edition
 
 test "a gallery and a buyer can't tell what happens to the rest of their edition" {
   set_time_limit(10m)
@@ -1528,6 +1534,12 @@ test "a gallery and a buyer can't tell what happens to the rest of their edition
       // Bo is told of one withdrawn sheet, but not its number, or whether a gallery has it.
       :which_was_withdrawn =>
         worlds.secretly_either(etcher(), outsiders, () => withdraw(seven), () => withdraw(eight))
+
+      // Bo is told that it has a sheet, but not whether that's still live.
+      :other_edition => {
+        sheet = add_sheet(open_edition(1, 5, name: "Sepia").int_at("id"), 1).int_at("id")
+        worlds.secretly(etcher(), outsiders, () => withdraw(sheet))
+      }
     }
 
     try_changes(outsiders, bo, edition, [seven, eight])
