@@ -9,13 +9,13 @@ import urllib.error
 import urllib.request
 from collections import Counter
 from concurrent.futures import ThreadPoolExecutor
+from contextlib import contextmanager
 from datetime import datetime
 from itertools import permutations
 
 MAX_EDITIONS = 1000
 MAX_SHEETS = 10_000
 MAX_CENTS = 100_000_000
-CHANGES_A_DAY = 10_000
 LONGEST_NAME = "\N{BIRD}" * 200
 TOKEN = secrets.token_hex(16)
 PORTS = [int(os.environ["PORT"]) + copy for copy in range(2)]
@@ -284,26 +284,8 @@ def send_the_most_stray_input():
     assert ok("POST", path, {})["status"] == "destroyed"
 
 
-def flood(has_keys):
-    gallery, token = add_gallery("North")
-    sheet = add_sheet(open_edition(ok("POST", "/plates", {"title": "Quay"})["id"], 20), 7)[1]["id"]
-    ok("POST", f"/sheets/{sheet}/consign", {"gallery_id": gallery})
-
-    def damage(i):
-        body = {"is_damaged": i % 2 == 0}
-        key = f"key-{i}" if has_keys else None
-        return call("POST", f"/sheets/{sheet}/condition", body, token=token, key=key)
-
-    began = time.monotonic()
-    statuses = statuses_at_once(CHANGES_A_DAY + 200, damage)
-    regained = (time.monotonic() - began) * CHANGES_A_DAY / 86_400
-    assert set(statuses) == {200, 429}, statuses
-    assert CHANGES_A_DAY <= statuses[200] <= CHANGES_A_DAY + regained, statuses
-    check_history(sheet)
-    ok("GET", f"/accounts/{gallery}/statement", token=token)
-
-
-def main():
+@contextmanager
+def running_servers():
     settings = {**os.environ, "ETCHER_TOKEN": TOKEN}
     servers = [
         subprocess.Popen([os.environ["PROGRAM"]], env={**settings, "PORT": str(port)})
@@ -312,6 +294,16 @@ def main():
     try:
         for port in PORTS:
             wait_until_up(port)
+        yield
+    finally:
+        for server in servers:
+            server.terminate()
+        for server in servers:
+            server.wait()
+
+
+def main():
+    with running_servers():
         buyer = ok("POST", "/accounts", {"name": "Ann", "role": "buyer"})["id"]
         race(buyer)
         race_swaps(buyer)
@@ -320,13 +312,7 @@ def main():
         fill_a_plate(buyer)
         swap_and_withdraw_in_a_full_edition()
         send_the_most_stray_input()
-        flood(has_keys=True)
-        flood(has_keys=False)
-    finally:
-        for server in servers:
-            server.terminate()
-        for server in servers:
-            server.wait()
 
 
-main()
+if __name__ == "__main__":
+    main()
