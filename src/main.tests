@@ -252,11 +252,11 @@ test "a gallery sees and updates a sheet only while it holds it" {
 
     expect south.client.get("/sheets?gallery_id={north.id}").int_at("items.size") == 0
     expect south.client.get("/sheets/{seven}").status() == 404
-    expect south.client.post("/sheets/{seven}/return", "").status() == 404
+    expect return_to_studio(seven, south.client).status() == 404
 
-    expect north.client.post("/sheets/{seven}/return", "").json_at("gallery_id") == "null"
+    expect return_to_studio(seven, north.client).json_at("gallery_id") == "null"
     expect damage(seven, north.client).status() == 404
-    expect conflict(etcher().post("/sheets/{seven}/return", "")) == "not_consigned"
+    expect conflict(return_to_studio(seven)) == "not_consigned"
   })
 }
 
@@ -277,7 +277,7 @@ test "a gallery sells a sheet once, to a buyer of its own, and then no longer ho
     expect sell(seven, ann, north.client).int_at("buyer_id") == ann.id
 
     expect north.client.get("/sheets/{seven}").status() == 404
-    expect north.client.post("/sheets/{seven}/cancel-sale", "").status() == 403
+    expect cancel_sale(seven, north.client).status() == 403
     expect conflict(sell(seven, bo)) == "already_sold"
     expect conflict(consign(seven, north)) == "already_sold"
   })
@@ -292,8 +292,8 @@ test "a limit can't rise after the first sale, even if that's canceled" {
     expect set_limit(edition, 25).status() == 200
     expect set_limit(edition, 10, is_confirmed: true).status() == 200
 
-    expect etcher().post("/sheets/{seven}/cancel-sale", "").json_at("buyer_id") == "null"
-    expect conflict(etcher().post("/sheets/{seven}/cancel-sale", "")) == "not_sold"
+    expect cancel_sale(seven).json_at("buyer_id") == "null"
+    expect conflict(cancel_sale(seven)) == "not_sold"
     expect conflict(set_limit(edition, 11)) == "limit_is_promised"
     expect sell(seven, add_person("Bo", "buyer")).status() == 200
   })
@@ -397,7 +397,7 @@ test "a sold sheet is replaced only after it's destroyed, and only once" {
     replies = tasks.map_index(2, _ => replace_sheet(seven)).sorted_by(reply => reply.status())
     expect replies[0].int_at("number") == 7 and replies[0].int_at("buyer_id") == ann.id
     expect conflict(replies[1]) == "already_replaced"
-    expect conflict(etcher().post("/sheets/{seven}/cancel-sale", "")) == "already_replaced"
+    expect conflict(cancel_sale(seven)) == "already_replaced"
 
     second = replies[0].int_at("id")
     expect conflict(replace_sheet(second)) == "not_destroyed"
@@ -411,9 +411,9 @@ test "canceling a sale doesn't free the sold number" {
     (_, seven) = seven_of_twenty()
     _ = sell(seven, add_person("Ann", "buyer"))
     _ = damage(seven)
-    _ = etcher().post("/sheets/{seven}/cancel-sale", "")
+    _ = cancel_sale(seven)
     expect conflict(replace_sheet(seven)) == "not_destroyed"
-    expect conflict(etcher().post("/sheets/{seven}/withdraw", "")) == "number_is_sold"
+    expect conflict(withdraw(seven)) == "number_is_sold"
   })
 }
 
@@ -431,7 +431,7 @@ test "a destroyed sheet's sold number is kept for its replacement, and its limit
 test "an unsold number is free again once its sheet is withdrawn or destroyed" {
   with_server(() => {
     (edition, seven) = seven_of_twenty()
-    expect etcher().post("/sheets/{seven}/withdraw", "").text_at("status") == "withdrawn"
+    expect withdraw(seven).text_at("status") == "withdrawn"
     second = add_sheet(edition, 7).int_at("id")
     _ = destroy(second)
     expect add_sheet(edition, 7).status() == 201
@@ -562,7 +562,7 @@ test "a double entry whose sale was canceled is destroyed, and later replaced by
     _ = cancel_sale(b)
     expect conflict(merge(b, into: a)) == "number_is_sold"
 
-    expect destroy(b).status() == 200 and counts_shown(ann, a) == (1, 0)
+    expect destroy(b).status() == 200 and counts_shown(ann, a) == (1, 0, 0)
     real = replace_sheet(b)
     expect real.int_at("number") == 2 and real.json_at("was_sold") == "false"
   })
@@ -616,7 +616,7 @@ test "two sheets of a full edition swap numbers after a sale, and keep all else"
     expect reply.body == consigned.body.replace(`"number":1`, `"number":2`)
     expect north.client.get("/sheets").json_at("items") == "[{reply.body}]"
     expect etcher().get("/sheets/{b}").body == damaged.body.replace(`"number":2`, `"number":1`)
-    expect etcher().get("/sheets/{c}").body == sold.body and counts_shown(ann, c) == (2, 0)
+    expect etcher().get("/sheets/{c}").body == sold.body and counts_shown(ann, c) == (2, 0, 0)
   })
 }
 
@@ -640,7 +640,7 @@ test "a swap takes two live sheets that were never sold, and the path's is check
     expect conflict(swap_numbers(a, b)) == "number_is_sold"
     expect conflict(swap_numbers(b, a)) == "number_is_sold"
 
-    expect etcher().post("/sheets/{b}/cancel-sale", "").status() == 200
+    expect cancel_sale(b).status() == 200
     expect conflict(swap_numbers(a, b)) == "number_is_sold"
     expect conflict(swap_numbers(b, a)) == "number_is_sold"
 
@@ -695,7 +695,7 @@ test "a sold sheet's replacement can swap its number only if the sale had been c
       _ = destroy(sheet)
     }
 
-    _ = etcher().post("/sheets/{c}/cancel-sale", "")
+    _ = cancel_sale(c)
     expect conflict(swap_numbers(a, replace_sheet(b).int_at("id"))) == "number_is_sold"
     expect swap_numbers(a, replace_sheet(c).int_at("id")).int_at("number") == 3
   })
@@ -723,7 +723,7 @@ test "a buyer sees their own print, and how many other live sheets its edition h
     expect others.all(id => ann.client.get("/prints/{id}").status() == 404)
     expect ann.client.get("/sheets").status() == 403 and destroy(seven, ann.client).status() == 403
 
-    _ = etcher().post("/sheets/{seven}/cancel-sale", "")
+    _ = cancel_sale(seven)
     expect ann.client.get("/prints/{seven}").status() == 404
   })
 }
@@ -796,11 +796,12 @@ test "only the last replacement counts, whoever had one before it and wherever i
   })
 }
 
-// Returns a print's `others` and `withdrawn`. Its buyer's list has to show just the same print.
-fn counts_shown(buyer: Person, sheet: Int) -> (Int, Int) {
+// Returns a print's `others`, `withdrawn` and `in_other_editions`. Its buyer's list has to show
+// just the same print.
+fn counts_shown(buyer: Person, sheet: Int) -> (Int, Int, Int) {
   print = buyer.client.get("/prints/{sheet}")
   expect buyer.client.get("/prints").body.contains(print.body)
-  (print.int_at("others"), print.int_at("withdrawn"))
+  (print.int_at("others"), print.int_at("withdrawn"), print.int_at("in_other_editions"))
 }
 
 test "a replacement's buyer is told of the damaged sheet until it's destroyed" {
@@ -812,10 +813,10 @@ test "a replacement's buyer is told of the damaged sheet until it's destroyed" {
     new = replace_sheet(b).int_at("id")
     _ = sell(new, ann)
     expect ann.client.get("/prints/{new}").int_at("number") == 2
-    expect counts_shown(ann, new) == (2, 1)
+    expect counts_shown(ann, new) == (2, 1, 0)
 
     _ = destroy(b, north.client)
-    expect counts_shown(ann, new) == (2, 0)
+    expect counts_shown(ann, new) == (2, 0, 0)
   })
 }
 
@@ -827,21 +828,17 @@ test "a buyer is told of each withdrawn sheet of their edition, and of no merged
     _ = merge(c, into: b)
     sepia = open_edition(plate, 3).int_at("id")
     expect withdraw(add_sheet(sepia, 1).int_at("id")).status() == 200
-    expect counts_shown(ann, a) == (1, 0)
+    expect counts_shown(ann, a) == (1, 0, 1)
 
     _ = withdraw(b)
-    expect counts_shown(ann, a) == (0, 1)
+    expect counts_shown(ann, a) == (0, 1, 1)
     _ = withdraw(add_sheet(edition, 2).int_at("id"))
-    expect counts_shown(ann, a) == (0, 2)
+    expect counts_shown(ann, a) == (0, 2, 1)
 
     _ = destroy(a)
     new = replace_sheet(a).int_at("id")
-    expect counts_shown(ann, a) == (1, 2) and counts_shown(ann, new) == (0, 2)
+    expect counts_shown(ann, a) == (1, 2, 1) and counts_shown(ann, new) == (0, 2, 1)
   })
-}
-
-fn in_other_editions(buyer: Person, sheet: Int) -> Int {
-  buyer.client.get("/prints/{sheet}").int_at("in_other_editions")
 }
 
 test "a buyer is told of the sheets in the plate's other editions, of any reworking" {
@@ -849,22 +846,22 @@ test "a buyer is told of the sheets in the plate's other editions, of any rework
     (ann, bob) = (add_person("Ann", "buyer"), add_person("Bob", "buyer"))
     FullEdition { plate, a, .. } = FullEdition()
     _ = sell(a, ann)
-    expect in_other_editions(ann, a) == 0
+    expect counts_shown(ann, a) == (2, 0, 0)
 
     d = add_sheet(open_edition(plate, 3).int_at("id"), 1).int_at("id")
     _ = sell(d, bob)
-    expect counts_shown(ann, a) == (2, 0) and in_other_editions(ann, a) == 1
-    expect counts_shown(bob, d) == (0, 0) and in_other_editions(bob, d) == 3
+    expect counts_shown(ann, a) == (2, 0, 1)
+    expect counts_shown(bob, d) == (0, 0, 3)
 
     _ = rework(plate)
     e = add_sheet(open_edition(plate, 3, reworking: 1).int_at("id"), 1, reworking: 1).int_at("id")
-    expect in_other_editions(ann, a) == 2
+    expect counts_shown(ann, a) == (2, 0, 2)
     expect withdraw(e).status() == 200
-    expect counts_shown(ann, a) == (2, 0) and in_other_editions(ann, a) == 2
+    expect counts_shown(ann, a) == (2, 0, 2)
     _ = destroy(e)
-    expect in_other_editions(ann, a) == 1
+    expect counts_shown(ann, a) == (2, 0, 1)
     _ = seven_of_twenty()
-    expect in_other_editions(ann, a) == 1
+    expect counts_shown(ann, a) == (2, 0, 1)
   })
 }
 
@@ -1207,10 +1204,10 @@ test "a withdrawn sheet comes back with its damage and its gallery, and buyers c
     _ = consign(b, north)
     damaged = damage(b)
     _ = withdraw(b)
-    expect counts_shown(ann, a) == (1, 1)
+    expect counts_shown(ann, a) == (1, 1, 0)
 
     expect restore(b).body == damaged.body and north.client.get("/sheets/{b}").body == damaged.body
-    expect counts_shown(ann, a) == (2, 0)
+    expect counts_shown(ann, a) == (2, 0, 0)
   })
 }
 
@@ -1701,15 +1698,18 @@ test "a sale that's recorded or canceled twice at once is charged and reversed o
   })
 }
 
-// For two seconds, no line can be added to a statement.
-fn hold_up_lines() {
+// Takes the locks that these statements take, and keeps them for two seconds.
+fn hold_locks(statements: [sql.Statement]) {
   with db.Pool = db.new_pool(), Db = test_db.of_scene() {
     db.transaction_no_retry(tx => {
-      tx.execute("lock table line in share mode")
+      for statement in statements { tx.execute(statement) }
       wait(2s)
     })
   }
 }
+
+// For two seconds, no line can be added to a statement.
+fn hold_up_lines() { hold_locks(["lock table line in share mode"]) }
 
 test "setting a commission waits for a sale that's being charged at the old one" {
   with_server(() => {
@@ -1855,13 +1855,10 @@ fn accounts_and_sheets() -> Text {
 
 // For two seconds, no sheet or account can be written. Tokens can still be changed.
 fn hold_up_changes() {
-  with db.Pool = db.new_pool(), Db = test_db.of_scene() {
-    db.transaction_no_retry(tx => {
-      tx.execute("lock table sheet in share mode")
-      tx.execute("alter sequence account_id_seq cache 1")  // This locks the sequence.
-      wait(2s)
-    })
-  }
+  hold_locks([
+    "lock table sheet in share mode",
+    "alter sequence account_id_seq cache 1",  // This locks the sequence.
+  ])
 }
 
 test "once a token has been revoked or replaced, no change that it had begun is saved" {
@@ -1989,7 +1986,7 @@ test "the database itself brings a sheet back only as it was, and never a merged
     (withdrawn, merged) = (add_sheet(edition, 3).int_at("id"), add_sheet(edition, 4).int_at("id"))
     _ = sell(sold, add_person("Ann", "buyer"))
     for sheet in [sold, unsold] { _ = destroy(sheet) }
-    _ = etcher().post("/sheets/{withdrawn}/withdraw", "")
+    _ = withdraw(withdrawn)
     _ = merge(merged, into: live)
 
     rule = "only_restores_undo_an_ending"

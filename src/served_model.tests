@@ -95,11 +95,11 @@ fn Served.send(self, actor: Actor, change: Change) -> Reply {
 
   match action {
     :consign(n) => clients.consign(id, @gallery(n), by)
-    :return_to_studio => by.post("/sheets/{id}/return", "")
+    :return_to_studio => clients.return_to_studio(id, by)
     :sell(n, price) => clients.sell(id, @buyer(n), by, price)
-    :cancel_sale => by.post("/sheets/{id}/cancel-sale", "")
-    :set_damaged(is_damaged) =>
-      by.post("/sheets/{id}/condition", json.object().put("is_damaged", is_damaged).finish())
+    :cancel_sale => clients.cancel_sale(id, by)
+    :set_damaged(true) => clients.damage(id, by)
+    :set_damaged(false) => clients.repair(id, by)
     :withdraw => clients.withdraw(id, by)
     :destroy => clients.destroy(id, by)
     :restore => clients.restore(id, by)
