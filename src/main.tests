@@ -11,15 +11,17 @@ import server/scenarios { TestClient, anonymous, served_routes, wait }
 import server/test_db
 import server/two_worlds
 import ./book_model { Step }
-import ./clients {
-  FullEdition, Person, pay, statement_of, balance_of, set_commission, actions_of, cancel_sale,
-  column, history_of, repair, return_to_studio, add_account, add_person, add_plate, add_sheet,
-  conflict, consign, damage, destroy, etcher, etcher_token, merge, move_sheet, numbers_of,
-  open_edition, renumber, replace_sheet, restore, rework, sell, set_limit, seven_of_twenty,
-  swap_numbers, with_token, withdraw,
-}
 import ./served_model
 import ./trade_model { Event }
+import ./scenes/helpers/clients {
+  Person, actions_of, add_account, add_person, add_plate, add_sheet, balance_of, cancel_sale,
+  column, conflict, consign, counts_shown, damage, destroy, destroy_and_replace, etcher,
+  etcher_token, history_of, merge, move_sheet, numbers_of, open_edition, pay, renumber, repair,
+  replace_sheet, restore, return_to_studio, rework, sell, set_commission, set_limit, signed_in,
+  statement_of, swap_numbers, with_token, withdraw,
+}
+import ./scenes/helpers/plain_sql { hold_up_changes, hold_up_lines, run_sql }
+import ./scenes/helpers/setups { FullEdition, TwoGalleries, gallery_changes, seven_of_twenty }
 
 with scenarios
 
@@ -96,7 +98,7 @@ test "a gallery can't add buyers without end" {
   set_time_limit(120s)
   with_server(() => {
     north = add_person("North", "gallery")
-    send("""
+    run_sql("""
       insert into account (name, role, added_by)
       select 'Ann', 'buyer', {north.id} from generate_series(2, {accounts.max_buyers_per_gallery})
       """)
@@ -110,7 +112,7 @@ test "a gallery can't add buyers without end" {
 test "a gallery can't have replies or history kept without end, by any route"
     with rate.Rates = rate.Meter.new() {
   with_server(() => {
-    changes = clients.gallery_changes()
+    changes = gallery_changes()
     for change in changes {
       rate.enforce(access.changes_per_gallery, "{change.gallery.id}", 10_000)
       entries = test_db.rows("select count(*) from history")
@@ -534,7 +536,7 @@ test "of a double entry, the sold one has to be kept" {
 
 test "an entry that a gallery holds isn't merged into one that has a buyer" {
   with_server(() => {
-    Trade { north, ann, .. } = Trade()
+    TwoGalleries { north, ann, .. } = TwoGalleries()
     FullEdition { a, b, c, .. } = FullEdition()
     _ = consign(b, north)
     _ = sell(a, ann, price: 10_000)
@@ -570,7 +572,7 @@ test "a double entry whose sale was canceled is destroyed, and later replaced by
 
 test "a merge's other refusals come before still_consigned" {
   with_server(() => {
-    Trade { north, ann, .. } = Trade()
+    TwoGalleries { north, ann, .. } = TwoGalleries()
     FullEdition { plate, a, b, c, .. } = FullEdition()
     _ = rework(plate)
     reworked = add_sheet(open_edition(plate, 3, 1).int_at("id"), 1, 1).int_at("id")
@@ -796,14 +798,6 @@ test "only the last replacement counts, whoever had one before it and wherever i
   })
 }
 
-// Returns a print's `others`, `withdrawn` and `in_other_editions`. Its buyer's list has to show
-// just the same print.
-fn counts_shown(buyer: Person, sheet: Int) -> (Int, Int, Int) {
-  print = buyer.client.get("/prints/{sheet}")
-  expect buyer.client.get("/prints").body.contains(print.body)
-  (print.int_at("others"), print.int_at("withdrawn"), print.int_at("in_other_editions"))
-}
-
 test "a replacement's buyer is told of the damaged sheet until it's destroyed" {
   with_server(() => {
     (north, ann) = (add_person("North", "gallery"), add_person("Ann", "buyer"))
@@ -942,19 +936,9 @@ test "only the etcher reads a sheet's history, a page at a time" {
 
 // ## Statements
 
-// North keeps 40% and added Ann. South's commission was never set, and it added Bo.
-data Trade { north: Person, south: Person, ann: Person, bo: Person }
-
-fn Trade.new() -> Trade {
-  (north, south) = (add_person("North", "gallery"), add_person("South", "gallery"))
-  (ann, bo) = (add_person("Ann", "buyer", north.client), add_person("Bo", "buyer", south.client))
-  expect set_commission(north, 40).status() == 200
-  Trade { north, south, ann, bo }
-}
-
 test "a gallery owes the rest of a sale's price, and then sees the sheet only in its statement" {
   with_server(() => {
-    Trade { north, ann, .. } = Trade()
+    TwoGalleries { north, ann, .. } = TwoGalleries()
     FullEdition { plate, edition, a, .. } = FullEdition()
     _ = consign(a, north)
     _ = sell(a, ann, north.client, price: 25_000)
@@ -983,7 +967,7 @@ test "a gallery owes the rest of a sale's price, and then sees the sheet only in
 
 test "a sale is charged to the gallery that held the sheet, at the commission that it then had" {
   with_server(() => {
-    Trade { north, south, ann, bo } = Trade()
+    TwoGalleries { north, south, ann, bo } = TwoGalleries()
     FullEdition { a, b, c, .. } = FullEdition()
     for sheet in [a, b, c] { _ = consign(sheet, north) }
     _ = sell(a, ann, north.client, price: 999)
@@ -1003,7 +987,7 @@ test "a sale is charged to the gallery that held the sheet, at the commission th
 
 test "a repeated sale or payment counts once, and a sale with no price adds nothing" {
   with_server(() => {
-    Trade { north, ann, .. } = Trade()
+    TwoGalleries { north, ann, .. } = TwoGalleries()
     FullEdition { a, b, .. } = FullEdition()
     for sheet in [a, b] { _ = consign(sheet, north) }
     for _ in 0..2 {
@@ -1029,7 +1013,7 @@ test "a repeated sale or payment counts once, and a sale with no price adds noth
 
 test "a price may be 0, null or the highest that's allowed" {
   with_server(() => {
-    Trade { south, bo, .. } = Trade()
+    TwoGalleries { south, bo, .. } = TwoGalleries()
     FullEdition { a, b, c, .. } = FullEdition()
     for (sheet, price) in [(a, "0"), (b, "null"), (c, "100000000")] {
       _ = consign(sheet, south)
@@ -1045,7 +1029,7 @@ test "a price may be 0, null or the highest that's allowed" {
 
 test "canceling a replacement's sale reverses the first sale, at the commission that it had" {
   with_server(() => {
-    Trade { north, south, ann, bo } = Trade()
+    TwoGalleries { north, south, ann, bo } = TwoGalleries()
     FullEdition { a, .. } = FullEdition()
     _ = consign(a, north)
     _ = sell(a, ann, north.client, price: 25_000)
@@ -1073,14 +1057,9 @@ test "canceling a replacement's sale reverses the first sale, at the commission 
   })
 }
 
-fn destroy_and_replace(sheet: Int) -> Int {
-  _ = destroy(sheet)
-  replace_sheet(sheet).int_at("id")
-}
-
 test "canceling a sale from the studio doesn't reverse a gallery's earlier one again" {
   with_server(() => {
-    Trade { north, ann, .. } = Trade()
+    TwoGalleries { north, ann, .. } = TwoGalleries()
     FullEdition { a, .. } = FullEdition()
     _ = consign(a, north)
     _ = sell(a, ann, price: 1000)
@@ -1106,7 +1085,7 @@ const older_book: Sql = """
 
 test "in an older book, history starts with the next change, and a sale has no line to reverse" {
   test_db.run(main, database.Migrations.steps[..29], inserts: [older_book], () => {
-    (north, ann) = (clients.signed_in("North", 2), clients.signed_in("Ann", 3))
+    (north, ann) = (signed_in("North", 2), signed_in("Ann", 3))
     expect [1, 2, 3].all(sheet => actions_of(sheet) == "")
     expect statement_of(north).int_at("items.size") == 0 and balance_of(north) == 0
 
@@ -1119,7 +1098,7 @@ test "in an older book, history starts with the next change, and a sale has no l
 
 test "a payment lowers a gallery's balance, and a negative one raises it" {
   with_server(() => {
-    Trade { north, south, .. } = Trade()
+    TwoGalleries { north, south, .. } = TwoGalleries()
     expect statement_of(north).int_at("items.size") == 0 and balance_of(north) == 0
 
     paid = pay(north, 100_000_000)
@@ -1142,7 +1121,7 @@ test "a payment lowers a gallery's balance, and a negative one raises it" {
 
 test "a gallery reads only its own statement, and only the etcher records payments" {
   with_server(() => {
-    Trade { north, south, ann, .. } = Trade()
+    TwoGalleries { north, south, ann, .. } = TwoGalleries()
     _ = pay(north, 5)
     expect statement_of(north, north.client).body == statement_of(north).body
     expect statement_of(north, south.client).status() == 404
@@ -1174,7 +1153,7 @@ test "each page of a statement has the balance of all of its lines" {
 
 test "a sheet that a gallery destroyed comes back to the studio, and can be sold again" {
   with_server(() => {
-    Trade { north, ann, .. } = Trade()
+    TwoGalleries { north, ann, .. } = TwoGalleries()
     FullEdition { a, .. } = FullEdition()
     as_entered = etcher().get("/sheets/{a}")
     _ = consign(a, north)
@@ -1198,7 +1177,7 @@ test "a sheet that a gallery destroyed comes back to the studio, and can be sold
 
 test "a withdrawn sheet comes back with its damage and its gallery, and buyers count it" {
   with_server(() => {
-    Trade { north, ann, .. } = Trade()
+    TwoGalleries { north, ann, .. } = TwoGalleries()
     FullEdition { a, b, .. } = FullEdition()
     _ = sell(a, ann)
     _ = consign(b, north)
@@ -1213,7 +1192,7 @@ test "a withdrawn sheet comes back with its damage and its gallery, and buyers c
 
 test "a sold sheet comes back to its buyer, and its sale stands until it's canceled" {
   with_server(() => {
-    Trade { north, ann, .. } = Trade()
+    TwoGalleries { north, ann, .. } = TwoGalleries()
     FullEdition { a, .. } = FullEdition()
     _ = consign(a, north)
     _ = sell(a, ann, north.client, price: 25_000)
@@ -1246,7 +1225,7 @@ test "a sheet that was withdrawn and then destroyed comes straight back, and can
 
 test "only the etcher restores a sheet, and not a live one or a merged entry" {
   with_server(() => {
-    Trade { north, ann, .. } = Trade()
+    TwoGalleries { north, ann, .. } = TwoGalleries()
     FullEdition { a, b, c, .. } = FullEdition()
     expect conflict(restore(a)) == "already_live"
     _ = merge(c, into: b)
@@ -1357,7 +1336,7 @@ test "a sheet that has been replaced isn't restored, whatever became of its repl
 
 test "a query parameter that the route doesn't take gets 400" {
   with_server(() => {
-    Trade { north, ann, .. } = Trade()
+    TwoGalleries { north, ann, .. } = TwoGalleries()
     FullEdition { a, b, .. } = FullEdition()
     _ = consign(a, north)
     sale = json.object().put("buyer_id", ann.id).finish()
@@ -1397,7 +1376,7 @@ test "a change that takes no body accepts none or an empty object, and no other"
 test "stray input is judged after the caller, and counts toward a gallery's quota"
     with rate.Rates = rate.Meter.new() {
   with_server(() => {
-    Trade { north, ann, .. } = Trade()
+    TwoGalleries { north, ann, .. } = TwoGalleries()
     rate.enforce(access.changes_per_gallery, "{north.id}", 9999)
     (query, body) = each(("?x=1", ""), ("", "nonsense"))
     expect anonymous().post("/sheets/1/destroy{query}", body).status() == 401
@@ -1481,7 +1460,7 @@ test "a blank title or name in an older book can still be read, used and correct
   test_db.run(main, database.Migrations.steps[..40], inserts: [book_with_blank_names], () => {
     expect column(etcher().get("/plates"), "title") == "\u{200B}"
     expect etcher().get("/accounts").text_at("items.1.name") == "\u{200B}"
-    sold = sell(add_sheet(1, 1).int_at("id"), clients.signed_in("Ann", 2))
+    sold = sell(add_sheet(1, 1).int_at("id"), signed_in("Ann", 2))
     expect sold.text_at("edition.name") == "\u{200B}"
     expect etcher().patch("/plates/1", `{"title":"Heron"}`).text_at("title") == "Heron"
   })
@@ -1565,7 +1544,7 @@ test "a gallery and a buyer can't tell what another gallery charges, keeps or pa
   set_time_limit(10m)
   secret = each(Dealing.all)
   two_worlds.run(with_server, worlds => {
-    Trade { north, south, ann, bo } = Trade()
+    TwoGalleries { north, south, ann, bo } = TwoGalleries()
     FullEdition { edition, a, b, c, .. } = FullEdition()
     for sheet in [a, b] { _ = consign(sheet, north) }
     _ = sell(a, ann, north.client, price: 900)
@@ -1653,7 +1632,7 @@ test "whatever fails, a sale or a cancellation is saved with its entry and line,
   set_time_limit(120s)
   cancels = each(false, true)
   with_server(() => {
-    Trade { north, ann, .. } = Trade()
+    TwoGalleries { north, ann, .. } = TwoGalleries()
     (_, seven) = seven_of_twenty()
     _ = consign(seven, north)
     if cancels { _ = sell(seven, ann, price: 1000) }
@@ -1682,7 +1661,7 @@ test "a retried payment is recorded once, whichever reply is lost" {
 
 test "a sale that's recorded or canceled twice at once is charged and reversed once" {
   with_server(() => {
-    Trade { north, ann, .. } = Trade()
+    TwoGalleries { north, ann, .. } = TwoGalleries()
     (_, seven) = seven_of_twenty()
     _ = consign(seven, north)
     sellers = [north.client, etcher()]
@@ -1698,22 +1677,9 @@ test "a sale that's recorded or canceled twice at once is charged and reversed o
   })
 }
 
-// Takes the locks that these statements take, and keeps them for two seconds.
-fn hold_locks(statements: [sql.Statement]) {
-  with db.Pool = db.new_pool(), Db = test_db.of_scene() {
-    db.transaction_no_retry(tx => {
-      for statement in statements { tx.execute(statement) }
-      wait(2s)
-    })
-  }
-}
-
-// For two seconds, no line can be added to a statement.
-fn hold_up_lines() { hold_locks(["lock table line in share mode"]) }
-
 test "setting a commission waits for a sale that's being charged at the old one" {
   with_server(() => {
-    Trade { north, ann, .. } = Trade()
+    TwoGalleries { north, ann, .. } = TwoGalleries()
     (_, seven) = seven_of_twenty()
     _ = consign(seven, north)
     (at_reply, _, _) = tasks.all(
@@ -1853,19 +1819,11 @@ fn accounts_and_sheets() -> Text {
   etcher().get("/accounts").body + etcher().get("/sheets").body
 }
 
-// For two seconds, no sheet or account can be written. Tokens can still be changed.
-fn hold_up_changes() {
-  hold_locks([
-    "lock table sheet in share mode",
-    "alter sequence account_id_seq cache 1",  // This locks the sequence.
-  ])
-}
-
 test "once a token has been revoked or replaced, no change that it had begun is saved" {
   set_time_limit(120s)
   method = each("DELETE", "POST")
   with_server(() => {
-    for change in clients.gallery_changes() {
+    for change in gallery_changes() {
       (at_reply, _, _) = tasks.all(
         () => {
           wait(1s)
@@ -1887,15 +1845,9 @@ test "once a token has been revoked or replaced, no change that it had begun is 
 
 // ## The database's own rules
 
-fn send(statement: sql.Statement) {
-  with db.Pool = db.new_pool(), Db = test_db.of_scene() {
-    db.transaction(tx => tx.execute(statement))
-  }
-}
-
 // Any other failure, such as a slip in the statement, fails the test.
 fn rule_broken_by(statement: sql.Statement) -> Text? {
-  send(statement) catch e {
+  run_sql(statement) catch e {
     match e.cause {
       :constraint(name) | :duplicate(name) | :foreign_key(name) => return name
       :rejected => return "{e.log_tag()}"  // This is how db_rules names a rule.
@@ -1935,14 +1887,14 @@ test "the database itself refuses a write that breaks a rule" {
       == "merged_names_kept"
 
     // Like a sheet from before history was kept, this one has no entry to stop its deletion.
-    send("""
+    run_sql("""
       insert into sheet (plate_id, reworking, edition_id, number, status)
       values (1, 0, {edition}, 1, 'live')
       """)
     expect rule_broken_by("delete from sheet where number = 1") == "sheets_are_kept"
 
-    expect send("update sheet set number = 9 where number = 8") succeeds
-    expect send("update edition set size_limit = 9") succeeds
+    expect run_sql("update sheet set number = 9 where number = 8") succeeds
+    expect run_sql("update edition set size_limit = 9") succeeds
   })
 }
 
@@ -1950,7 +1902,7 @@ test "the database itself lets two sheets exchange numbers, but not stop halfway
   with_server(() => {
     FullEdition { a, b, .. } = FullEdition()
     expect rule_broken_by("update sheet set number = 2 where id = {a}") == "one_live_number"
-    expect send("update sheet set number = 3 - number where id in ({a}, {b})") succeeds
+    expect run_sql("update sheet set number = 3 - number where id in ({a}, {b})") succeeds
     expect numbers_of([a, b]) == [2, 1]
   })
 }
@@ -1971,7 +1923,7 @@ test "the database itself keeps a sheet's reworking and its buyer" {
     ) == "sheets_keep_their_reworking"
 
     expect rule_broken_by("update sheet set buyer_id = {bo.id}") == "buyers_keep_their_sheets"
-    expect send("update sheet set buyer_id = null") succeeds
+    expect run_sql("update sheet set buyer_id = null") succeeds
   })
 }
 
@@ -2091,7 +2043,7 @@ test "the database itself lets no history or statement be rewritten" {
 
 test "the database itself lets a sale be reversed only once" {
   with_server(() => {
-    Trade { north, ann, .. } = Trade()
+    TwoGalleries { north, ann, .. } = TwoGalleries()
     (_, seven) = seven_of_twenty()
     _ = consign(seven, north)
     _ = sell(seven, ann, price: 1000)

@@ -5,7 +5,7 @@ import json { Json }
 import server/scenarios { Reply, TestClient }
 import ./book { Actor, Change, Sheet, Status }
 import ./book_model { Model, Step, after_first_sheet, reworking_of }
-import ./clients { Person, etcher }
+import ./scenes/helpers/clients { Person, etcher }
 import ./trade_model { Entry, Line, Trade }
 
 // What the model's numbers stand for. Gallery n added buyer n. The database is new, so its editions

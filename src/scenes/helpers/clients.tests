@@ -1,6 +1,8 @@
-// The people and the requests that the server's tests share.
+// The people and the requests that scenes share.
 import json
-import server/scenarios { Reply, TestClient, as_user, served_routes }
+import server/scenarios { Reply, TestClient, as_user }
+
+// ## Accounts
 
 pub const etcher_token: Str = "the etcher's token for tests"
 
@@ -31,6 +33,8 @@ pub fn set_commission(account: Person, commission: Int, by: TestClient = etcher(
   by.patch("/accounts/{account.id}", json.object().put("commission", commission).finish())
 }
 
+// ## Plates and editions
+
 pub fn add_plate(title: Str = "Heron") -> Int {
   etcher().post("/plates", json.object().put("title", title).finish()).int_at("id")
 }
@@ -55,6 +59,8 @@ pub fn set_limit(
   by.patch("/editions/{edition}", amendment.finish())
 }
 
+// ## Changes to sheets
+
 pub fn add_sheet(
   edition: Int,
   number: Int,
@@ -65,34 +71,12 @@ pub fn add_sheet(
   by.post("/editions/{edition}/sheets", body)
 }
 
-// Returns the ids of a new edition of 20, and of its number 7.
-pub fn seven_of_twenty() -> (Int, Int) {
-  edition = open_edition(add_plate(), 20).int_at("id")
-  (edition, add_sheet(edition, 7).int_at("id"))
-}
-
-// An edition of 3, whose sheets a, b and c are numbered 1, 2 and 3.
-pub data FullEdition { plate: Int, edition: Int, a: Int, b: Int, c: Int }
-
-pub fn FullEdition.new() -> FullEdition {
-  plate = add_plate()
-  edition = open_edition(plate, 3).int_at("id")
-  ids = [1, 2, 3].map(number => add_sheet(edition, number).int_at("id"))
-  FullEdition { plate, edition, a: ids[0], b: ids[1], c: ids[2] }
-}
-
-pub fn numbers_of(sheets: [Int]) -> List<Int> {
-  sheets.map(id => etcher().get("/sheets/{id}").int_at("number"))
-}
-
-// Returns the code of a 409.
-pub fn conflict(reply: Reply) -> Text {
-  expect reply.status() == 409
-  reply.text_at("code")
-}
-
 pub fn consign(sheet: Int, gallery: Person, by: TestClient = etcher()) -> Reply {
   by.post("/sheets/{sheet}/consign", json.object().put("gallery_id", gallery.id).finish())
+}
+
+pub fn return_to_studio(sheet: Int, by: TestClient = etcher()) -> Reply {
+  by.post("/sheets/{sheet}/return", "")
 }
 
 pub fn sell(sheet: Int, buyer: Person, by: TestClient = etcher(), price: Int? = none) -> Reply {
@@ -101,8 +85,16 @@ pub fn sell(sheet: Int, buyer: Person, by: TestClient = etcher(), price: Int? = 
   by.post("/sheets/{sheet}/sell", sale.finish())
 }
 
+pub fn cancel_sale(sheet: Int, by: TestClient = etcher()) -> Reply {
+  by.post("/sheets/{sheet}/cancel-sale", "")
+}
+
 pub fn damage(sheet: Int, by: TestClient = etcher()) -> Reply {
   by.post("/sheets/{sheet}/condition", `{"is_damaged":true}`)
+}
+
+pub fn repair(sheet: Int, by: TestClient = etcher()) -> Reply {
+  by.post("/sheets/{sheet}/condition", `{"is_damaged":false}`)
 }
 
 pub fn withdraw(sheet: Int, by: TestClient = etcher()) -> Reply {
@@ -119,6 +111,11 @@ pub fn restore(sheet: Int, by: TestClient = etcher()) -> Reply {
 
 pub fn replace_sheet(sheet: Int, reworking: Int = 0, by: TestClient = etcher()) -> Reply {
   by.post("/sheets/{sheet}/replace", json.object().put("reworking", reworking).finish())
+}
+
+pub fn destroy_and_replace(sheet: Int) -> Int {
+  _ = destroy(sheet)
+  replace_sheet(sheet).int_at("id")
 }
 
 pub fn renumber(sheet: Int, number: Int, by: TestClient = etcher()) -> Reply {
@@ -138,28 +135,27 @@ pub fn merge(duplicate: Int, into: Int, by: TestClient = etcher()) -> Reply {
   by.post("/sheets/{duplicate}/merge", json.object().put("into", into).finish())
 }
 
-pub fn return_to_studio(sheet: Int, by: TestClient = etcher()) -> Reply {
-  by.post("/sheets/{sheet}/return", "")
+// ## Sheets, prints and histories
+
+pub fn numbers_of(sheets: [Int]) -> List<Int> {
+  sheets.map(id => etcher().get("/sheets/{id}").int_at("number"))
 }
 
-pub fn cancel_sale(sheet: Int, by: TestClient = etcher()) -> Reply {
-  by.post("/sheets/{sheet}/cancel-sale", "")
-}
-
-pub fn repair(sheet: Int, by: TestClient = etcher()) -> Reply {
-  by.post("/sheets/{sheet}/condition", `{"is_damaged":false}`)
+// Returns a print's `others`, `withdrawn` and `in_other_editions`. Its buyer's list has to show
+// just the same print.
+pub fn counts_shown(buyer: Person, sheet: Int) -> (Int, Int, Int) {
+  print = buyer.client.get("/prints/{sheet}")
+  expect buyer.client.get("/prints").body.contains(print.body)
+  (print.int_at("others"), print.int_at("withdrawn"), print.int_at("in_other_editions"))
 }
 
 pub fn history_of(sheet: Int, by: TestClient = etcher()) -> Reply {
   by.get("/sheets/{sheet}/history")
 }
 
-// Returns one field of each item of a page, with spaces between them.
-pub fn column(page: Reply, field: Str) -> Text {
-  List.filled_by(page.int_at("items.size"), at => page.text_at("items.{at}.{field}")).join(" ")
-}
-
 pub fn actions_of(sheet: Int) -> Text { column(history_of(sheet), "action") }
+
+// ## Statements
 
 pub fn pay(account: Person, amount: Int, by: TestClient = etcher()) -> Reply {
   by.post("/accounts/{account.id}/payments", json.object().put("amount", amount).finish())
@@ -171,40 +167,15 @@ pub fn statement_of(account: Person, by: TestClient = etcher()) -> Reply {
 
 pub fn balance_of(gallery: Person) -> Int { statement_of(gallery).int_at("balance") }
 
-pub data GalleryChange { gallery: Person, method: Text, path: Text, body: Text }
+// ## Replies
 
-pub fn GalleryChange.send(self, by: TestClient) -> Reply { by.call(@method, @path, @body) }
-
-// Adds a gallery that holds a sheet, and returns its request to this route.
-fn GalleryChange.new(method: Str, pattern: Str) -> GalleryChange {
-  gallery = add_person("North", "gallery")
-  buyer = add_person("Ann", "buyer", gallery.client)
-  (_, seven) = seven_of_twenty()
-  _ = consign(seven, gallery)
-  body: Text = match pattern {
-    "/accounts" => `{"name":"Bo","role":"buyer"}`
-    "/sheets/:id/sell" => json.object().put("buyer_id", buyer.id).finish()
-    "/sheets/:id/condition" => `{"is_damaged":true}`
-    else => ""
-  }
-
-  GalleryChange { gallery, method, path: pattern.replace(":id", "{seven}"), body }
+// Returns the code of a 409.
+pub fn conflict(reply: Reply) -> Text {
+  expect reply.status() == 409
+  reply.text_at("code")
 }
 
-// Returns a request that would succeed, for each of the server's routes by which a gallery writes.
-pub fn gallery_changes() -> List<GalleryChange> {
-  scout = add_person("Scout", "gallery").client
-  var changes = List<GalleryChange>()
-  for (method, pattern) in served_routes() {
-    if method == "GET" or scout.call(method, pattern.replace(":id", "1"), "").status() == 403 {
-      continue
-    }
-
-    trial = GalleryChange(method, pattern)
-    expect trial.send(trial.gallery.client).status() is 200 | 201
-    changes.push(GalleryChange(method, pattern))
-  }
-
-  expect changes.size >= 5
-  changes
+// Returns one field of each item of a page, with spaces between them.
+pub fn column(page: Reply, field: Str) -> Text {
+  List.filled_by(page.int_at("items.size"), at => page.text_at("items.{at}.{field}")).join(" ")
 }
