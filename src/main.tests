@@ -17,19 +17,22 @@ import ./scenes/helpers/clients {
   Person, actions_of, add_account, add_person, add_plate, add_sheet, balance_of, cancel_sale,
   column, conflict, consign, counts_shown, damage, destroy, destroy_and_replace, etcher,
   etcher_token, history_of, merge, move_sheet, numbers_of, open_edition, pay, renumber, repair,
-  replace_sheet, restore, return_to_studio, rework, sell, set_commission, set_limit, signed_in,
-  statement_of, swap_numbers, with_token, withdraw,
+  replace_sheet, restore, return_to_studio, rework, sell, set_commission, set_limit, statement_of,
+  swap_numbers, with_token, withdraw,
 }
 import ./scenes/helpers/plain_sql { hold_up_changes, hold_up_lines, run_sql }
 import ./scenes/helpers/setups { FullEdition, TwoGalleries, gallery_changes, seven_of_twenty }
 
 with scenarios
 
-// The test database accepts any client, so its password is empty.
-with Keys, KeyChecks =
-  FakeKeys.with_keys([("DATABASE_URL", "".bytes), ("ETCHER_TOKEN", etcher_token.bytes)])
+// Starts the server on a database that has had these migrations, and then these inserts.
+pub fn with_server_on(migrations: [db.Step], inserts: [Sql], scene: fn()) {
+  // The test database accepts any client, so its password is empty.
+  secrets = FakeKeys.with_keys([("DATABASE_URL", "".bytes), ("ETCHER_TOKEN", etcher_token.bytes)])
+  with Keys, KeyChecks = take secrets { test_db.run(main, migrations, inserts: inserts, scene) }
+}
 
-fn with_server(scene: fn()) { test_db.run(main, database.Migrations.steps, scene) }
+pub fn with_server(scene: fn()) { with_server_on(database.Migrations.steps, [], scene) }
 
 // ## Accounts
 
@@ -1071,31 +1074,6 @@ test "canceling a sale from the studio doesn't reverse a gallery's earlier one a
   })
 }
 
-// Before history was kept, North had sold sheet 1 to Ann, and held sheet 2.
-const older_book: Sql = """
-  insert into account (name, role, added_by) values ('North', 'gallery', null), ('Ann', 'buyer', 2);
-  insert into plate (title) values ('Heron');
-  insert into reworking (plate_id, number, note) values (1, 0, 'As first etched');
-  insert into edition (plate_id, reworking, name, size_limit) values (1, 0, 'Black', 3);
-  insert into sheet
-    (plate_id, reworking, edition_id, number, status, gallery_id, buyer_id, was_sold)
-    values (1, 0, 1, 1, 'live', null, 3, true), (1, 0, 1, 2, 'live', 2, null, false),
-      (1, 0, 1, 3, 'live', null, null, false)
-  """
-
-test "in an older book, history starts with the next change, and a sale has no line to reverse" {
-  test_db.run(main, database.Migrations.steps[..29], inserts: [older_book], () => {
-    (north, ann) = (signed_in("North", 2), signed_in("Ann", 3))
-    expect [1, 2, 3].all(sheet => actions_of(sheet) == "")
-    expect statement_of(north).int_at("items.size") == 0 and balance_of(north) == 0
-
-    _ = cancel_sale(1)
-    expect actions_of(1) == "cancel-sale" and statement_of(north).int_at("items.size") == 0
-    expect history_of(1).int_at("items.0.before.buyer_id") == ann.id
-    expect sell(2, ann, north.client, price: 10_000).status() == 200 and balance_of(north) == 10_000
-  })
-}
-
 test "a payment lowers a gallery's balance, and a negative one raises it" {
   with_server(() => {
     TwoGalleries { north, south, .. } = TwoGalleries()
@@ -1250,22 +1228,6 @@ test "a restore that's repeated under its key is made once" {
     _ = destroy(a)
     expect restore(a, retrying).body == first.body
       and actions_of(a) == "enter destroy restore destroy"
-  })
-}
-
-// Before sheets could be restored, sheet 1 was destroyed and sheet 2 withdrawn.
-const book_with_ended_sheets: Sql = """
-  insert into plate (title) values ('Heron');
-  insert into reworking (plate_id, number, note) values (1, 0, 'As first etched');
-  insert into edition (plate_id, reworking, name, size_limit) values (1, 0, 'Black', 3);
-  insert into sheet (plate_id, reworking, edition_id, number, status)
-    values (1, 0, 1, 1, 'destroyed'), (1, 0, 1, 2, 'withdrawn'), (1, 0, 1, 3, 'live')
-  """
-
-test "sheets that left an older book, when that was final, can be restored" {
-  test_db.run(main, database.Migrations.steps[..38], inserts: [book_with_ended_sheets], () => {
-    expect restore(1).status() == 200 and restore(2).status() == 200
-    expect column(etcher().get("/sheets?edition_id=1&status=live"), "number") == "1 2 3"
   })
 }
 
@@ -1446,23 +1408,6 @@ test "a title or a name can't be invisible, but may have an invisible character"
     ] {
       expect if is_blank { reply.status() == 400 } else { reply.text_at(field) == name }
     }
-  })
-}
-
-const book_with_blank_names: Sql = """
-  insert into account (name, role) values (chr(8203), 'buyer');
-  insert into plate (title) values (chr(8203));
-  insert into reworking (plate_id, number, note) values (1, 0, 'As first etched');
-  insert into edition (plate_id, reworking, name, size_limit) values (1, 0, chr(8203), 3)
-  """
-
-test "a blank title or name in an older book can still be read, used and corrected" {
-  test_db.run(main, database.Migrations.steps[..40], inserts: [book_with_blank_names], () => {
-    expect column(etcher().get("/plates"), "title") == "\u{200B}"
-    expect etcher().get("/accounts").text_at("items.1.name") == "\u{200B}"
-    sold = sell(add_sheet(1, 1).int_at("id"), signed_in("Ann", 2))
-    expect sold.text_at("edition.name") == "\u{200B}"
-    expect etcher().patch("/plates/1", `{"title":"Heron"}`).text_at("title") == "Heron"
   })
 }
 
