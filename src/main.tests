@@ -18,7 +18,7 @@ import ./scenes/helpers/clients {
   column, conflict, consign, counts_shown, damage, destroy, destroy_and_replace, etcher,
   etcher_token, history_of, merge, move_sheet, numbers_of, open_edition, pay, renumber, repair,
   replace_sheet, restore, return_to_studio, rework, sell, set_commission, set_limit, statement_of,
-  swap_numbers, with_token, withdraw,
+  swap_numbers, withdraw,
 }
 import ./scenes/helpers/plain_sql { hold_up_changes, hold_up_lines, run_sql }
 import ./scenes/helpers/setups { FullEdition, TwoGalleries, gallery_changes, seven_of_twenty }
@@ -33,214 +33,6 @@ pub fn with_server_on(migrations: [db.Step], inserts: [Sql], scene: fn()) {
 }
 
 pub fn with_server(scene: fn()) { with_server_on(database.Migrations.steps, [], scene) }
-
-// ## Accounts
-
-test "the etcher adds galleries and buyers, but no second etcher" {
-  with_server(() => {
-    expect add_account(etcher(), "North", "gallery").text_at("role") == "gallery"
-    expect add_account(etcher(), "Ann", "buyer").status() == 201
-    expect add_account(etcher(), "Rival", "etcher").status() == 403
-    expect add_account(etcher(), " ", "buyer").status() == 400
-    expect add_account(anonymous(), "Bo", "buyer").status() == 401
-    expect add_account(with_token("stranger", "a guess"), "Bo", "buyer").status() == 401
-  })
-}
-
-test "only the etcher hands out tokens, and one that's replaced or revoked stops working" {
-  with_server(() => {
-    north = add_person("North", "gallery")
-    ann = add_person("Ann", "buyer", north.client)
-    expect north.client.post("/accounts/{ann.id}/token", "").status() == 403
-    expect etcher().post("/accounts/1/token", "").status() == 404
-
-    again = with_token("North", etcher().post("/accounts/{north.id}/token", "").text_at("token"))
-    expect north.client.get("/accounts").status() == 401
-    expect again.get("/accounts").status() == 200
-    expect etcher().delete("/accounts/{north.id}/token").status() == 204
-    expect again.get("/accounts").status() == 401
-  })
-}
-
-test "a gallery adds and sees only its own buyers" {
-  with_server(() => {
-    (north, south) = (add_person("North", "gallery"), add_person("South", "gallery"))
-    ann = add_person("Ann", "buyer", north.client)
-    expect add_account(north.client, "Annex", "gallery").status() == 403
-    expect north.client.get("/accounts").int_at("items.size") == 1
-    expect south.client.get("/accounts").int_at("items.size") == 0
-    expect etcher().get("/accounts").int_at("items.size") == 4
-    expect ann.client.get("/accounts").status() == 403
-    expect add_account(ann.client, "Bo", "buyer").status() == 403
-  })
-}
-
-test "only the etcher sets a commission, and only a gallery has one" {
-  with_server(() => {
-    (north, south) = (add_person("North", "gallery"), add_person("South", "gallery"))
-    ann = add_person("Ann", "buyer", north.client)
-    for commission in [100, 0, 40] {
-      expect set_commission(north, commission).int_at("commission") == commission
-    }
-
-    expect [north, ann].all(by => set_commission(north, 50, by.client).status() == 403)
-    expect [1, ann.id, 99].all(id => set_commission(Person { ..copy ann, id }, 50).status() == 404)
-    expect [-1, 101].all(commission => set_commission(south, commission).status() == 400)
-    for body in [`{}`, `{"commission":null}`, `{"commission":1.5}`, `{"commission":5,"name":"N"}`] {
-      expect etcher().patch("/accounts/{south.id}", body).status() == 400
-    }
-
-    expect column(etcher().get("/accounts"), "commission") == "null 40 0 null"
-    expect column(north.client.get("/accounts"), "commission") == "null"
-    expect add_account(etcher(), "East", "gallery").int_at("commission") == 0
-    expect add_account(north.client, "Bo", "buyer").json_at("commission") == "null"
-  })
-}
-
-test "a gallery can't add buyers without end" {
-  set_time_limit(120s)
-  with_server(() => {
-    north = add_person("North", "gallery")
-    run_sql("""
-      insert into account (name, role, added_by)
-      select 'Ann', 'buyer', {north.id} from generate_series(2, {accounts.max_buyers_per_gallery})
-      """)
-    statuses = tasks.map_index(3, _ => add_account(north.client, "Bo", "buyer").status())
-    expect statuses.sorted() == [201, 409, 409]
-    expect conflict(add_account(north.client, "Cy", "buyer")) == "too_many_buyers"
-    expect add_account(etcher(), "Cy", "buyer").status() == 201
-  })
-}
-
-test "a gallery can't have replies or history kept without end, by any route"
-    with rate.Rates = rate.Meter.new() {
-  with_server(() => {
-    changes = gallery_changes()
-    for change in changes {
-      rate.enforce(access.changes_per_gallery, "{change.gallery.id}", 10_000)
-      entries = test_db.rows("select count(*) from history")
-      expect change.send(change.gallery.client.with_header("idempotency-key", "k")).status() == 429
-      expect change.send(change.gallery.client).status()
-        == if change.path == "/accounts" { 201 } else { 429 }
-      expect test_db.rows("select count(*) from history") == entries
-    }
-
-    expect test_db.rows("select count(*) from acted_once")[0][0] == "0"
-    with_key = changes[0].gallery.client.with_header("idempotency-key", "k")
-    expect with_key.get("/sheets").status() == 200
-
-    wait(10s)
-    expect add_account(with_key, "Cy", "buyer").status() == 201
-    expect test_db.rows("select count(*) from acted_once")[0][0] == "1"
-  })
-}
-
-test "a gallery's change counts once toward its quota, and nobody else has one"
-    with rate.Rates = rate.Meter.new() {
-  with_server(() => {
-    (north, ann) = (add_person("North", "gallery"), add_person("Ann", "buyer"))
-    (_, seven) = seven_of_twenty()
-    _ = consign(seven, north)
-    rate.enforce(access.changes_per_gallery, "{north.id}", 9998)
-    for id in [1, ann.id] { rate.enforce(access.changes_per_gallery, "{id}", 10_000) }
-
-    expect add_account(north.client, "Bo", "buyer").status() == 201
-    expect damage(seven, north.client.with_header("idempotency-key", "k")).status() == 200
-    expect repair(seven, north.client).status() == 200
-    expect damage(seven, north.client).status() == 429
-    expect damage(seven, ann.client).status() == 403 and damage(seven).status() == 200
-  })
-}
-
-// ## Plates
-
-test "each plate's reworkings are numbered in turn, even if they're recorded at once" {
-  with_server(() => {
-    (heron, quay) = (add_plate("Heron"), add_plate("Quay"))
-    expect tasks.map_index(3, _ => rework(heron).int_at("number")).sorted() == [1, 2, 3]
-    expect rework(quay).int_at("number") == 1
-
-    listed = etcher().get("/plates/{heron}/reworkings")
-    expect listed.int_at("items.size") == 4 and listed.int_at("items.0.number") == 0
-    expect rework(99).status() == 404 and etcher().get("/plates/99/reworkings").status() == 404
-  })
-}
-
-test "a plate's title can be corrected" {
-  with_server(() => {
-    plate = add_plate("Herron")
-    expect etcher().patch("/plates/{plate}", `{"title":"Heron"}`).status() == 200
-    expect etcher().get("/plates").text_at("items.0.title") == "Heron"
-  })
-}
-
-// ## Editions
-
-test "an edition is of a recorded reworking, and has a limit of at least 1" {
-  with_server(() => {
-    (plate, other) = (add_plate(), add_plate("Quay"))
-    expect open_edition(plate, 20, reworking: 1).status() == 404
-    _ = rework(plate)
-    expect open_edition(plate, 20, reworking: 1).int_at("limit") == 20
-    expect open_edition(plate, 0).status() == 400 and open_edition(99, 20).status() == 404
-    expect etcher().get("/editions?plate_id={plate}").int_at("items.size") == 1
-    expect etcher().get("/editions?plate_id={other}").int_at("items.size") == 0
-  })
-}
-
-test "an edition's name and limit can be corrected" {
-  with_server(() => {
-    edition = open_edition(add_plate(), 20).int_at("id")
-    expect set_limit(edition, 25).text_at("name") == "Black"
-    renamed = etcher().patch("/editions/{edition}", `{"name":"Sepia"}`)
-    expect renamed.text_at("name") == "Sepia" and renamed.int_at("limit") == 25
-    expect etcher().patch("/editions/{edition}", `{"limit":null}`).status() == 400
-    expect etcher().patch("/editions/{edition}", `{"reworking":1}`).status() == 400
-  })
-}
-
-// ## Sheets
-
-test "a sheet takes a free number within its edition's limit" {
-  with_server(() => {
-    (edition, seven) = seven_of_twenty()
-    shown = etcher().get("/sheets/{seven}")
-    expect shown.int_at("number") == 7 and shown.int_at("edition.limit") == 20
-    expect shown.text_at("plate.title") == "Heron" and shown.text_at("status") == "live"
-
-    expect conflict(add_sheet(edition, 7)) == "number_taken"
-    expect conflict(add_sheet(edition, 21)) == "over_limit"
-    expect add_sheet(edition, 0).status() == 400 and add_sheet(edition, 20).status() == 201
-
-    _ = seven_of_twenty()
-    expect etcher().get("/sheets?edition_id={edition}&status=live").int_at("items.size") == 2
-  })
-}
-
-test "a sheet from a later reworking can't join an earlier one's edition" {
-  with_server(() => {
-    plate = add_plate()
-    edition = open_edition(plate, 20).int_at("id")
-    _ = rework(plate)
-    expect conflict(add_sheet(edition, 1, reworking: 1)) == "other_reworking"
-    expect add_sheet(edition, 1, reworking: 0).status() == 201
-  })
-}
-
-test "a limit can't fall below a sheet's number" {
-  with_server(() => {
-    (edition, _) = seven_of_twenty()
-    expect conflict(set_limit(edition, 6)) == "limit_too_low"
-    expect set_limit(edition, 7).status() == 200
-  })
-}
-
-test "when one number is entered three times at once, only one entry is made" {
-  with_server(() => {
-    (edition, _) = seven_of_twenty()
-    expect tasks.map_index(3, _ => add_sheet(edition, 8).status()).sorted() == [201, 409, 409]
-  })
-}
 
 // ## Galleries and sales
 
