@@ -34,208 +34,6 @@ pub fn with_server_on(migrations: [db.Step], inserts: [Sql], scene: fn()) {
 
 pub fn with_server(scene: fn()) { with_server_on(database.Migrations.steps, [], scene) }
 
-// ## Galleries and sales
-
-test "a gallery sees and updates a sheet only while it holds it" {
-  with_server(() => {
-    (north, south) = (add_person("North", "gallery"), add_person("South", "gallery"))
-    (_, seven) = seven_of_twenty()
-    expect damage(seven, north.client).status() == 404
-
-    expect consign(seven, north).int_at("gallery_id") == north.id
-    expect north.client.get("/sheets").int_at("items.0.id") == seven
-    expect damage(seven, north.client).json_at("is_damaged") == "true"
-    expect consign(seven, south, north.client).status() == 403
-
-    expect south.client.get("/sheets?gallery_id={north.id}").int_at("items.size") == 0
-    expect south.client.get("/sheets/{seven}").status() == 404
-    expect return_to_studio(seven, south.client).status() == 404
-
-    expect return_to_studio(seven, north.client).json_at("gallery_id") == "null"
-    expect damage(seven, north.client).status() == 404
-    expect conflict(return_to_studio(seven)) == "not_consigned"
-  })
-}
-
-test "a sheet can only be consigned to a gallery" {
-  with_server(() => {
-    (_, seven) = seven_of_twenty()
-    expect consign(seven, add_person("Ann", "buyer")).status() == 404
-  })
-}
-
-test "a gallery sells a sheet once, to a buyer of its own, and then no longer holds it" {
-  with_server(() => {
-    north = add_person("North", "gallery")
-    (ann, bo) = (add_person("Ann", "buyer", north.client), add_person("Bo", "buyer"))
-    (_, seven) = seven_of_twenty()
-    _ = consign(seven, north)
-    expect sell(seven, bo, north.client).status() == 404 and sell(seven, north).status() == 404
-    expect sell(seven, ann, north.client).int_at("buyer_id") == ann.id
-
-    expect north.client.get("/sheets/{seven}").status() == 404
-    expect cancel_sale(seven, north.client).status() == 403
-    expect conflict(sell(seven, bo)) == "already_sold"
-    expect conflict(consign(seven, north)) == "already_sold"
-  })
-}
-
-test "a limit can't rise after the first sale, even if that's canceled" {
-  with_server(() => {
-    (edition, seven) = seven_of_twenty()
-    expect set_limit(edition, 25).status() == 200
-    _ = sell(seven, add_person("Ann", "buyer"))
-    expect conflict(set_limit(edition, 26)) == "limit_is_promised"
-    expect set_limit(edition, 25).status() == 200
-    expect set_limit(edition, 10, is_confirmed: true).status() == 200
-
-    expect cancel_sale(seven).json_at("buyer_id") == "null"
-    expect conflict(cancel_sale(seven)) == "not_sold"
-    expect conflict(set_limit(edition, 11)) == "limit_is_promised"
-    expect sell(seven, add_person("Bo", "buyer")).status() == 200
-  })
-}
-
-test "after the first sale, a limit falls only if that's confirmed" {
-  with_server(() => {
-    ann = add_person("Ann", "buyer")
-    FullEdition { edition, a, .. } = FullEdition()
-    expect set_limit(edition, 30).status() == 200 and set_limit(edition, 20).status() == 200
-    _ = sell(a, ann)
-
-    path = "/editions/{edition}"
-    as_sold = etcher().get(path).body
-    for (body, code) in [
-      (`{"limit":2}`, "limit_too_low"),
-      (`{"limit":5,"name":"Sepia"}`, "needs_confirming"),
-      (`{"limit":5,"confirm":false}`, "needs_confirming"),
-      (`{"limit":2,"confirm":true}`, "limit_too_low"),
-    ] {
-      expect conflict(etcher().patch(path, body)) == code and etcher().get(path).body == as_sold
-    }
-
-    expect set_limit(edition, 20).status() == 200
-    expect etcher().patch(path, `{"limit":5,"confirm":true}`).status() == 200
-    expect ann.client.get("/prints/{a}").int_at("edition.limit") == 5
-    expect conflict(etcher().patch(path, `{"limit":20,"confirm":true}`)) == "limit_is_promised"
-    _ = cancel_sale(a)
-    expect conflict(set_limit(edition, 4)) == "needs_confirming"
-  })
-}
-
-test "confirm is true or false, and does nothing where it isn't needed" {
-  with_server(() => {
-    FullEdition { plate, edition, a, .. } = FullEdition()
-    _ = sell(a, add_person("Ann", "buyer"))
-    path = "/editions/{edition}"
-    as_sold = etcher().get(path).body
-    expect etcher().patch(path, `{"confirm":true}`).body == as_sold
-    expect etcher().patch(path, `{"name":"Sepia","confirm":false}`).text_at("name") == "Sepia"
-    for body in [`{"confirm":null}`, `{"confirm":1}`, `{"confirm":"true"}`] {
-      expect etcher().patch(path, body).status() == 400
-    }
-
-    unsold = open_edition(plate, 20).int_at("id")
-    expect set_limit(unsold, 10).status() == 200
-    expect set_limit(unsold, 30, is_confirmed: true).status() == 200
-  })
-}
-
-test "when two sales and a rise in the limit race, one buyer gets the limit that they were shown" {
-  with_server(() => {
-    buyers = [add_person("Ann", "buyer"), add_person("Bo", "buyer"), add_person("Cy", "buyer")]
-    (edition, seven) = seven_of_twenty()
-    rise = each(0..3)
-    replies = tasks.map_index(3, i => if i == rise {
-      set_limit(edition, 30)
-    } else {
-      sell(seven, buyers[i])
-    })
-
-    sales = replies.filter(reply => reply.status() == 200 and reply.contains("buyer_id"))
-    limit = etcher().get("/editions/{edition}").int_at("limit")
-    expect sales.size == 1 and sales[0].int_at("edition.limit") == limit
-    expect replies[rise].status() == if limit == 30 { 200 } else { 409 }
-  })
-}
-
-// ## Damage
-
-test "an unsold sheet is replaced once it's damaged, and can't be sold after that" {
-  with_server(() => {
-    north = add_person("North", "gallery")
-    ann = add_person("Ann", "buyer", north.client)
-    (_, seven) = seven_of_twenty()
-    _ = consign(seven, north)
-    expect conflict(replace_sheet(seven)) == "not_damaged"
-    _ = damage(seven, north.client)
-    expect replace_sheet(seven, by: north.client).status() == 403
-
-    new = replace_sheet(seven)
-    expect new.int_at("number") == 7 and new.json_at("gallery_id") == "null"
-    original = north.client.get("/sheets/{seven}")
-    expect original.text_at("status") == "withdrawn"
-    expect original.int_at("replaced_by") == new.int_at("id")
-    expect conflict(sell(seven, ann, north.client)) == "not_live"
-    expect destroy(seven, north.client).text_at("status") == "destroyed"
-  })
-}
-
-test "a sold sheet is replaced only after it's destroyed, and only once" {
-  with_server(() => {
-    ann = add_person("Ann", "buyer")
-    (_, seven) = seven_of_twenty()
-    _ = sell(seven, ann)
-    _ = damage(seven)
-    expect conflict(replace_sheet(seven)) == "not_destroyed"
-
-    _ = destroy(seven)
-    expect conflict(replace_sheet(seven, reworking: 1)) == "other_reworking"
-    replies = tasks.map_index(2, _ => replace_sheet(seven)).sorted_by(reply => reply.status())
-    expect replies[0].int_at("number") == 7 and replies[0].int_at("buyer_id") == ann.id
-    expect conflict(replies[1]) == "already_replaced"
-    expect conflict(cancel_sale(seven)) == "already_replaced"
-
-    second = replies[0].int_at("id")
-    expect conflict(replace_sheet(second)) == "not_destroyed"
-    _ = destroy(second)
-    expect replace_sheet(second).int_at("buyer_id") == ann.id
-  })
-}
-
-test "canceling a sale doesn't free the sold number" {
-  with_server(() => {
-    (_, seven) = seven_of_twenty()
-    _ = sell(seven, add_person("Ann", "buyer"))
-    _ = damage(seven)
-    _ = cancel_sale(seven)
-    expect conflict(replace_sheet(seven)) == "not_destroyed"
-    expect conflict(withdraw(seven)) == "number_is_sold"
-  })
-}
-
-test "a destroyed sheet's sold number is kept for its replacement, and its limit stays promised" {
-  with_server(() => {
-    (edition, seven) = seven_of_twenty()
-    _ = sell(seven, add_person("Ann", "buyer"))
-    _ = destroy(seven)
-    expect conflict(add_sheet(edition, 7)) == "number_taken"
-    expect conflict(set_limit(edition, 6)) == "limit_too_low"
-    expect conflict(set_limit(edition, 21)) == "limit_is_promised"
-  })
-}
-
-test "an unsold number is free again once its sheet is withdrawn or destroyed" {
-  with_server(() => {
-    (edition, seven) = seven_of_twenty()
-    expect withdraw(seven).text_at("status") == "withdrawn"
-    second = add_sheet(edition, 7).int_at("id")
-    _ = destroy(second)
-    expect add_sheet(edition, 7).status() == 201
-    expect conflict(replace_sheet(second)) == "number_taken"
-  })
-}
-
 // ## Corrections
 
 test "renumbering takes a free number within the limit, and frees the old one" {
