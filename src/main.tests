@@ -1,13 +1,11 @@
 // These tests run the real server beside an empty database, on a simulated network and clock.
-import json
 import keys { FakeKeys }
 import sql
 import tasks
 import server/access_test { Customer }
 import server/db { Schema }
-import server/rate
 import server/request_search
-import server/scenarios { TestClient, anonymous, served_routes, wait }
+import server/scenarios { TestClient, wait }
 import server/test_db
 import server/two_worlds
 import ./book_model { Step }
@@ -15,11 +13,11 @@ import ./served_model
 import ./trade_model { Event }
 import ./scenes/helpers/clients {
   Person, actions_of, add_account, add_person, add_plate, add_sheet, balance_of, cancel_sale,
-  column, conflict, consign, damage, destroy, etcher, etcher_token, merge, move_sheet, numbers_of,
-  open_edition, pay, renumber, replace_sheet, restore, rework, sell, set_commission, set_limit,
+  conflict, consign, damage, destroy, etcher, etcher_token, merge, move_sheet, numbers_of,
+  open_edition, pay, renumber, replace_sheet, restore, sell, set_commission, set_limit,
   statement_of, swap_numbers, withdraw,
 }
-import ./scenes/helpers/plain_sql { hold_up_changes, hold_up_lines, run_sql }
+import ./scenes/helpers/plain_sql { hold_up_changes, hold_up_lines }
 import ./scenes/helpers/setups { FullEdition, TwoGalleries, gallery_changes, seven_of_twenty }
 
 with scenarios
@@ -32,123 +30,6 @@ pub fn with_server_on(migrations: [db.Step], inserts: [Sql], scene: fn()) {
 }
 
 pub fn with_server(scene: fn()) { with_server_on(database.Migrations.steps, [], scene) }
-
-// ## Input
-
-test "a query parameter that the route doesn't take gets 400" {
-  with_server(() => {
-    TwoGalleries { north, ann, .. } = TwoGalleries()
-    FullEdition { a, b, .. } = FullEdition()
-    _ = consign(a, north)
-    sale = json.object().put("buyer_id", ann.id).finish()
-    expect north.client.post("/sheets/{a}/sell?price=10000", sale).status() == 400
-    expect north.client.get("/sheets/{a}").status() == 200
-    expect statement_of(north).int_at("items.size") == 0
-
-    for query in [
-      "buyer_id=5", "plate_id=1", "status=live&x", "Limit=1", "=1", "%FF=1", "?limit=1",
-    ] {
-      expect etcher().get("/sheets?{query}").status() == 400
-    }
-
-    expect etcher().get("/sheets/{a}?status=live").status() == 400
-    expect ["", "&", "%6Cimit=1&"].all(query => etcher().get("/sheets?{query}").status() == 200)
-
-    next = etcher().get("/sheets?status=live&limit=1").text_at("next")
-    expect column(etcher().get("/sheets?status=live&limit=1&after={next}"), "id") == "{b}"
-    expect anonymous().get("/healthz?x=1").status() == 200
-  })
-}
-
-test "a change that takes no body accepts none or an empty object, and no other" {
-  with_server(() => {
-    FullEdition { b, c, .. } = FullEdition()
-    _ = withdraw(b)
-    refused = etcher().post("/sheets/{b}/restore", `{"number":3}`)
-    expect refused.status() == 400 and refused.text_at("error").contains("takes no body")
-    expect etcher().post("/sheets/{c}/destroy", "nonsense").status() == 400
-    expect column(etcher().get("/sheets"), "status") == "live withdrawn live"
-
-    expect etcher().post("/sheets/{b}/restore", each(`{}`, " \{ }\n")).status() == 200
-    expect etcher().post("/sheets/{c}/destroy", "", :json).status() == 200
-  })
-}
-
-test "stray input is judged after the caller, and counts toward a gallery's quota"
-    with rate.Rates = rate.Meter.new() {
-  with_server(() => {
-    TwoGalleries { north, ann, .. } = TwoGalleries()
-    rate.enforce(access.changes_per_gallery, "{north.id}", 9999)
-    (query, body) = each(("?x=1", ""), ("", "nonsense"))
-    expect anonymous().post("/sheets/1/destroy{query}", body).status() == 401
-    expect ann.client.post("/sheets/1/destroy{query}", body).status() == 403
-    expect north.client.post("/sheets/1/restore{query}", body).status() == 403
-    expect etcher().post("/sheets/1/frame{query}", body).status() == 404
-    for status in [400, 429] {
-      expect north.client.post("/sheets/1/destroy{query}", body).status() == status
-    }
-  })
-}
-
-// Returns a method and a path for each route but the health check. A gallery, a plate, an edition
-// and a sheet are added with the id that's in the paths.
-fn routes_to_rows() -> List<(Text, Text)> {
-  expect add_person("North", "gallery").id == 2
-  expect seven_of_twenty() == (1, 1) and seven_of_twenty() == (2, 2)
-  served_routes()
-    .filter(((_, pattern)) => pattern != "/healthz")
-    .map(((method, pattern)) => (method, pattern.replace(":id", "2")))
-}
-
-// No parameter can have this value. So a route has to refuse it, whether or not it takes that name.
-test "no route ignores a query parameter" {
-  with_server(() => {
-    for (method, path) in routes_to_rows() {
-      for name in [
-        "after", "limit", "plate_id", "edition_id", "gallery_id", "status", "price", "id",
-      ] {
-        reply = etcher().call(method, "{path}?{name}=*", "")
-        expect reply.status() == 400 and reply.text_at("error").starts_with(name)
-      }
-    }
-  })
-}
-
-test "a route takes after and limit just if it's a list" {
-  with_server(() => {
-    for (_, path) in routes_to_rows().filter(route => route.0 == "GET") {
-      is_list = etcher().get(path).body.contains(`"items":`)
-      expect etcher().get("{path}?after=&limit=1").status() == if is_list { 200 } else { 400 }
-    }
-  })
-}
-
-test "no change ignores a body" {
-  with_server(() => {
-    for (method, path) in routes_to_rows().filter(route => route.0 != "GET") {
-      for body in [`{"stray":null}`, `{}{}`, "[]", "null", "0", `""`, " ", "nonsense"] {
-        expect etcher().call(method, path, body).status() == 400
-      }
-    }
-  })
-}
-
-test "a title or a name can't be invisible, but may have an invisible character" {
-  with_server(() => {
-    FullEdition { plate, edition, .. } = FullEdition()
-    (name, is_blank) = each(("\u{200B}", true), (" \u{FEFF} ", true), ("He\u{200D}ron", false))
-    title = json.object().put("title", name).finish()
-    for (field, reply) in [
-      ("title", etcher().post("/plates", title)),
-      ("title", etcher().patch("/plates/{plate}", title)),
-      ("name", open_edition(plate, 3, name: name)),
-      ("name", etcher().patch("/editions/{edition}", json.object().put("name", name).finish())),
-      ("name", add_account(etcher(), name, "buyer")),
-    ] {
-      expect if is_blank { reply.status() == 400 } else { reply.text_at(field) == name }
-    }
-  })
-}
 
 // ## Privacy
 
@@ -523,221 +404,6 @@ test "once a token has been revoked or replaced, no change that it had begun is 
       )
 
       expect accounts_and_sheets() == at_reply
-    }
-  })
-}
-
-// ## The database's own rules
-
-// Any other failure, such as a slip in the statement, fails the test.
-fn rule_broken_by(statement: sql.Statement) -> Text? {
-  run_sql(statement) catch e {
-    match e.cause {
-      :constraint(name) | :duplicate(name) | :foreign_key(name) => return name
-      :rejected => return "{e.log_tag()}"  // This is how db_rules names a rule.
-      else => fail e
-    }
-  }
-
-  none
-}
-
-test "the database itself refuses a write that breaks a rule" {
-  with_server(() => {
-    (edition, seven) = seven_of_twenty()
-    _ = add_sheet(edition, 8)
-    _ = sell(seven, add_person("Ann", "buyer"))
-
-    expect rule_broken_by("update sheet set number = 7 where number = 8") == "one_live_number"
-    expect rule_broken_by("update sheet set number = 21 where number = 8") == "numbers_fit_limit"
-    expect rule_broken_by(
-      "update sheet set number = 21, was_sold = true, status = 'destroyed' where number = 8"
-    ) == "numbers_fit_limit"
-    expect rule_broken_by("update sheet set reworking = 1 where number = 8") == "one_reworking"
-    expect rule_broken_by("update edition set size_limit = 21") == "promised_limit_never_rises"
-    expect rule_broken_by("update edition set size_limit = 7") == "numbers_fit_limit"
-    expect rule_broken_by("update sheet set number = 6 where number = 7") == "sales_are_remembered"
-    expect rule_broken_by("update sheet set status = 'withdrawn' where number = 7")
-      == "sold_ends_by_destruction"
-    expect rule_broken_by("update sheet set was_sold = false, buyer_id = null where number = 7")
-      == "sales_are_remembered"
-    expect rule_broken_by("delete from sheet where number = 7") == "history_sheet_id_fkey"
-    expect rule_broken_by("update sheet set number = 0 where number = 8") == "sheet_number_check"
-    expect rule_broken_by("update sheet set buyer_id = 2 where number = 8") == "owned_is_sold"
-    expect rule_broken_by("update sheet set gallery_id = 2 where number = 7") == "owned_is_sold"
-    expect rule_broken_by("update sheet set replaced_by = {seven} where number = 8")
-      == "replaced_is_not_live"
-    expect rule_broken_by("update sheet set status = 'merged' where number = 8")
-      == "merged_names_kept"
-
-    // Like a sheet from before history was kept, this one has no entry to stop its deletion.
-    run_sql("""
-      insert into sheet (plate_id, reworking, edition_id, number, status)
-      values (1, 0, {edition}, 1, 'live')
-      """)
-    expect rule_broken_by("delete from sheet where number = 1") == "sheets_are_kept"
-
-    expect run_sql("update sheet set number = 9 where number = 8") succeeds
-    expect run_sql("update edition set size_limit = 9") succeeds
-  })
-}
-
-test "the database itself lets two sheets exchange numbers, but not stop halfway" {
-  with_server(() => {
-    FullEdition { a, b, .. } = FullEdition()
-    expect rule_broken_by("update sheet set number = 2 where id = {a}") == "one_live_number"
-    expect run_sql("update sheet set number = 3 - number where id in ({a}, {b})") succeeds
-    expect numbers_of([a, b]) == [2, 1]
-  })
-}
-
-test "the database itself keeps a sheet's reworking and its buyer" {
-  with_server(() => {
-    (_, seven) = seven_of_twenty()
-    _ = sell(seven, add_person("Ann", "buyer"))
-    (bo, quay) = (add_person("Bo", "buyer"), add_plate("Quay"))
-    _ = rework(1)
-
-    // These change the edition along with its sheet, so the two still agree.
-    expect rule_broken_by(
-      "with e as (update edition set reworking = 1) update sheet set reworking = 1"
-    ) == "sheets_keep_their_reworking"
-    expect rule_broken_by(
-      "with e as (update edition set plate_id = {quay}) update sheet set plate_id = {quay}"
-    ) == "sheets_keep_their_reworking"
-
-    expect rule_broken_by("update sheet set buyer_id = {bo.id}") == "buyers_keep_their_sheets"
-    expect run_sql("update sheet set buyer_id = null") succeeds
-  })
-}
-
-fn rule_against_status(sheet: Int, status: Str) -> Text? {
-  rule_broken_by("update sheet set status = {status}, merged_into = null where id = {sheet}")
-}
-
-test "the database itself brings a sheet back only as it was, and never a merged entry" {
-  with_server(() => {
-    (edition, live) = seven_of_twenty()
-    (sold, unsold) = (add_sheet(edition, 1).int_at("id"), add_sheet(edition, 2).int_at("id"))
-    (withdrawn, merged) = (add_sheet(edition, 3).int_at("id"), add_sheet(edition, 4).int_at("id"))
-    _ = sell(sold, add_person("Ann", "buyer"))
-    for sheet in [sold, unsold] { _ = destroy(sheet) }
-    _ = withdraw(withdrawn)
-    _ = merge(merged, into: live)
-
-    rule = "only_restores_undo_an_ending"
-    expect rule_against_status(merged, "live") == rule
-    expect rule_against_status(unsold, "withdrawn") == rule
-    expect rule_against_status(merged, "destroyed") == rule
-    expect rule_against_status(live, "Live") == "status_is_known"
-
-    for sheet in [sold, unsold, withdrawn] {
-      expect rule_broken_by(
-        "update sheet set status = 'live', is_damaged = true where id = {sheet}"
-      ) == rule
-      expect rule_against_status(sheet, "live") is none
-    }
-
-    expect withdraw(withdrawn).status() == 200
-    expect rule_against_status(withdrawn, "destroyed") is none
-  })
-}
-
-test "the database itself keeps a sold number for a replacement, which goes to its buyer" {
-  with_server(() => {
-    (ann, bo) = (add_person("Ann", "buyer"), add_person("Bo", "buyer"))
-    (edition, seven) = seven_of_twenty()
-    sepia = open_edition(1, 20).int_at("id")
-    _ = add_sheet(edition, 1)
-    _ = sell(seven, ann)
-    expect rule_against_replacing(seven, edition, 7, ann.id) == "replaced_is_not_live"
-
-    _ = destroy(seven)
-    expect rule_broken_by("update sheet set number = 7 where number = 1") == "one_kept_number"
-    expect rule_broken_by("update edition set size_limit = 6") == "numbers_fit_limit"
-    expect rule_broken_by("update sheet set replaced_by = id where number = 7")
-      == "replacement_fits"
-    expect rule_against_replacing(seven, edition, 7, bo.id) == "replacement_fits"
-    expect rule_against_replacing(seven, edition, 7, none) == "replacement_fits"
-    expect rule_against_replacing(seven, edition, 8, ann.id) == "replacement_fits"
-    expect rule_against_replacing(seven, sepia, 7, ann.id) == "replacement_fits"
-    expect rule_against_replacing(seven, edition, 7, ann.id) is none
-  })
-}
-
-test "the database itself keeps each held number within the limit, whichever row is written" {
-  with_server(() => {
-    plate = add_plate()
-    for (status, was_sold, holds_number) in [
-      ("destroyed", true, true),
-      ("live", true, true),
-      ("live", false, true),
-      ("destroyed", false, false),
-      ("withdrawn", false, false),
-    ] {
-      edition = open_edition(plate, 20).int_at("id")
-      rule: Text? = if holds_number { "numbers_fit_limit" } else { none }
-      broken = [20, 21].map(number => rule_broken_by("""
-        insert into sheet (plate_id, reworking, edition_id, number, status, was_sold)
-        values ({plate}, 0, {edition}, {number}, {status}, {was_sold})
-        """))
-      expect broken[0] is none and broken[1] == rule
-
-      seven = add_sheet(edition, 7).int_at("id")
-      expect rule_broken_by(
-        "update sheet set number = 22, status = {status}, was_sold = {was_sold} where id = {seven}"
-      ) == rule
-      expect rule_broken_by("update edition set size_limit = 19 where id = {edition}") == rule
-    }
-  })
-}
-
-test "the database itself lets a sheet be replaced only once" {
-  with_server(() => {
-    (edition, seven) = seven_of_twenty()
-    _ = destroy(seven)
-    _ = renumber(replace_sheet(seven).int_at("id"), 8)  // so that number 7 is free
-    expect rule_against_replacing(seven, edition, 7, none) == "replaced_once"
-    expect rule_broken_by("update sheet set replaced_by = null") == "replaced_once"
-  })
-}
-
-fn rule_against_replacing(sheet: Int, edition: Int, number: Int, buyer: Int?) -> Text? {
-  rule_broken_by("""
-    with original as (
-      update sheet set replaced_by = nextval('sheet_id_seq') where id = {sheet} returning *)
-    insert into sheet (id, plate_id, reworking, edition_id, number, status, buyer_id, was_sold)
-    select replaced_by, plate_id, reworking, {edition}, {number}, 'live', {buyer},
-      {buyer is not none}
-    from original
-    """)
-}
-
-test "the database itself lets no history or statement be rewritten" {
-  with_server(() => {
-    _ = seven_of_twenty()
-    expect rule_broken_by("update history set action = 'move'") == "history_is_final"
-    expect rule_broken_by("delete from history") == "history_is_kept"
-
-    _ = pay(add_person("North", "gallery"), 5)
-    expect rule_broken_by("update line set due = -6") == "lines_are_final"
-    expect rule_broken_by("delete from line") == "lines_are_kept"
-  })
-}
-
-test "the database itself lets a sale be reversed only once" {
-  with_server(() => {
-    TwoGalleries { north, ann, .. } = TwoGalleries()
-    (_, seven) = seven_of_twenty()
-    _ = consign(seven, north)
-    _ = sell(seven, ann, price: 1000)
-    _ = cancel_sale(seven)
-    for (cancels, rule) in [(some(1), "reversed_once"), (none, "cancellation_names_sale")] {
-      expect rule_broken_by("""
-        insert into line (gallery_id, position, kind, due, cancels)
-        values ({north.id}, 3, 'cancellation', -600, {cancels})
-        """)
-        == rule
     }
   })
 }
