@@ -1,5 +1,4 @@
 // These tests run the real server beside an empty database, on a simulated network and clock.
-import keys { FakeKeys }
 import sql
 import server/access_test { Customer }
 import server/db { Schema }
@@ -12,18 +11,16 @@ import ./served_model
 import ./trade_model { Event }
 import ./scenes/helpers/clients {
   Person, add_account, add_person, add_plate, add_sheet, cancel_sale, consign, damage, destroy,
-  etcher, etcher_token, merge, move_sheet, open_edition, pay, renumber, replace_sheet, restore,
-  sell, set_commission, swap_numbers, withdraw,
+  etcher, merge, move_sheet, open_edition, pay, renumber, replace_sheet, restore, sell,
+  set_commission, swap_numbers, withdraw,
 }
 import ./scenes/helpers/setups { FullEdition, TwoGalleries, seven_of_twenty }
 
-with scenarios
+with main
 
 // Starts the server on a database that has had these migrations, and then these inserts.
 pub fn with_server_on(migrations: [db.Step], inserts: [Sql], scene: fn()) {
-  // The test database accepts any client, so its password is empty.
-  secrets = FakeKeys.with_keys([("DATABASE_URL", "".bytes), ("ETCHER_TOKEN", etcher_token.bytes)])
-  with Keys, KeyChecks = take secrets { test_db.run(main, migrations, inserts: inserts, scene) }
+  test_db.run(main, migrations, inserts: inserts, scene)
 }
 
 pub fn with_server(scene: fn()) { with_server_on(database.Migrations.steps, [], scene) }

@@ -13,7 +13,7 @@ import ./helpers/clients {
 import ./helpers/plain_sql { run_sql }
 import ./helpers/setups { gallery_changes, seven_of_twenty }
 
-with scenarios
+with main
 
 test "the etcher adds galleries and buyers, but no second etcher" {
   with_server(() => {

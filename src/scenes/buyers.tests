@@ -1,5 +1,4 @@
 // Which prints a buyer sees, and the counts that come with them.
-import server/scenarios
 import ../main { with_server }
 import ./helpers/clients {
   Person, actions_of, add_person, add_sheet, cancel_sale, column, consign, counts_shown, damage,
@@ -8,7 +7,7 @@ import ./helpers/clients {
 }
 import ./helpers/setups { FullEdition, seven_of_twenty }
 
-with scenarios
+with main
 
 // Returns the ids in a buyer's list. They have to be just the sheets that the buyer can look up.
 fn prints_of(buyer: Person) -> Text {

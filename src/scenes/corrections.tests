@@ -1,6 +1,5 @@
 // Renumbering, moving and merging sheets.
 import tasks
-import server/scenarios
 import ../main { with_server }
 import ./helpers/clients {
   actions_of, add_person, add_plate, add_sheet, balance_of, cancel_sale, column, conflict, consign,
@@ -9,7 +8,7 @@ import ./helpers/clients {
 }
 import ./helpers/setups { FullEdition, TwoGalleries, seven_of_twenty }
 
-with scenarios
+with main
 
 test "renumbering takes a free number within the limit, and frees the old one" {
   with_server(() => {

@@ -1,6 +1,5 @@
 // The rules that Postgres keeps by itself, even against plain SQL.
 import sql
-import server/scenarios
 import ../main { with_server }
 import ./helpers/clients {
   add_person, add_plate, add_sheet, cancel_sale, consign, destroy, merge, numbers_of, open_edition,
@@ -9,7 +8,7 @@ import ./helpers/clients {
 import ./helpers/plain_sql { run_sql }
 import ./helpers/setups { FullEdition, TwoGalleries, seven_of_twenty }
 
-with scenarios
+with main
 
 // Any other failure, such as a slip in the statement, fails the test.
 fn rule_broken_by(statement: sql.Statement) -> Text? {

@@ -1,11 +1,10 @@
 // Opening and amending an edition, and entering its sheets.
 import tasks
-import server/scenarios
 import ../main { with_server }
 import ./helpers/clients { add_plate, add_sheet, conflict, etcher, open_edition, rework, set_limit }
 import ./helpers/setups { seven_of_twenty }
 
-with scenarios
+with main
 
 // ## Editions
 

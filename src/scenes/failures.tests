@@ -1,5 +1,4 @@
 // Changes that meet a crash, a lost reply or a failing database.
-import server/scenarios
 import server/test_db
 import ../main { with_server }
 import ./helpers/clients {
@@ -8,7 +7,7 @@ import ./helpers/clients {
 }
 import ./helpers/setups { FullEdition, TwoGalleries, seven_of_twenty }
 
-with scenarios
+with main
 
 // Returns sheet 1's buyer, how many entries it has, and what each line added.
 fn saved_trade() -> Text {

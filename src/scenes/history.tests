@@ -8,7 +8,7 @@ import ./helpers/clients {
 }
 import ./helpers/setups { FullEdition }
 
-with scenarios
+with main
 
 test "a sheet's history says who did what to it, and when" {
   with_server(() => {

@@ -9,7 +9,7 @@ import ./helpers/clients {
 }
 import ./helpers/setups { FullEdition, TwoGalleries, seven_of_twenty }
 
-with scenarios
+with main
 
 // Returns a method and a path for each route but the health check. A gallery, a plate, an edition
 // and a sheet are added with the id that's in the paths.

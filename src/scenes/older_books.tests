@@ -1,7 +1,6 @@
 // Books that an older build began. The server has to migrate each, and carry on with it.
 import sql
 import server/db { Schema }
-import server/scenarios
 import ../database
 import ../main { with_server_on }
 import ./helpers/clients {
@@ -9,7 +8,7 @@ import ./helpers/clients {
   signed_in, statement_of,
 }
 
-with scenarios
+with main
 
 // How many of the migrations in src/database.stet each older build had.
 table OlderBuild     | migrations: Size {

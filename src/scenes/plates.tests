@@ -1,10 +1,9 @@
 // Plates and their reworkings.
 import tasks
-import server/scenarios
 import ../main { with_server }
 import ./helpers/clients { add_plate, etcher, rework }
 
-with scenarios
+with main
 
 test "each plate's reworkings are numbered in turn, even if they're recorded at once" {
   with_server(() => {

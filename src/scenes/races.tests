@@ -11,7 +11,7 @@ import ./helpers/clients {
 import ./helpers/plain_sql { hold_up_changes, hold_up_lines }
 import ./helpers/setups { FullEdition, TwoGalleries, gallery_changes, seven_of_twenty }
 
-with scenarios
+with main
 
 fn accounts_and_sheets() -> Text {
   etcher().get("/accounts").body + etcher().get("/sheets").body

@@ -1,6 +1,5 @@
 // Damaged and destroyed sheets, and their replacements.
 import tasks
-import server/scenarios
 import ../main { with_server }
 import ./helpers/clients {
   add_person, add_sheet, cancel_sale, conflict, consign, damage, destroy, replace_sheet, sell,
@@ -8,7 +7,7 @@ import ./helpers/clients {
 }
 import ./helpers/setups { seven_of_twenty }
 
-with scenarios
+with main
 
 test "an unsold sheet is replaced once it's damaged, and can't be sold after that" {
   with_server(() => {

@@ -1,5 +1,4 @@
 // Bringing back a sheet that was destroyed or withdrawn.
-import server/scenarios
 import ../main { with_server }
 import ./helpers/clients {
   actions_of, add_person, add_sheet, balance_of, cancel_sale, column, conflict, consign,
@@ -8,7 +7,7 @@ import ./helpers/clients {
 }
 import ./helpers/setups { FullEdition, TwoGalleries, seven_of_twenty }
 
-with scenarios
+with main
 
 // Returns the code of a restore's 409, which has to leave the book as it was.
 fn refused_restore(sheet: Int) -> Text {

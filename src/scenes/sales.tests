@@ -1,6 +1,5 @@
 // Consigning and selling sheets, and what a sale does to the limit.
 import tasks
-import server/scenarios
 import ../main { with_server }
 import ./helpers/clients {
   add_person, cancel_sale, conflict, consign, damage, etcher, open_edition, return_to_studio, sell,
@@ -8,7 +7,7 @@ import ./helpers/clients {
 }
 import ./helpers/setups { FullEdition, seven_of_twenty }
 
-with scenarios
+with main
 
 test "a gallery sees and updates a sheet only while it holds it" {
   with_server(() => {

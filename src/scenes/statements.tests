@@ -1,6 +1,5 @@
 // What a gallery is charged and has paid.
 import json
-import server/scenarios
 import ../main { with_server }
 import ./helpers/clients {
   Person, actions_of, add_person, balance_of, cancel_sale, column, consign, destroy_and_replace,
@@ -8,7 +7,7 @@ import ./helpers/clients {
 }
 import ./helpers/setups { FullEdition, TwoGalleries }
 
-with scenarios
+with main
 
 test "a gallery owes the rest of a sale's price, and then sees the sheet only in its statement" {
   with_server(() => {

@@ -1,5 +1,4 @@
 // Swapping the numbers of two sheets.
-import server/scenarios
 import ../main { with_server }
 import ./helpers/clients {
   add_person, add_sheet, cancel_sale, conflict, consign, counts_shown, damage, destroy, etcher,
@@ -7,7 +6,7 @@ import ./helpers/clients {
 }
 import ./helpers/setups { FullEdition, seven_of_twenty }
 
-with scenarios
+with main
 
 test "two sheets of a full edition swap numbers after a sale, and keep all else" {
   with_server(() => {

@@ -1,10 +1,9 @@
 // The people and the requests that scenes share.
 import json
 import server/scenarios { Reply, TestClient, as_user }
+import ../../main { etcher_token }
 
 // ## Accounts
-
-pub const etcher_token: Str = "the etcher's token for tests"
 
 pub fn with_token(name: Str, token: Str) -> TestClient {
   as_user(name).with_header("authorization", "Bearer {token}")
