@@ -41,6 +41,18 @@ test "only the etcher hands out tokens, and one that's replaced or revoked stops
   })
 }
 
+test "a token that's replaced twice under one key is new each time" {
+  with_server(() => {
+    south = add_person("South", "gallery")
+    with_key = etcher().with_header("idempotency-key", "k")
+    replies = List.filled_by(2, _ => with_key.post("/accounts/{south.id}/token", ""))
+    expect replies.all(reply => reply.status() == 201)
+
+    callers = replies.map(reply => with_token("South", reply.text_at("token")))
+    expect callers.map(client => client.get("/sheets").status()) == [401, 200]
+  })
+}
+
 test "a gallery adds and sees only its own buyers" {
   with_server(() => {
     (north, south) = (add_person("North", "gallery"), add_person("South", "gallery"))

@@ -5,7 +5,7 @@ import ./helpers/clients {
   destroy, destroy_and_replace, etcher, merge, move_sheet, open_edition, replace_sheet, rework,
   sell, withdraw,
 }
-import ./helpers/setups { FullEdition, seven_of_twenty }
+import ./helpers/setups { FullEdition, TwoGalleries, seven_of_twenty }
 
 with main
 
@@ -160,5 +160,20 @@ test "a buyer is told of the sheets in the plate's other editions, of any rework
     expect counts_shown(ann, a) == (2, 0, 1)
     _ = seven_of_twenty()
     expect counts_shown(ann, a) == (2, 0, 1)
+  })
+}
+
+test "the etcher and a gallery have no prints, not even one that they sold" {
+  with_server(() => {
+    TwoGalleries { north, ann, .. } = TwoGalleries()
+    FullEdition { a, .. } = FullEdition()
+    _ = consign(a, north)
+    expect sell(a, ann, north.client).status() == 200
+
+    for dealer in [etcher(), north.client] {
+      listed = dealer.get("/prints")
+      expect listed.status() == 200 and listed.int_at("items.size") == 0
+      expect dealer.get("/prints/{a}").status() == 404
+    }
   })
 }

@@ -20,6 +20,14 @@ test "an edition is of a recorded reworking, and has a limit of at least 1" {
   })
 }
 
+test "a limit is at most 10,000" {
+  with_server(() => {
+    plate = add_plate()
+    expect open_edition(plate, 10_000).status() == 201
+    expect open_edition(plate, 10_001).status() == 400
+  })
+}
+
 test "an edition's name and limit can be corrected" {
   with_server(() => {
     edition = open_edition(add_plate(), 20).int_at("id")

@@ -125,3 +125,28 @@ test "a title or a name can't be invisible, but may have an invisible character"
     }
   })
 }
+
+test "a list refuses a page or a filter that it can't read" {
+  with_server(() => {
+    _ = FullEdition()
+    for query in ["limit=0", "limit=101", "after=x", "status=sold", "status=live&status=merged"] {
+      expect etcher().get("/sheets?{query}").status() == 400
+    }
+
+    expect etcher().get("/sheets?limit=100").status() == 200
+  })
+}
+
+test "the body of a GET is ignored" {
+  with_server(() => {
+    FullEdition { edition, .. } = FullEdition()
+    expect etcher().call("GET", "/editions/{edition}", "nonsense").status() == 200
+  })
+}
+
+test "a body has at most 65,536 bytes" {
+  with_server(() => {
+    expect etcher().post("/plates", `{"title":"Heron"}`.pad_end(65_536)).status() == 201
+    expect etcher().post("/plates", `{"title":"Heron"}`.pad_end(65_537)).status() == 413
+  })
+}

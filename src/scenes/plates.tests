@@ -1,7 +1,7 @@
 // Plates and their reworkings.
 import tasks
 import ../main { with_server }
-import ./helpers/clients { add_plate, etcher, rework }
+import ./helpers/clients { add_plate, column, etcher, rework }
 
 with main
 
@@ -22,5 +22,17 @@ test "a plate's title can be corrected" {
     plate = add_plate("Herron")
     expect etcher().patch("/plates/{plate}", `{"title":"Heron"}`).status() == 200
     expect etcher().get("/plates").text_at("items.0.title") == "Heron"
+  })
+}
+
+test "a reworking's note may be empty, and has at most 2,000 characters" {
+  with_server(() => {
+    plate = add_plate()
+    expect rework(plate, "").status() == 201 and rework(plate, "é".repeat(2000)).status() == 201
+    expect rework(plate, "é".repeat(2001)).status() == 400
+
+    listed = etcher().get("/plates/{plate}/reworkings")
+    expect column(listed, "number") == "0 1 2"
+    expect listed.text_at("items.0.note") == "As first etched"
   })
 }

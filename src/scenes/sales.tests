@@ -2,10 +2,10 @@
 import tasks
 import ../main { with_server }
 import ./helpers/clients {
-  add_person, cancel_sale, conflict, consign, damage, etcher, open_edition, return_to_studio, sell,
-  set_limit,
+  add_person, cancel_sale, column, conflict, consign, damage, etcher, open_edition,
+  return_to_studio, sell, set_limit, withdraw,
 }
-import ./helpers/setups { FullEdition, seven_of_twenty }
+import ./helpers/setups { FullEdition, TwoGalleries, seven_of_twenty }
 
 with main
 
@@ -129,5 +129,26 @@ test "when two sales and a rise in the limit race, one buyer gets the limit that
     limit = etcher().get("/editions/{edition}").int_at("limit")
     expect sales.size == 1 and sales[0].int_at("edition.limit") == limit
     expect replies[rise].status() == if limit == 30 { 200 } else { 409 }
+  })
+}
+
+test "the etcher lists the sheets that a gallery holds, by their edition and status too" {
+  with_server(() => {
+    TwoGalleries { north, south, .. } = TwoGalleries()
+    FullEdition { edition, a, b, c, .. } = FullEdition()
+    for sheet in [a, b] { _ = consign(sheet, north) }
+    _ = consign(c, south)
+    _ = withdraw(b)
+
+    for (query, ids) in [
+      ("gallery_id={north.id}", "{a} {b}"),
+      ("gallery_id={north.id}&status=withdrawn", "{b}"),
+      ("gallery_id={south.id}&edition_id={edition}", "{c}"),
+      ("gallery_id={south.id}&status=withdrawn", ""),
+      ("gallery_id=999", ""),
+    ] {
+      listed = etcher().get("/sheets?{query}")
+      expect listed.status() == 200 and column(listed, "id") == ids
+    }
   })
 }

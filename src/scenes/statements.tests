@@ -2,8 +2,9 @@
 import json
 import ../main { with_server }
 import ./helpers/clients {
-  Person, actions_of, add_person, balance_of, cancel_sale, column, consign, destroy_and_replace,
-  etcher, history_of, pay, return_to_studio, sell, set_commission, statement_of,
+  Person, actions_of, add_person, balance_of, cancel_sale, column, conflict, consign,
+  destroy_and_replace, etcher, history_of, pay, return_to_studio, sell, set_commission,
+  statement_of,
 }
 import ./helpers/setups { FullEdition, TwoGalleries }
 
@@ -194,5 +195,36 @@ test "each page of a statement has the balance of all of its lines" {
     rest = north.client.get("/accounts/{north.id}/statement?after={first.text_at("next")}")
     expect first.int_at("items.size") == 100 and rest.int_at("items.size") == 1
     expect first.int_at("balance") == -101 and rest.int_at("balance") == -101
+  })
+}
+
+test "a price is corrected at the commission that it had, as README.md says" {
+  with_server(() => {
+    TwoGalleries { north, ann, .. } = TwoGalleries()
+    FullEdition { a, b, .. } = FullEdition()
+    _ = consign(a, north)
+    _ = sell(a, ann, north.client, price: 1000)
+    _ = set_commission(north, 50)
+
+    _ = set_commission(north, 40)
+    _ = cancel_sale(a)
+    _ = consign(a, north)
+    _ = sell(a, ann, price: 10_000)
+    _ = set_commission(north, 50)
+
+    _ = consign(b, north)
+    _ = sell(b, ann, north.client, price: 10_000)
+    shown = statement_of(north)
+    expect column(shown, "commission") == "40 40 40 50"
+    expect column(shown, "due") == "600 -600 6000 5000" and shown.int_at("balance") == 11_000
+  })
+}
+
+test "a key that recorded one payment can't record another" {
+  with_server(() => {
+    south = add_person("South", "gallery")
+    with_key = etcher().with_header("idempotency-key", "k")
+    expect pay(south, 100, with_key).status() == 201
+    expect conflict(pay(south, 200, with_key)) == "key_reused" and balance_of(south) == -100
   })
 }

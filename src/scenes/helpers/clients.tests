@@ -38,8 +38,8 @@ pub fn add_plate(title: Str = "Heron") -> Int {
   etcher().post("/plates", json.object().put("title", title).finish()).int_at("id")
 }
 
-pub fn rework(plate: Int) -> Reply {
-  etcher().post("/plates/{plate}/reworkings", `{"note":"Darker sky"}`)
+pub fn rework(plate: Int, note: Str = "Darker sky") -> Reply {
+  etcher().post("/plates/{plate}/reworkings", json.object().put("note", note).finish())
 }
 
 pub fn open_edition(plate: Int, limit: Int, reworking: Int = 0, name: Str = "Black") -> Reply {
