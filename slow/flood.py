@@ -12,15 +12,17 @@ from pathlib import Path
 sys.dont_write_bytecode = True
 sys.path.append(str(Path(__file__).resolve().parents[1] / "test"))
 from two_servers import (
-    add_gallery, add_sheet, call, check_history, ok, open_edition, running_servers, statuses_at_once
+    add_account, add_plate, add_sheet, call, check_history, new_token, ok, open_edition,
+    running_servers, statuses_at_once,
 )
 
 CHANGES_A_DAY = 10_000
 
 
 def flood(has_keys):
-    gallery, token = add_gallery("North")
-    sheet = add_sheet(open_edition(ok("POST", "/plates", {"title": "Quay"})["id"], 20), 7)[1]["id"]
+    gallery = add_account("North", "gallery")
+    token = new_token(gallery)
+    sheet = add_sheet(open_edition(add_plate("Quay"), 20), 7)[1]["id"]
     ok("POST", f"/sheets/{sheet}/consign", {"gallery_id": gallery})
 
     def damage(i):

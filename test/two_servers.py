@@ -63,6 +63,18 @@ def statuses_at_once(count, send):
         return Counter(status for status, _ in pool.map(send, range(count)))
 
 
+def add_account(name, role, by=TOKEN):
+    return ok("POST", "/accounts", {"name": name, "role": role}, by)["id"]
+
+
+def new_token(account):
+    return ok("POST", f"/accounts/{account}/token")["token"]
+
+
+def add_plate(title):
+    return ok("POST", "/plates", {"title": title})["id"]
+
+
 def open_edition(plate, limit):
     body = {"name": LONGEST_NAME, "reworking": 0, "limit": limit}
     return ok("POST", f"/plates/{plate}/editions", body)["id"]
@@ -93,7 +105,7 @@ def check_history(sheet):
 
 
 def race(buyer):
-    edition = open_edition(ok("POST", "/plates", {"title": "Heron"})["id"], 20)
+    edition = open_edition(add_plate("Heron"), 20)
 
     # Each of the numbers 1 to 25 is entered four times.
     assert statuses_at_once(100, lambda i: add_sheet(edition, i // 4 + 1, i)) == {201: 20, 409: 80}
@@ -116,7 +128,7 @@ def race(buyer):
 
 
 def race_swaps(buyer):
-    edition = open_edition(ok("POST", "/plates", {"title": "Weir"})["id"], 5)
+    edition = open_edition(add_plate("Weir"), 5)
     ids = [add_sheet(edition, number)[1]["id"] for number in range(1, 6)]
     pairs = list(permutations(ids, 2))
     sold = {}
@@ -145,15 +157,11 @@ def race_swaps(buyer):
         check_history(sheet)
 
 
-def add_gallery(name):
-    gallery = ok("POST", "/accounts", {"name": name, "role": "gallery"})["id"]
-    return gallery, ok("POST", f"/accounts/{gallery}/token")["token"]
-
-
 def race_on_a_statement():
-    gallery, token = add_gallery("East")
-    buyer = ok("POST", "/accounts", {"name": "Cy", "role": "buyer"}, token)["id"]
-    editions = [open_edition(ok("POST", "/plates", {"title": "Ash"})["id"], 40) for _ in range(3)]
+    gallery = add_account("East", "gallery")
+    token = new_token(gallery)
+    buyer = add_account("Cy", "buyer", by=token)
+    editions = [open_edition(add_plate("Ash"), 40) for _ in range(3)]
     sheets = [add_sheet(editions[i % 3], i // 3 + 1)[1]["id"] for i in range(120)]
 
     # The gallery and the etcher take turns to sell, and every third sale is canceled.
@@ -178,9 +186,9 @@ def race_on_a_statement():
 
 
 def cancel_after_a_plateful_of_replacements():
-    gallery, _ = add_gallery("West")
-    buyer = ok("POST", "/accounts", {"name": "Di", "role": "buyer"})["id"]
-    edition = open_edition(ok("POST", "/plates", {"title": "Elm"})["id"], 1)
+    gallery = add_account("West", "gallery")
+    buyer = add_account("Di", "buyer")
+    edition = open_edition(add_plate("Elm"), 1)
     first = add_sheet(edition, 1)[1]["id"]
     ok("POST", f"/sheets/{first}/consign", {"gallery_id": gallery})
     ok("POST", f"/sheets/{first}/sell", {"buyer_id": buyer, "price": MAX_CENTS})
@@ -200,7 +208,7 @@ def cancel_after_a_plateful_of_replacements():
         alter table sheet enable trigger replacement_fits
     """)
     newest = ok("POST", f"/sheets/{last}/replace", {"reworking": 0})["id"]
-    token = ok("POST", f"/accounts/{buyer}/token")["token"]
+    token = new_token(buyer)
     assert len(ok("GET", "/prints", token=token)["items"]) == 100
     ok("GET", f"/prints/{first}", token=token)
 
@@ -213,7 +221,7 @@ def cancel_after_a_plateful_of_replacements():
 
 
 def fill_a_plate(buyer):
-    plate = ok("POST", "/plates", {"title": LONGEST_NAME})["id"]
+    plate = add_plate(LONGEST_NAME)
     ok("POST", f"/plates/{plate}/reworkings", {"note": LONGEST_NAME * 10})
     edition, other_edition = open_edition(plate, MAX_SHEETS), open_edition(plate, MAX_SHEETS)
 
@@ -228,7 +236,7 @@ def fill_a_plate(buyer):
     """
     run_sql(fill)
 
-    gallery = ok("POST", "/accounts", {"name": LONGEST_NAME, "role": "gallery"})["id"]
+    gallery = add_account(LONGEST_NAME, "gallery")
     sheet = add_sheet(edition, MAX_SHEETS - 1)[1]["id"]
     duplicate = add_sheet(edition, MAX_SHEETS - 2)[1]["id"]
     ok("POST", f"/sheets/{sheet}/renumber", {"number": MAX_SHEETS})
@@ -247,24 +255,33 @@ def fill_a_plate(buyer):
     ok("POST", f"/sheets/{last}/destroy")
     assert ok("POST", f"/sheets/{last}/replace", {"reworking": 0})["buyer_id"] == buyer
 
-    token = ok("POST", f"/accounts/{buyer}/token")["token"]
+    token = new_token(buyer)
     assert ok("GET", "/prints", token=token)["items"][-1]["others"] == MAX_SHEETS - 3
     assert len(ok("GET", f"/sheets?edition_id={edition}")["items"]) == 100
 
 
-def swap_and_withdraw_in_a_full_edition():
-    plate = ok("POST", "/plates", {"title": "Mill"})["id"]
+def fill_an_edition():
+    """Returns a new plate, its largest possible edition, and that edition's first and last sheets."""
+    plate = add_plate("Mill")
     edition = open_edition(plate, MAX_SHEETS)
     first, last = (add_sheet(edition, number)[1]["id"] for number in (1, MAX_SHEETS))
     run_sql(f"""
         insert into sheet (plate_id, reworking, edition_id, number, status)
           select {plate}, 0, {edition}, n, 'live' from generate_series(2, {MAX_SHEETS - 1}) n
     """)
+    return plate, edition, first, last
+
+
+def swap_in_a_full_edition():
+    _, _, first, last = fill_an_edition()
     assert ok("POST", f"/sheets/{first}/swap", {"sheet_id": last})["number"] == MAX_SHEETS
     assert ok("GET", f"/sheets/{last}")["number"] == 1
 
-    buyer = ok("POST", "/accounts", {"name": "Bo", "role": "buyer"})["id"]
-    token = ok("POST", f"/accounts/{buyer}/token")["token"]
+
+def count_a_plateful_of_withdrawn_sheets():
+    plate, edition, first, _ = fill_an_edition()
+    buyer = add_account("Bo", "buyer")
+    token = new_token(buyer)
     ok("POST", f"/sheets/{first}/sell", {"buyer_id": buyer})
     run_sql(f"update sheet set status = 'withdrawn' where edition_id = {edition} and not was_sold")
     shown = ok("GET", f"/prints/{first}", token=token)
@@ -277,7 +294,7 @@ def swap_and_withdraw_in_a_full_edition():
 
 
 def send_the_most_stray_input():
-    sheet = add_sheet(open_edition(ok("POST", "/plates", {"title": "Fen"})["id"], 1), 1)[1]["id"]
+    sheet = add_sheet(open_edition(add_plate("Fen"), 1), 1)[1]["id"]
     path = f"/sheets/{sheet}/destroy"
     assert call("POST", f"{path}?{'x&' * 16_000}")[0] == 400
     assert call("POST", path, {f"{n}": 0 for n in range(6000)})[0] == 400
@@ -304,13 +321,14 @@ def running_servers():
 
 def main():
     with running_servers():
-        buyer = ok("POST", "/accounts", {"name": "Ann", "role": "buyer"})["id"]
+        buyer = add_account("Ann", "buyer")
         race(buyer)
         race_swaps(buyer)
         race_on_a_statement()
         cancel_after_a_plateful_of_replacements()
         fill_a_plate(buyer)
-        swap_and_withdraw_in_a_full_edition()
+        swap_in_a_full_edition()
+        count_a_plateful_of_withdrawn_sheets()
         send_the_most_stray_input()
 
 
