@@ -8,7 +8,10 @@ limits src/main.stet
   // One file says which rows a statement can reach. Plain SQL can reach any (stet doc POSTGRES).
   only src/access may use server/tables
 
-  // The library's own callers would let a route ignore a query parameter. Use those in src/access.
+  // These reach an account with no caller to vouch for them.
+  only src/tokens may use src/access.token_owner, src/access.lock_token
+
+  // The library's own callers would let a route ignore a query parameter. Use those in src/callers.
   nobody may use http.SignedIn.admit, http.Staff.admit
 
   // A plate's entries have no one owner, so the key that loads them is an opt-out.

@@ -1,143 +1,24 @@
-// Who is calling, and which rows they may reach. A statement takes each table from one of these
+// Which rows each caller may reach. A statement takes each table from one of these
 // functions, so a handler can't forget whose rows it may see.
 
 import error
 import json { Json }
-import keys
 import sql { Row }
-import server/auth
 import server/db { Tx }
-import server/http
-import server/rate
 import server/row
 import server/row_ids
 import server/tables
-import server/verbs
 import ./book { Actor }
+import ./callers { AnyRole, Dealer, Etcher }
 import ./money { PlacedLine }
-import ./queries
 import ./views { AccountView, EditionView, LineView, PrintView, SheetView }
 
-// ## Callers
+// ## Accounts
 
 // In order of rank, since the library knows a role by its number.
 pub type Role = buyer | gallery | etcher
 pub Role is Json
 pub Role is Row
-
-// Whose account a request is from, and by which token. The etcher's token isn't stored.
-pub type Caller { account_id: Int, token_hash: List<u8>? }
-
-// Each kind of caller refuses an unknown query parameter, so no route can forget to, and a 401 or a
-// 403 still comes first.
-pub check Etcher {}
-
-pub Etcher is verbs.Caller<Caller> {
-  checks = []
-  never_refuses = true
-
-  fn enter(_: http.Staff<Caller>, request: http.Request) { queries.refuse_unknown(request) }
-
-  fn admit(take _by: http.Staff<Caller>, _given: (), edit _tx: verbs.NoDatabase) -> Etcher {
-    Etcher {}
-  }
-}
-
-// Anyone who's signed in, though only a buyer has prints.
-pub check Buyer { account_id: Int }
-
-pub Buyer is verbs.Caller<Caller> {
-  checks = []
-  never_refuses = true
-
-  fn enter(_: http.SignedIn<Caller>, request: http.Request) { queries.refuse_unknown(request) }
-
-  fn admit(take by: http.SignedIn<Caller>, _given: (), edit _tx: verbs.NoDatabase) -> Buyer {
-    Buyer { account_id: by.id.account_id }
-  }
-}
-
-// The etcher or a gallery. A buyer gets 403.
-pub check Dealer { pub readonly actor: Actor }
-
-pub fn as_dealer(_: Etcher) -> Dealer { Dealer { actor: :etcher } }
-
-pub fn Dealer.account_id(self) -> Int { @actor.gallery_id() else etcher_id }
-
-// A change to a sheet stays in its history, and the reply to one with an Idempotency-Key is kept
-// for a day. This stops one gallery from filling the database with those.
-pub const changes_per_gallery = rate.Rate { name: "changes", n: 10_000, per: 24h, burst: 10_000 }
-
-fn count_change(gallery: Caller, request: http.Request) {
-  if request.route().starts_with("/sheets/") or request.header("idempotency-key") is not none {
-    rate.enforce(changes_per_gallery, "{gallery.account_id}")
-  }
-}
-
-data Sent { request: http.Request }
-
-pub Dealer is verbs.Caller<Caller> {
-  checks = ["dealer"]
-  role = Int(Role.gallery)
-
-  fn enter(by: http.SignedIn<Caller>, request: http.Request) {
-    if by.role != Int(Role.etcher) and request.may_write() { count_change(by.id, request) }
-    queries.refuse_unknown(request)
-  }
-
-  fn admit(take by: http.SignedIn<Caller>, given: Sent, edit tx: Tx) -> Dealer {
-    claim if succeeds {
-      match result.actor {
-        :etcher => by.role == Int(Role.etcher)
-        :gallery(id) => by.id.account_id == id
-      }
-    }
-
-    if by.role == Int(Role.etcher) { return Dealer { actor: :etcher } }
-    if given.request.may_write() { hold_token(edit tx, by.id) }
-    Dealer { actor: :gallery(by.id.account_id) }
-  }
-}
-
-// A token may have ended since its request signed in. If it hasn't, this lock makes whoever ends it
-// wait for the commit, so no change is saved after the etcher has been told that it's ended.
-fn hold_token(edit tx: Tx, caller: Caller) {
-  _ = tx.one<Int>("""
-    select id from {Accounts.rows()}
-    where id = {caller.account_id} and token_hash = {caller.token_hash}
-    for no key update
-    """)
-    else fail error.new(401, "the token has been revoked or replaced")
-}
-
-// The first migration adds the etcher's account.
-const etcher_id = 1
-
-data TokenOwner is Row { id: Int, role: Role }
-
-// The etcher's token is a setting. Every other is stored, as its hash.
-pub fn sign_in(request: http.SignInRequest, etcher_token: keys.Key) -> auth.SignIn<Caller> {
-  proof = auth.verify_key("ETCHER_TOKEN", request.bearer(), etcher_token) catch e {
-    return auth.key_unavailable(e)
-  }
-
-  if proof is not none {
-    return auth.by_proof_lookup_with_id(
-      proof,
-      _ => :found(Caller { account_id: etcher_id, token_hash: none }, Int(Role.etcher)),
-      caller => "{caller.account_id}",
-    )
-  }
-
-  auth.by_hash_with_id(request.bearer(), find_caller, caller => "{caller.account_id}")
-}
-
-fn find_caller(take hash: [u8; 32]) -> auth.LookupResult<Caller> {
-  owner = Accounts.whole().find_by_token<TokenOwner>("token_hash", hash) else return :unknown
-  :found(Caller { account_id: owner.id, token_hash: copy hash[..] }, Int(owner.role))
-}
-
-// ## Accounts
 
 pub type Accounts {}
 
@@ -149,6 +30,23 @@ Accounts is tables.Shared {
 pub Accounts is row_ids.Table {
   Key = Int
   fn column() -> row_ids.Column { Accounts.whole().ids_in("id") }
+}
+
+pub data TokenOwner is Row { id: Int, role: Role }
+
+// These two run before there's a caller, so package.stet keeps them to tokens.stet.
+pub fn token_owner(hash: [u8; 32]) -> TokenOwner? {
+  Accounts.whole().find_by_token<TokenOwner>("token_hash", hash)
+}
+
+// Locks the account until the commit, or returns false if it no longer has this token.
+pub fn lock_token(edit tx: Tx, id: Int, token_hash: List<u8>?) -> Bool {
+  tx.one<Int>("""
+    select id from {Accounts.rows()}
+    where id = {id} and token_hash = {token_hash}
+    for no key update
+    """)
+    is not none
 }
 
 pub fn other_accounts(_: Etcher) -> sql.Writable<Accounts, sql.Everyone> {
@@ -251,7 +149,7 @@ pub fn SeenSheet.view(self, edit tx: Tx) -> SheetView {
 }
 
 // A replaced sheet keeps its buyer even if they're refunded, so that alone doesn't make it theirs.
-pub fn own_prints(buyer: Buyer) -> sql.Rows<PrintView> {
+pub fn own_prints(caller: AnyRole) -> sql.Rows<PrintView> {
   """
     select own.*, (
       select count(*) from {Sheets.rows()} other
@@ -265,8 +163,8 @@ pub fn own_prints(buyer: Buyer) -> sql.Rows<PrintView> {
         and other.status in ('live', 'withdrawn')
     ) as in_other_editions
     from {all_sheets()} own
-    where own.buyer_id = {buyer.account_id}
-      and (own.replaced_by is null or own.id in (select id from {sheets_leading_to(buyer)} earlier))
+    where own.buyer_id = {caller.account_id}
+      and (own.replaced_by is null or own.id in (select id from {sheets_leading_to(caller)} earlier))
     """
 }
 
@@ -276,11 +174,11 @@ data SheetId is Row { id: Int }
 // each sheet once, where going forward from every print would cover a long line again and again.
 // Each step back is one row, or Postgres would expect millions, and take 0.4 s to compile the
 // query.
-fn sheets_leading_to(buyer: Buyer) -> sql.Rows<SheetId> {
+fn sheets_leading_to(caller: AnyRole) -> sql.Rows<SheetId> {
   """
     with recursive step (ids) as (
       select array(
-        select id from {Sheets.rows()} where buyer_id = {buyer.account_id} and replaced_by is null)
+        select id from {Sheets.rows()} where buyer_id = {caller.account_id} and replaced_by is null)
       union all
       select array(select id from {Sheets.rows()} where replaced_by = any(step.ids))
       from step where cardinality(step.ids) > 0)

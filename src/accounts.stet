@@ -6,12 +6,14 @@ import server/db { Page, Tx }
 import server/http { Created }
 import server/row
 import server/verbs { Verbs }
-import ./access { Caller, Dealer, Etcher, Role }
+import ./access { Role }
+import ./callers { Dealer, Etcher }
 import ./fields { Name, NoBody, Paging }
 import ./money { Commission }
+import ./tokens { Caller }
 import ./views { AccountView }
 
-// This stops one gallery from filling the database. Its changes take turns (`access.hold_token`).
+// This stops one gallery from filling the database. Its changes take turns (`tokens.hold`).
 pub const max_buyers_per_gallery = 100_000
 
 pub fn add_routes(edit router: http.Router<Caller>) {
@@ -59,7 +61,7 @@ fn add_account(dealer: Dealer, edit tx: Tx, new: NewAccount) -> Created<AccountV
 data Terms is Json { commission: Commission }
 
 fn set_commission(etcher: Etcher, edit tx: Tx, id: Int, terms: Terms) -> AccountView {
-  dealer = access.as_dealer(etcher)
+  dealer = callers.as_dealer(etcher)
   check_known(edit tx, dealer, id, :gallery)
   tx.execute("""
     insert into {access.ledgers(dealer)} (gallery_id, commission) values ({id}, {terms.commission})

@@ -5,10 +5,12 @@ import server/db { Page, Tx }
 import server/db_group
 import server/http { Created }
 import server/verbs { Verbs }
-import ./access { Caller, Etcher }
+import ./access
 import ./book { Edition, Number }
+import ./callers { Etcher }
 import ./fields { Name, Paging }
 import ./register
+import ./tokens { Caller }
 import ./views { EditionView }
 
 pub fn add_routes(edit router: http.Router<Caller>) {
@@ -39,7 +41,7 @@ fn open_edition(etcher: Etcher, edit tx: Tx, id: Int, new: NewEdition) -> Create
 
   edition_id = db_group.next_id(edit tx, "edition (id)")
   edition = Edition { name: new.name, reworking: new.reworking, limit: new.limit }
-  register.record(edit tx, access.as_dealer(etcher), id, :open_edition(edition_id, edition))
+  register.record(edit tx, callers.as_dealer(etcher), id, :open_edition(edition_id, edition))
   Created(show_edition(etcher, edit tx, edition_id))
 }
 
@@ -50,7 +52,7 @@ fn amend_edition(etcher: Etcher, edit tx: Tx, id: Int, wanted: Amendment) -> Edi
   plate_id = show_edition(etcher, edit tx, id).plate_id
   register.record(
     edit tx,
-    access.as_dealer(etcher),
+    callers.as_dealer(etcher),
     plate_id,
     :amend_edition(id, wanted.name, wanted.limit, wanted.confirm),
   )

@@ -5,10 +5,12 @@ import sql { Row }
 import server/db { Page, Tx }
 import server/http
 import server/verbs { Verbs }
-import ./access { Caller, Dealer, Etcher }
+import ./access
 import ./book { Book, Change, Sheet, Status }
+import ./callers { Dealer, Etcher }
 import ./fields { Paging }
 import ./promises
+import ./tokens { Caller }
 
 pub fn add_routes(edit router: http.Router<Caller>) {
   router.query("GET /sheets/:id/history", list_history)
@@ -138,6 +140,6 @@ Entry is Json {
 }
 
 fn list_history(etcher: Etcher, edit tx: Tx, id: Int, paging: Paging) -> Page<Entry> {
-  _ = access.find_sheet(edit tx, access.as_dealer(etcher), id)
+  _ = access.find_sheet(edit tx, callers.as_dealer(etcher), id)
   tx.page<Entry>(access.entries(etcher).where("sheet_id = {id}"), "id", paging.page())
 }

@@ -7,17 +7,18 @@ import settings
 import server/config
 import server/db { Db }
 import server/http
-import ./access { Caller, Role }
+import ./access { Role }
 import ./accounts
 import ./database
-import ./prints
-import ./sheets
 import ./editions
 import ./history
 import ./plates
+import ./prints
 import ./privacy
 import ./register
+import ./sheets
 import ./statements
+import ./tokens { Caller }
 
 // Only these functions write to the database. The claim can't see which tables they write: editions
 // and sheets are left to the first because access.stet only gives them out for reading.
@@ -48,7 +49,7 @@ claim before register.record(_, _, _, change) inside db.change {
   if change is :on_sheet(id, :restore) { sheets.asks_to_restore(id) called }
 }
 
-// Whoever the library lets in as staff acts as the etcher (`access.as_dealer`).
+// Whoever the library lets in as staff acts as the etcher (`callers.as_dealer`).
 claim before http.serve(config: served) {
   every role: Role { (Int(role) >= served.staff_role) == (role is :etcher) }
 }
@@ -88,7 +89,7 @@ fn main() {
         host,
         port,
         http_config,
-        request => access.sign_in(request, etcher_token),
+        request => tokens.sign_in(request, etcher_token),
         http.json_errors,
         add_routes,
       )

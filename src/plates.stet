@@ -7,8 +7,10 @@ import server/http { Created }
 import server/row
 import server/row_ids { Id }
 import server/verbs { Verbs }
-import ./access { Caller, Etcher, Plates, Reworkings }
+import ./access { Plates, Reworkings }
+import ./callers { Etcher }
 import ./fields { Name, Note, Paging }
+import ./tokens { Caller }
 
 pub fn add_routes(edit router: http.Router<Caller>) {
   router.read("GET /plates", list_plates)

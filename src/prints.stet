@@ -1,10 +1,12 @@
-// A buyer's own prints.
+// A buyer's own prints. The etcher and the galleries may ask too, but have none.
 import error
 import server/db { Page, Tx }
 import server/http
 import server/verbs { Verbs }
-import ./access { Buyer, Caller }
+import ./access
+import ./callers { AnyRole }
 import ./fields { Paging }
+import ./tokens { Caller }
 import ./views { PrintView }
 
 pub fn add_routes(edit router: http.Router<Caller>) {
@@ -12,10 +14,10 @@ pub fn add_routes(edit router: http.Router<Caller>) {
   router.query("GET /prints/:id", show_print)
 }
 
-fn list_prints(buyer: Buyer, paging: Paging) -> Page<PrintView> {
-  db.page<PrintView>(access.own_prints(buyer), "id", paging.page())
+fn list_prints(caller: AnyRole, paging: Paging) -> Page<PrintView> {
+  db.page<PrintView>(access.own_prints(caller), "id", paging.page())
 }
 
-fn show_print(buyer: Buyer, edit tx: Tx, id: Int) -> PrintView {
-  error.found(tx.find<PrintView>(access.own_prints(buyer), id))
+fn show_print(caller: AnyRole, edit tx: Tx, id: Int) -> PrintView {
+  error.found(tx.find<PrintView>(access.own_prints(caller), id))
 }

@@ -2,8 +2,8 @@
 // its plate, so it's checked against all that came before.
 import server/db { Tx }
 import server/db_group
-import ./access { Dealer }
 import ./book { Book, Change }
+import ./callers { Dealer }
 import ./history { Alteration }
 import ./promises
 import ./statements

@@ -5,13 +5,15 @@ import server/db { Page, Tx }
 import server/db_group
 import server/http { Created }
 import server/verbs { Verbs }
-import ./access { Caller, Dealer, Etcher }
+import ./access
 import ./accounts
 import ./book { Action, Number, Place, Status }
+import ./callers { Dealer, Etcher }
 import ./editions
 import ./fields { NoBody, Paging }
 import ./money { Price }
 import ./register
+import ./tokens { Caller }
 import ./views { SheetView }
 
 pub fn add_routes(edit router: http.Router<Caller>) {
@@ -70,11 +72,11 @@ fn add_sheet(etcher: Etcher, edit tx: Tx, id: Int, new: NewSheet) -> Created<She
   place = Place { edition_id: id, number: new.number }
   register.record(
     edit tx,
-    access.as_dealer(etcher),
+    callers.as_dealer(etcher),
     plate_id,
     :add_sheet(sheet_id, place, new.reworking),
   )
-  Created(show_sheet(access.as_dealer(etcher), edit tx, sheet_id))
+  Created(show_sheet(callers.as_dealer(etcher), edit tx, sheet_id))
 }
 
 fn act(edit tx: Tx, dealer: Dealer, id: Int, action: Action) -> SheetView {
@@ -88,7 +90,7 @@ fn act(edit tx: Tx, dealer: Dealer, id: Int, action: Action) -> SheetView {
 data Consignment is Json { gallery_id: Int }
 
 fn consign(etcher: Etcher, edit tx: Tx, id: Int, to: Consignment) -> SheetView {
-  dealer = access.as_dealer(etcher)
+  dealer = callers.as_dealer(etcher)
   accounts.check_known(edit tx, dealer, to.gallery_id, :gallery)
   act(edit tx, dealer, id, :consign(to.gallery_id))
 }
@@ -105,7 +107,7 @@ fn sell(dealer: Dealer, edit tx: Tx, id: Int, sale: Sale) -> SheetView {
 }
 
 fn cancel_sale(etcher: Etcher, edit tx: Tx, id: Int, _: NoBody) -> SheetView {
-  act(edit tx, access.as_dealer(etcher), id, :cancel_sale)
+  act(edit tx, callers.as_dealer(etcher), id, :cancel_sale)
 }
 
 // ## Damage
@@ -117,7 +119,7 @@ fn set_condition(dealer: Dealer, edit tx: Tx, id: Int, condition: Condition) -> 
 }
 
 fn withdraw(etcher: Etcher, edit tx: Tx, id: Int, _: NoBody) -> SheetView {
-  act(edit tx, access.as_dealer(etcher), id, :withdraw)
+  act(edit tx, callers.as_dealer(etcher), id, :withdraw)
 }
 
 fn destroy(dealer: Dealer, edit tx: Tx, id: Int, _: NoBody) -> SheetView {
@@ -127,7 +129,7 @@ fn destroy(dealer: Dealer, edit tx: Tx, id: Int, _: NoBody) -> SheetView {
 
 fn restore(etcher: Etcher, edit tx: Tx, id: Int, _: NoBody) -> SheetView {
   asks_to_restore(id)
-  act(edit tx, access.as_dealer(etcher), id, :restore)
+  act(edit tx, callers.as_dealer(etcher), id, :restore)
 }
 
 // These mark a request for the claims in main.stet, which can only ask about calls that have ended.
@@ -137,7 +139,7 @@ fn asks_to_restore(_id: Int) {}
 data Replacement is Json { reworking: Int }
 
 fn replace_sheet(etcher: Etcher, edit tx: Tx, id: Int, new: Replacement) -> Created<SheetView> {
-  dealer = access.as_dealer(etcher)
+  dealer = callers.as_dealer(etcher)
   new_id = db_group.next_id(edit tx, "sheet (id)")
   _ = act(edit tx, dealer, id, :replace(new_id, new.reworking))
   Created(show_sheet(dealer, edit tx, new_id))
@@ -148,24 +150,24 @@ fn replace_sheet(etcher: Etcher, edit tx: Tx, id: Int, new: Replacement) -> Crea
 data NewNumber is Json { number: Number }
 
 fn renumber(etcher: Etcher, edit tx: Tx, id: Int, new: NewNumber) -> SheetView {
-  act(edit tx, access.as_dealer(etcher), id, :renumber(new.number))
+  act(edit tx, callers.as_dealer(etcher), id, :renumber(new.number))
 }
 
 data Swap is Json { sheet_id: Int }
 
 fn swap_numbers(etcher: Etcher, edit tx: Tx, id: Int, other: Swap) -> SheetView {
-  act(edit tx, access.as_dealer(etcher), id, :swap(other.sheet_id))
+  act(edit tx, callers.as_dealer(etcher), id, :swap(other.sheet_id))
 }
 
 fn move_sheet(etcher: Etcher, edit tx: Tx, id: Int, place: Place) -> SheetView {
-  act(edit tx, access.as_dealer(etcher), id, :move(place))
+  act(edit tx, callers.as_dealer(etcher), id, :move(place))
 }
 
 data Merge is Json { into: Int }
 
 // The path names the duplicate, and the reply is the entry that's kept.
 fn merge_entries(etcher: Etcher, edit tx: Tx, id: Int, merge: Merge) -> SheetView {
-  dealer = access.as_dealer(etcher)
+  dealer = callers.as_dealer(etcher)
   _ = act(edit tx, dealer, id, :merge(merge.into))
   show_sheet(dealer, edit tx, merge.into)
 }

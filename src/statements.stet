@@ -6,12 +6,14 @@ import server/db { Page, Tx }
 import server/http { Created }
 import server/row
 import server/verbs { Verbs }
-import ./access { Caller, Dealer, Etcher }
+import ./access
 import ./accounts
 import ./book { Change }
+import ./callers { Dealer, Etcher }
 import ./fields { Paging }
 import ./history { Alteration }
 import ./money { Amount, Commission, Line, PlacedLine }
+import ./tokens { Caller }
 import ./views { LineView }
 
 pub fn add_routes(edit router: http.Router<Caller>) {
@@ -34,7 +36,7 @@ fn show_statement(dealer: Dealer, edit tx: Tx, id: Int, paging: Paging) -> State
 data Payment is Json { amount: Amount }
 
 fn add_payment(etcher: Etcher, edit tx: Tx, id: Int, payment: Payment) -> Created<LineView> {
-  dealer = access.as_dealer(etcher)
+  dealer = callers.as_dealer(etcher)
   accounts.check_known(edit tx, dealer, id, :gallery)
   position = add_line(edit tx, dealer, id, _ => money.payment(payment.amount))
   Created(

@@ -3,9 +3,9 @@ import tasks
 import server/rate
 import server/scenarios { anonymous, wait }
 import server/test_db
-import ../access
 import ../accounts
 import ../main { with_server }
+import ../quota
 import ./helpers/clients {
   Person, add_account, add_person, column, conflict, consign, damage, etcher, repair,
   set_commission, with_token,
@@ -108,7 +108,7 @@ test "a gallery can't have replies or history kept without end, by any route"
   with_server(() => {
     changes = gallery_changes()
     for change in changes {
-      rate.enforce(access.changes_per_gallery, "{change.gallery.id}", 10_000)
+      rate.enforce(quota.changes_per_gallery, "{change.gallery.id}", 10_000)
       entries = test_db.rows("select count(*) from history")
       expect change.send(change.gallery.client.with_header("idempotency-key", "k")).status() == 429
       expect change.send(change.gallery.client).status()
@@ -132,8 +132,8 @@ test "a gallery's change counts once toward its quota, and nobody else has one"
     (north, ann) = (add_person("North", "gallery"), add_person("Ann", "buyer"))
     (_, seven) = seven_of_twenty()
     _ = consign(seven, north)
-    rate.enforce(access.changes_per_gallery, "{north.id}", 9998)
-    for id in [1, ann.id] { rate.enforce(access.changes_per_gallery, "{id}", 10_000) }
+    rate.enforce(quota.changes_per_gallery, "{north.id}", 9998)
+    for id in [1, ann.id] { rate.enforce(quota.changes_per_gallery, "{id}", 10_000) }
 
     expect add_account(north.client, "Bo", "buyer").status() == 201
     expect damage(seven, north.client.with_header("idempotency-key", "k")).status() == 200

@@ -2,8 +2,8 @@
 import json
 import server/rate
 import server/scenarios { anonymous, served_routes }
-import ../access
 import ../main { with_server }
+import ../quota
 import ./helpers/clients {
   add_account, add_person, column, consign, etcher, open_edition, statement_of, withdraw,
 }
@@ -64,7 +64,7 @@ test "stray input is judged after the caller, and counts toward a gallery's quot
     with rate.Rates = rate.Meter.new() {
   with_server(() => {
     TwoGalleries { north, ann, .. } = TwoGalleries()
-    rate.enforce(access.changes_per_gallery, "{north.id}", 9999)
+    rate.enforce(quota.changes_per_gallery, "{north.id}", 9999)
     (query, body) = each(("?x=1", ""), ("", "nonsense"))
     expect anonymous().post("/sheets/1/destroy{query}", body).status() == 401
     expect ann.client.post("/sheets/1/destroy{query}", body).status() == 403
