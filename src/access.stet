@@ -1,5 +1,6 @@
 // Which rows each caller may reach. A statement takes each table from one of these
-// functions, so a handler can't forget whose rows it may see.
+// functions, so a handler can't forget whose rows it may see. The longer queries are in views.stet
+// and replacements.stet, which can read only the rows that they're passed from here.
 
 import error
 import json { Json }
@@ -11,6 +12,7 @@ import server/tables
 import ./book { Actor }
 import ./callers { AnyRole, Dealer, Etcher }
 import ./money { PlacedLine }
+import ./replacements
 import ./views { AccountView, EditionView, LineView, PrintView, SheetView }
 
 // ## Accounts
@@ -121,12 +123,7 @@ pub Sheets is row_ids.Table {
 }
 
 fn all_sheets() -> sql.Rows<SheetView> {
-  """
-    select sheet.*, plate.title, edition.name, edition.size_limit
-    from {Sheets.rows()}
-      join {Editions.rows()} on edition.id = sheet.edition_id
-      join {Plates.rows()} on plate.id = sheet.plate_id
-    """
+  views.of_sheets(Sheets.rows().read_only(), Editions.rows().read_only(), Plates.rows().read_only())
 }
 
 pub fn sheets(dealer: Dealer) -> sql.Rows<SheetView> {
@@ -149,41 +146,14 @@ pub fn SeenSheet.view(self, edit tx: Tx) -> SheetView {
 }
 
 // A replaced sheet keeps its buyer even if they're refunded, so that alone doesn't make it theirs.
+// The rest of the sheets are only counted.
 pub fn own_prints(caller: AnyRole) -> sql.Rows<PrintView> {
-  """
-    select own.*, (
-      select count(*) from {Sheets.rows()} other
-      where other.edition_id = own.edition_id and other.status = 'live' and other.id <> own.id
-    ) as others, (
-      select count(*) from {Sheets.rows()} other
-      where other.edition_id = own.edition_id and other.status = 'withdrawn'
-    ) as withdrawn, (
-      select count(*) from {Sheets.rows()} other
-      where other.plate_id = own.plate_id and other.edition_id <> own.edition_id
-        and other.status in ('live', 'withdrawn')
-    ) as in_other_editions
-    from {all_sheets()} own
-    where own.buyer_id = {caller.account_id}
-      and (own.replaced_by is null or own.id in (select id from {sheets_leading_to(caller)} earlier))
-    """
-}
-
-data SheetId is Row { id: Int }
-
-// The sheets whose line of replacements ends with one of the buyer's. Going back from those visits
-// each sheet once, where going forward from every print would cover a long line again and again.
-// Each step back is one row, or Postgres would expect millions, and take 0.4 s to compile the
-// query.
-fn sheets_leading_to(caller: AnyRole) -> sql.Rows<SheetId> {
-  """
-    with recursive step (ids) as (
-      select array(
-        select id from {Sheets.rows()} where buyer_id = {caller.account_id} and replaced_by is null)
-      union all
-      select array(select id from {Sheets.rows()} where replaced_by = any(step.ids))
-      from step where cardinality(step.ids) > 0)
-    select unnest(ids) as id from step
-    """
+  every_sheet = Sheets.rows().read_only()
+  still_theirs = replacements.sheets_leading_to(caller.account_id, every_sheet)
+  own = all_sheets()
+    .where("buyer_id = {caller.account_id}")
+    .where("(replaced_by is null or id in (select earlier.id from {still_theirs} earlier))")
+  views.of_prints(own, counted: every_sheet)
 }
 
 // ## History
@@ -239,19 +209,6 @@ pub fn statement(dealer: Dealer, gallery_id: Int) -> sql.Rows<LineView> {
     """
 }
 
-// The line that charged for this sheet, or for one that it replaced however far back, unless that's
-// been reversed. A cancellation names its sale's sheet, so a sale stands while it's that sheet's
-// last line. Those sheets have one such sale at most, since a print is only resold once it's back.
 pub fn standing_sale(dealer: Dealer, sheet_id: Int) -> sql.Rows<PlacedLine> {
-  """
-    with recursive print (id) as (
-      select {sheet_id}::bigint
-      union all
-      select (select sheet.id from {Sheets.rows()} where sheet.replaced_by = print.id)
-      from print where print.id is not null)
-    select latest.* from print, lateral (
-      select * from {lines(dealer)} where line.sheet_id = print.id order by line.id desc limit 1
-    ) latest
-    where latest.kind = 'sale'
-    """
+  replacements.standing_sale(sheet_id, Sheets.rows().read_only(), lines(dealer).read_only())
 }

@@ -1,4 +1,5 @@
-// What clients are shown. access.stet says which of these each caller may read.
+// What clients are shown, and the joins that fill it in. access.stet says which of these each
+// caller may read.
 import json { Json }
 import sql { Row }
 import server/row_ids { Id }
@@ -45,6 +46,19 @@ pub data SheetView {
 pub SheetView is Json { writes_null = true }
 pub SheetView is Row
 
+pub fn of_sheets(
+  sheets: sql.Rows<Sheets>,
+  editions: sql.Rows<Editions>,
+  plates: sql.Rows<Plates>,
+) -> sql.Rows<SheetView> {
+  """
+    select sheet.*, plate.title, edition.name, edition.size_limit
+    from {sheets}
+      join {editions} on edition.id = sheet.edition_id
+      join {plates} on plate.id = sheet.plate_id
+    """
+}
+
 // A sheet, as its buyer sees it.
 pub data PrintView {
   id: Id<Sheets>,
@@ -62,6 +76,23 @@ pub data PrintView {
 
 pub PrintView is Json { writes_null = true }
 pub PrintView is Row
+
+pub fn of_prints(own: sql.Rows<SheetView>, counted: sql.Rows<Sheets>) -> sql.Rows<PrintView> {
+  """
+    select own.*, (
+      select count(*) from {counted} other
+      where other.edition_id = own.edition_id and other.status = 'live' and other.id <> own.id
+    ) as others, (
+      select count(*) from {counted} other
+      where other.edition_id = own.edition_id and other.status = 'withdrawn'
+    ) as withdrawn, (
+      select count(*) from {counted} other
+      where other.plate_id = own.plate_id and other.edition_id <> own.edition_id
+        and other.status in ('live', 'withdrawn')
+    ) as in_other_editions
+    from {own} own
+    """
+}
 
 // A line of a gallery's statement. A payment has nothing after its `due`.
 pub data LineView {
