@@ -1,6 +1,6 @@
-// Which rows each caller may reach. A statement takes each table from one of these
-// functions, so a handler can't forget whose rows it may see. The longer queries are in views.stet
-// and replacements.stet, which can read only the rows that they're passed from here.
+// Which rows each caller may reach. A statement takes each table from one of these functions, so a
+// handler can't forget whose rows it may see. The longer queries are in views.stet and
+// replacements.stet, which can read only the rows that they're passed from here.
 
 import error
 import json { Json }
@@ -9,7 +9,6 @@ import server/db { Tx }
 import server/row
 import server/row_ids
 import server/tables
-import ./book { Actor }
 import ./callers { AnyRole, Dealer, Etcher }
 import ./money { PlacedLine }
 import ./replacements
@@ -196,17 +195,12 @@ pub fn lines(dealer: Dealer) -> sql.Writable<Lines, sql.Everyone> {
 
 // This is all that a gallery is shown of sheets that it no longer holds.
 pub fn statement(dealer: Dealer, gallery_id: Int) -> sql.Rows<LineView> {
-  """
-    select line.*, sheet.number, (
-      select jsonb_build_object('id', plate.id, 'title', plate.title)
-      from {Plates.rows()} where plate.id = sheet.plate_id
-    ) as plate, (
-      select jsonb_build_object('id', edition.id, 'name', edition.name, 'limit', edition.size_limit)
-      from {Editions.rows()} where edition.id = sheet.edition_id
-    ) as edition
-    from {lines(dealer)} left join {Sheets.rows()} on sheet.id = line.sheet_id
-    where line.gallery_id = {gallery_id}
-    """
+  views.of_lines(
+    lines(dealer).where("gallery_id = {gallery_id}").read_only(),
+    Sheets.rows().read_only(),
+    Editions.rows().read_only(),
+    Plates.rows().read_only(),
+  )
 }
 
 pub fn standing_sale(dealer: Dealer, sheet_id: Int) -> sql.Rows<PlacedLine> {

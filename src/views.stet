@@ -3,7 +3,7 @@
 import json { Json }
 import sql { Row }
 import server/row_ids { Id }
-import ./access { Accounts, Editions, Plates, Role, Sheets }
+import ./access { Accounts, Editions, Lines, Plates, Role, Sheets }
 import ./book { Status }
 import ./money { Kind }
 
@@ -115,3 +115,22 @@ pub LineView is Json {
 
 pub LineView is Row
 pub LineView is row_ids.Searchable
+
+// A payment has no labels, and a row can hold an optional record only as JSON. So each label is
+// sent its table's whole row, and keeps the fields that its type has.
+pub fn of_lines(
+  lines: sql.Rows<Lines>,
+  sheets: sql.Rows<Sheets>,
+  editions: sql.Rows<Editions>,
+  plates: sql.Rows<Plates>,
+) -> sql.Rows<LineView> {
+  """
+    select line.*, sheet.number, (
+      select to_jsonb(plate) from {plates} where plate.id = sheet.plate_id
+    ) as plate, (
+      select to_jsonb(edition) from (select *, size_limit as "limit" from {editions}) edition
+      where edition.id = sheet.edition_id
+    ) as edition
+    from {lines} left join {sheets} on sheet.id = line.sheet_id
+    """
+}
