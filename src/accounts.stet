@@ -7,9 +7,10 @@ import server/http { Created }
 import server/row
 import server/verbs { Verbs }
 import ./access { Role }
-import ./callers { Dealer, Etcher }
-import ./fields { Name, NoBody, Paging }
+import ./callers { Dealer, Etcher, Listing }
+import ./fields { Name, Paging }
 import ./money { Commission }
+import ./stray_input { NoBody }
 import ./tokens { Caller }
 import ./views { AccountView }
 
@@ -28,8 +29,8 @@ pub fn add_routes(edit router: http.Router<Caller>) {
 
 data NewAccount is Json { name: Name, role: Role }
 
-fn list_accounts(dealer: Dealer, paging: Paging) -> Page<AccountView> {
-  db.page<AccountView>(access.accounts_shown_to(dealer), "id", paging.page())
+fn list_accounts(by: Listing<Dealer>, paging: Paging) -> Page<AccountView> {
+  db.page<AccountView>(access.accounts_shown_to(by.caller), "id", paging.page())
 }
 
 // Fails with 404 unless the dealer knows an account with this id and role.

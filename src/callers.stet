@@ -5,19 +5,20 @@ import server/http
 import server/verbs
 import ./access { Role }
 import ./book { Actor }
-import ./queries
+import ./fields { Paging }
 import ./quota
+import ./stray_input { parameters_of }
 import ./tokens { Caller }
 
-// Each kind of caller refuses an unknown query parameter, so no route can forget to, and a 401 or a
-// 403 still comes first.
+// Each of these three refuses all query parameters, so no route can forget to, and a 401 or a 403
+// still comes first. A list wraps its caller in a `Listing`.
 pub check Etcher {}
 
 pub Etcher is verbs.Caller<Caller> {
   checks = []
   never_refuses = true
 
-  fn enter(_: http.Staff<Caller>, request: http.Request) { queries.refuse_unknown(request) }
+  fn enter(_: http.Staff<Caller>, request: http.Request) { stray_input.refuse_parameters(request) }
 
   fn admit(take _by: http.Staff<Caller>, _given: (), edit _tx: verbs.NoDatabase) -> Etcher {
     Etcher {}
@@ -31,7 +32,9 @@ pub AnyRole is verbs.Caller<Caller> {
   checks = []
   never_refuses = true
 
-  fn enter(_: http.SignedIn<Caller>, request: http.Request) { queries.refuse_unknown(request) }
+  fn enter(_: http.SignedIn<Caller>, request: http.Request) {
+    stray_input.refuse_parameters(request)
+  }
 
   fn admit(take by: http.SignedIn<Caller>, _given: (), edit _tx: verbs.NoDatabase) -> AnyRole {
     AnyRole { account_id: by.id.account_id }
@@ -56,7 +59,7 @@ pub Dealer is verbs.Caller<Caller> {
       quota.count_change(by.id.account_id, request)
     }
 
-    queries.refuse_unknown(request)
+    stray_input.refuse_parameters(request)
   }
 
   fn admit(take by: http.SignedIn<Caller>, given: Sent, edit tx: Tx) -> Dealer {
@@ -70,5 +73,28 @@ pub Dealer is verbs.Caller<Caller> {
     if by.role == Int(Role.etcher) { return Dealer { actor: :etcher } }
     if given.request.may_write() { tokens.hold(edit tx, by.id) }
     Dealer { actor: :gallery(by.id.account_id) }
+  }
+}
+
+// The caller of a list, who may send the query parameters of `Paging` and of this filter. A handler
+// names its filter here as well as among its inputs. The library doesn't tell a caller what its
+// handler reads, and an input can't do the refusing, since a route could leave it out.
+pub check Listing<Who, Filter = NoFilter> { pub readonly caller: Who }
+
+pub data NoFilter is http.Query {}
+
+pub Listing<Who: verbs.Caller<Caller>, Filter: http.Query> is verbs.Caller<Caller> {
+  checks = Who.checks
+  role = Who.role
+  never_refuses = Who.never_refuses
+  may_write = false
+
+  // This takes the place of Who's `enter`, which does nothing else for a route that only reads.
+  fn enter(_: Who.By, request: http.Request) {
+    stray_input.refuse_parameters(request, except: parameters_of<Paging> + parameters_of<Filter>)
+  }
+
+  fn admit(take by: Who.By, given: Who.Given, edit tx: Who.Tx) -> Listing<Who, Filter> {
+    Listing { caller: Who.admit(by, given, edit tx) }
   }
 }

@@ -7,7 +7,7 @@ import server/http { Created }
 import server/verbs { Verbs }
 import ./access
 import ./book { Edition, Number }
-import ./callers { Etcher }
+import ./callers { Etcher, Listing }
 import ./fields { Name, Paging }
 import ./register
 import ./tokens { Caller }
@@ -22,8 +22,8 @@ pub fn add_routes(edit router: http.Router<Caller>) {
 
 data Filter is http.Query { plate_id: Int? = none }
 
-fn list_editions(etcher: Etcher, filter: Filter, paging: Paging) -> Page<EditionView> {
-  var rows = access.editions(etcher)
+fn list_editions(by: Listing<Etcher, Filter>, filter: Filter, paging: Paging) -> Page<EditionView> {
+  var rows = access.editions(by.caller)
   if filter.plate_id is some(id) { rows = rows.where("plate_id = {id}") }
   db.page<EditionView>(rows, "id", paging.page())
 }

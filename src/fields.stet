@@ -1,7 +1,4 @@
 // The inputs that several routes share.
-import error
-import json
-import server/http
 import server/owned
 
 fn is_blank(char: Char) -> Bool {
@@ -17,16 +14,3 @@ pub type Note = Text where it.char_count() <= 2000
 
 // A list's `after` and `limit`, from the query string.
 pub type Paging = owned.Wanted<100>
-
-// A change that has no body takes this, or the library would ignore one that's sent.
-pub type NoBody {}
-
-pub NoBody is http.Input {
-  source = :body
-
-  fn read(request: http.Request, _name: Str) -> NoBody {
-    body = request.any_sent().body().utf8_lossy()
-    if body.is_empty() or json.try_decode<Map<Text, Int>>(body)?.size == 0 { return NoBody {} }
-    fail error.bad_request("this route takes no body")
-  }
-}

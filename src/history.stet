@@ -7,7 +7,7 @@ import server/http
 import server/verbs { Verbs }
 import ./access
 import ./book { Book, Change, Sheet, Status }
-import ./callers { Dealer, Etcher }
+import ./callers { Dealer, Etcher, Listing }
 import ./fields { Paging }
 import ./promises
 import ./tokens { Caller }
@@ -139,7 +139,7 @@ Entry is Json {
   skip id
 }
 
-fn list_history(etcher: Etcher, edit tx: Tx, id: Int, paging: Paging) -> Page<Entry> {
-  _ = access.find_sheet(edit tx, callers.as_dealer(etcher), id)
-  tx.page<Entry>(access.entries(etcher).where("sheet_id = {id}"), "id", paging.page())
+fn list_history(by: Listing<Etcher>, edit tx: Tx, id: Int, paging: Paging) -> Page<Entry> {
+  _ = access.find_sheet(edit tx, callers.as_dealer(by.caller), id)
+  tx.page<Entry>(access.entries(by.caller).where("sheet_id = {id}"), "id", paging.page())
 }

@@ -8,7 +8,7 @@ import server/row
 import server/row_ids { Id }
 import server/verbs { Verbs }
 import ./access { Plates, Reworkings }
-import ./callers { Etcher }
+import ./callers { Etcher, Listing }
 import ./fields { Name, Note, Paging }
 import ./tokens { Caller }
 
@@ -23,8 +23,8 @@ pub fn add_routes(edit router: http.Router<Caller>) {
 data Plate is Json, Row { id: Id<Plates>, title: Text }
 data Title is Json { title: Name }
 
-fn list_plates(etcher: Etcher, paging: Paging) -> Page<Plate> {
-  db.page<Plate>(access.plates(etcher), "id", paging.page())
+fn list_plates(by: Listing<Etcher>, paging: Paging) -> Page<Plate> {
+  db.page<Plate>(access.plates(by.caller), "id", paging.page())
 }
 
 fn add_plate(etcher: Etcher, edit tx: Tx, new: Title) -> Created<Plate> {
@@ -51,9 +51,9 @@ fn retitle_plate(etcher: Etcher, edit tx: Tx, id: Int, new: Title) -> Plate {
 data Reworking is Json, Row { id: Id<Reworkings>, number: Int, note: Text, recorded_at: Moment }
 data NewReworking is Json { note: Note }
 
-fn list_reworkings(etcher: Etcher, edit tx: Tx, id: Int, paging: Paging) -> Page<Reworking> {
-  _ = error.found(tx.find<Plate>(access.plates(etcher), id))
-  tx.page<Reworking>(access.reworkings(etcher).where("plate_id = {id}"), "number", paging.page())
+fn list_reworkings(by: Listing<Etcher>, edit tx: Tx, id: Int, paging: Paging) -> Page<Reworking> {
+  _ = error.found(tx.find<Plate>(access.plates(by.caller), id))
+  tx.page<Reworking>(access.reworkings(by.caller).where("plate_id = {id}"), "number", paging.page())
 }
 
 fn rework(etcher: Etcher, edit tx: Tx, id: Int, new: NewReworking) -> Created<Reworking> {

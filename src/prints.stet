@@ -4,7 +4,7 @@ import server/db { Page, Tx }
 import server/http
 import server/verbs { Verbs }
 import ./access
-import ./callers { AnyRole }
+import ./callers { AnyRole, Listing }
 import ./fields { Paging }
 import ./tokens { Caller }
 import ./views { PrintView }
@@ -14,8 +14,8 @@ pub fn add_routes(edit router: http.Router<Caller>) {
   router.query("GET /prints/:id", show_print)
 }
 
-fn list_prints(caller: AnyRole, paging: Paging) -> Page<PrintView> {
-  db.page<PrintView>(access.own_prints(caller), "id", paging.page())
+fn list_prints(by: Listing<AnyRole>, paging: Paging) -> Page<PrintView> {
+  db.page<PrintView>(access.own_prints(by.caller), "id", paging.page())
 }
 
 fn show_print(caller: AnyRole, edit tx: Tx, id: Int) -> PrintView {

@@ -8,11 +8,12 @@ import server/verbs { Verbs }
 import ./access
 import ./accounts
 import ./book { Action, Number, Place, Status }
-import ./callers { Dealer, Etcher }
+import ./callers { Dealer, Etcher, Listing }
 import ./editions
-import ./fields { NoBody, Paging }
+import ./fields { Paging }
 import ./money { Price }
 import ./register
+import ./stray_input { NoBody }
 import ./tokens { Caller }
 import ./views { SheetView }
 
@@ -51,8 +52,8 @@ data Filter is http.Query {
   status: Status? = none,
 }
 
-fn list_sheets(dealer: Dealer, filter: Filter, paging: Paging) -> Page<SheetView> {
-  var rows = access.sheets(dealer)
+fn list_sheets(by: Listing<Dealer, Filter>, filter: Filter, paging: Paging) -> Page<SheetView> {
+  var rows = access.sheets(by.caller)
   if filter.edition_id is some(id) { rows = rows.where("edition_id = {id}") }
   if filter.gallery_id is some(id) { rows = rows.where("gallery_id = {id}") }
   if filter.status is some(status) { rows = rows.where("status = {status}") }

@@ -9,7 +9,7 @@ import server/verbs { Verbs }
 import ./access
 import ./accounts
 import ./book { Change }
-import ./callers { Dealer, Etcher }
+import ./callers { Dealer, Etcher, Listing }
 import ./fields { Paging }
 import ./history { Alteration }
 import ./money { Amount, Commission, Line, PlacedLine }
@@ -23,7 +23,8 @@ pub fn add_routes(edit router: http.Router<Caller>) {
 
 data Statement is Json { lines: Flat<Page<LineView>>, balance: Int }
 
-fn show_statement(dealer: Dealer, edit tx: Tx, id: Int, paging: Paging) -> Statement {
+fn show_statement(by: Listing<Dealer>, edit tx: Tx, id: Int, paging: Paging) -> Statement {
+  dealer = by.caller
   if dealer.actor != :gallery(id) { accounts.check_known(edit tx, dealer, id, :gallery) }
 
   lines = access.statement(dealer, id)
