@@ -14,5 +14,5 @@ limits src/main.stet
   // The library's own callers would let a route ignore a query parameter. Use those in src/callers.
   nobody may use http.SignedIn.admit, http.Staff.admit
 
-  // A plate's entries have no one owner, so the key that loads them is an opt-out.
+  // A plate's editions and sheets have no one owner, so the key that loads them is an opt-out.
   only src/register may use db.unchecked

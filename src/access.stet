@@ -157,13 +157,14 @@ pub fn own_prints(caller: AnyRole) -> sql.Rows<PrintView> {
 
 // ## History
 
-pub type Entries {}
-Entries is tables.Shared { name = "history" }
+// An entry is always an item of a sheet's history, and never the record of a sheet or an edition.
+pub type HistoryEntries {}
+HistoryEntries is tables.Shared { name = "history" }
 
-pub fn entries(_: Etcher) -> sql.Rows<Entries> { Entries.rows().read_only() }
+pub fn history_entries(_: Etcher) -> sql.Rows<HistoryEntries> { HistoryEntries.rows().read_only() }
 
-pub fn entries_by(dealer: Dealer) -> sql.Writable<Entries, sql.Everyone> {
-  Entries.rows().restrict_to("made_by = {dealer.account_id()}")
+pub fn history_entries_by(dealer: Dealer) -> sql.Writable<HistoryEntries, sql.Everyone> {
+  HistoryEntries.rows().restrict_to("made_by = {dealer.account_id()}")
 }
 
 // ## Statements

@@ -6,8 +6,8 @@ import ./money { Price }
 import ./promises
 import ./refusals { Refusal }
 
-// A change loads all of its plate's entries, so these quotas keep it quick. They don't stop a
-// replacement, since a buyer may have destroyed their print to get it.
+// A change loads all of its plate's editions and sheets, so these quotas keep it quick. They don't
+// stop a replacement, since a buyer may have destroyed their print to get it.
 pub const max_editions = 1000
 pub const max_sheets = 10_000
 
@@ -18,7 +18,7 @@ pub data Edition { name: Text, reworking: Int, limit: Number }
 pub Edition is Row { limit as "size_limit" }
 
 // Only a live sheet counts as one of its edition. A withdrawn one may still exist, but can't be
-// sold. A merged one never existed, and was a second entry for another sheet.
+// sold. A merged one never existed, and was a duplicate record of another sheet.
 pub type Status = live | withdrawn | destroyed | merged
 pub Status is Json
 pub Status is Row
@@ -137,7 +137,7 @@ pub fn Book.apply(edit self, actor: Actor, change: Change) {
   }
 
   // Nothing that was done in the meantime can stop a replacement.
-  claim if promises.is_sound(old self) and promises.asks_for_owed_replacement(old self, change) {
+  claim if promises.is_sound(old self) and promises.is_owed_replacement(old self, change) {
     succeeds == (actor is :etcher)
   }
 
@@ -145,7 +145,7 @@ pub fn Book.apply(edit self, actor: Actor, change: Change) {
     succeeds == (actor is :etcher and promises.may_restore(old self, id))
   }
 
-  claim if promises.is_sound(old self) and promises.asks_to_restore_lost_print(old self, change) {
+  claim if promises.is_sound(old self) and promises.is_restore_of_lost_print(old self, change) {
     succeeds == (actor is :etcher)
   }
 
@@ -184,7 +184,7 @@ pub fn Book.apply(edit self, actor: Actor, change: Change) {
   }
 
   claim if actor is :gallery(gallery_id) and promises.is_sound(old self) {
-    if promises.asks_to_update_live_stock(old self, gallery_id, change) { succeeds }
+    if promises.is_update_of_live_stock(old self, gallery_id, change) { succeeds }
   }
 
   if actor is :gallery(gallery_id) { @check_gallery(gallery_id, change) }
@@ -289,7 +289,7 @@ fn Book.act_on_sheet(edit self, id: Int, action: Action) {
     :renumber(number) => @move_sheet(id, Place { edition_id: sheet.edition_id, number })
     :swap(other_id) => @swap_numbers(id, other_id)
     :move(place) => @move_sheet(id, place)
-    :merge(kept_id) => @merge_entries(id, kept_id)
+    :merge(kept_id) => @merge_duplicate(id, kept_id)
   }
 }
 
@@ -392,8 +392,8 @@ fn Book.swap_numbers(edit self, id: Int, other_id: Int) {
   @sheets[other_id] = Sheet { ..other, number: sheet.number }
 }
 
-// The entry that's kept takes on the duplicate's damage and its gallery.
-fn Book.merge_entries(edit self, duplicate_id: Int, kept_id: Int) {
+// The sheet that's kept takes on the duplicate's damage and its gallery.
+fn Book.merge_duplicate(edit self, duplicate_id: Int, kept_id: Int) {
   if duplicate_id == kept_id { fail Refusal.same_sheet }
   duplicate = @sheet(duplicate_id)
   var kept = @sheet(kept_id)

@@ -113,7 +113,7 @@ pub fn add_entries(edit tx: Tx, dealer: Dealer, change: Change, altered: Map<Int
   price = if change is :on_sheet(_, :sell(_, cents)) { cents } else { none }
   for id, sheet in altered {
     tx.execute("""
-      insert into {access.entries_by(dealer)} (sheet_id, made_by, action, price, before, after)
+      insert into {access.history_entries_by(dealer)} (sheet_id, made_by, action, price, before, after)
       values (
         {id}, {dealer.account_id()}, {deed_of(change)}, {price},
         {sheet.before.map(before => snapshot(before))}, {snapshot(sheet.after)})
@@ -141,5 +141,5 @@ Entry is Json {
 
 fn list_history(by: Listing<Etcher>, edit tx: Tx, id: Int, paging: Paging) -> Page<Entry> {
   _ = access.find_sheet(edit tx, callers.as_dealer(by.caller), id)
-  tx.page<Entry>(access.entries(by.caller).where("sheet_id = {id}"), "id", paging.page())
+  tx.page<Entry>(access.history_entries(by.caller).where("sheet_id = {id}"), "id", paging.page())
 }

@@ -36,17 +36,17 @@ claim never uses Db.write except [
 
 // Only the route that destroys a sheet asks the book to, and only for the sheet in its path. So no
 // other can do it in passing, to get a replacement through.
-claim never uses sheets.asks_to_destroy except [sheets.add_destroy_route]
+claim never uses sheets.mark_destroy_request except [sheets.add_destroy_route]
 
 claim before register.record(_, _, _, change) inside db.change {
-  if change is :on_sheet(id, :destroy) { sheets.asks_to_destroy(id) called }
+  if change is :on_sheet(id, :destroy) { sheets.mark_destroy_request(id) called }
 }
 
 // Likewise, no other route can bring a sheet back in passing.
-claim never uses sheets.asks_to_restore except [sheets.add_restore_route]
+claim never uses sheets.mark_restore_request except [sheets.add_restore_route]
 
 claim before register.record(_, _, _, change) inside db.change {
-  if change is :on_sheet(id, :restore) { sheets.asks_to_restore(id) called }
+  if change is :on_sheet(id, :restore) { sheets.mark_restore_request(id) called }
 }
 
 // Whoever the library lets in as staff acts as the etcher (`callers.as_dealer`).

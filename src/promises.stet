@@ -152,8 +152,8 @@ pub spec fn restored_only_on_request(was: Book, now: Book, change: Change) -> Bo
 }
 
 pub spec fn merging_is_final(was: Book, now: Book) -> Bool {
-  every id, entry in was.sheets {
-    if entry.status is :merged { now.sheets.get(id) is some(kept) and kept.status is :merged }
+  every id, sheet in was.sheets {
+    if sheet.status is :merged { now.sheets.get(id) is some(kept) and kept.status is :merged }
   }
 }
 
@@ -250,7 +250,7 @@ spec fn is_damaged_stock(sheet: Sheet) -> Bool {
   sheet.status is :live and sheet.is_damaged and not sheet.was_sold
 }
 
-pub spec fn asks_for_owed_replacement(pages: Book, change: Change) -> Bool {
+pub spec fn is_owed_replacement(pages: Book, change: Change) -> Bool {
   change is :on_sheet(id, :replace(_, reworking))
     and pages.sheets.get(id) is some(lost)
     and (awaits_replacement(lost) or is_damaged_stock(lost))
@@ -282,7 +282,7 @@ pub spec fn only_status_is_restored(was: Book, now: Book, id: Int) -> Bool {
 }
 
 // This is what a buyer cares about: until their lost print is replaced, it can always come back.
-pub spec fn asks_to_restore_lost_print(pages: Book, change: Change) -> Bool {
+pub spec fn is_restore_of_lost_print(pages: Book, change: Change) -> Bool {
   change is :on_sheet(id, :restore)
     and pages.sheets.get(id) is some(lost)
     and awaits_replacement(lost)
@@ -330,7 +330,7 @@ spec fn has_number_of(pages: Book, id: Int, sold: Sheet) -> Bool {
 // ## Galleries
 
 // A gallery's rights all rest on holding a sheet. It gets one only by a consignment, or in place of
-// a double entry that it held, and loses one that's returned, sold, destroyed or merged away.
+// a duplicate that it held, and loses one that's returned, sold, destroyed or merged away.
 pub spec fn held_only_on_request(was: Book, now: Book, change: Change) -> Bool {
   every id, sheet in now.sheets {
     match change {
@@ -345,7 +345,7 @@ pub spec fn held_only_on_request(was: Book, now: Book, change: Change) -> Bool {
 }
 
 // This is what the etcher cares about: a gallery has her sheet until a request says what became of
-// it. A merge only changes which entry stands for it.
+// it. A merge only changes which record stands for it.
 pub spec fn galleries_answer_for_their_sheets(was: Book, now: Book, change: Change) -> Bool {
   every id, sheet in was.sheets {
     if sheet.gallery_id is some(gallery_id) {
@@ -391,7 +391,7 @@ pub spec fn no_gallery_holds_an_owned_sheet(pages: Book) -> Bool {
   every _, sheet in pages.sheets { sheet.buyer_id is none or sheet.gallery_id is none }
 }
 
-pub spec fn asks_to_update_live_stock(pages: Book, gallery_id: Int, change: Change) -> Bool {
+pub spec fn is_update_of_live_stock(pages: Book, gallery_id: Int, change: Change) -> Bool {
   change is :on_sheet(id, :return_to_studio | :sell(_, _) | :destroy | :set_damaged(_))
     and pages.sheets.get(id) is some(sheet)
     and sheet.status is :live

@@ -33,7 +33,7 @@ pub fn add_routes(edit router: http.Router<Caller>) {
   router.change("POST /sheets/:id/renumber", renumber)
   router.change("POST /sheets/:id/swap", swap_numbers)
   router.change("POST /sheets/:id/move", move_sheet)
-  router.change("POST /sheets/:id/merge", merge_entries)
+  router.change("POST /sheets/:id/merge", merge_duplicate)
 }
 
 // These two are apart so that claims in main.stet can keep other routes from calling their
@@ -124,18 +124,19 @@ fn withdraw(etcher: Etcher, edit tx: Tx, id: Int, _: NoBody) -> SheetView {
 }
 
 fn destroy(dealer: Dealer, edit tx: Tx, id: Int, _: NoBody) -> SheetView {
-  asks_to_destroy(id)
+  mark_destroy_request(id)
   act(edit tx, dealer, id, :destroy)
 }
 
 fn restore(etcher: Etcher, edit tx: Tx, id: Int, _: NoBody) -> SheetView {
-  asks_to_restore(id)
+  mark_restore_request(id)
   act(edit tx, callers.as_dealer(etcher), id, :restore)
 }
 
-// These mark a request for the claims in main.stet, which can only ask about calls that have ended.
-fn asks_to_destroy(_id: Int) {}
-fn asks_to_restore(_id: Int) {}
+// These do nothing. They mark a request for the claims in main.stet, which can only ask about calls
+// that have ended.
+fn mark_destroy_request(_id: Int) {}
+fn mark_restore_request(_id: Int) {}
 
 data Replacement is Json { reworking: Int }
 
@@ -166,8 +167,8 @@ fn move_sheet(etcher: Etcher, edit tx: Tx, id: Int, place: Place) -> SheetView {
 
 data Merge is Json { into: Int }
 
-// The path names the duplicate, and the reply is the entry that's kept.
-fn merge_entries(etcher: Etcher, edit tx: Tx, id: Int, merge: Merge) -> SheetView {
+// The path names the duplicate, and the reply is the sheet that's kept.
+fn merge_duplicate(etcher: Etcher, edit tx: Tx, id: Int, merge: Merge) -> SheetView {
   dealer = callers.as_dealer(etcher)
   _ = act(edit tx, dealer, id, :merge(merge.into))
   show_sheet(dealer, edit tx, merge.into)

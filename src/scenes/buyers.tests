@@ -118,7 +118,7 @@ test "a replacement's buyer is told of the damaged sheet until it's destroyed" {
   })
 }
 
-test "a buyer is told of each withdrawn sheet of their edition, and of no merged entry" {
+test "a buyer is told of each withdrawn sheet of their edition, and of no merged duplicate" {
   with_server(() => {
     ann = add_person("Ann", "buyer")
     FullEdition { plate, edition, a, b, c } = FullEdition()

@@ -55,7 +55,7 @@ test "a sold sheet can't be renumbered or moved" {
   })
 }
 
-test "when a new entry and a renumbering race for a number, only one gets it" {
+test "when a new sheet and a renumbering race for a number, only one gets it" {
   with_server(() => {
     (edition, seven) = seven_of_twenty()
     replies = tasks
@@ -65,7 +65,7 @@ test "when a new entry and a renumbering race for a number, only one gets it" {
   })
 }
 
-test "merging a double entry keeps what it knew, and frees its number" {
+test "merging a duplicate keeps what it knew, and frees its number" {
   with_server(() => {
     north = add_person("North", "gallery")
     (edition, seven) = seven_of_twenty()
@@ -86,7 +86,7 @@ test "merging a double entry keeps what it knew, and frees its number" {
   })
 }
 
-test "of a double entry, the sold one has to be kept" {
+test "of two records of one sheet, the sold one has to be kept" {
   with_server(() => {
     ann = add_person("Ann", "buyer")
     (edition, seven) = seven_of_twenty()
@@ -101,7 +101,7 @@ test "of a double entry, the sold one has to be kept" {
   })
 }
 
-test "an entry that a gallery holds isn't merged into one that has a buyer" {
+test "a duplicate that a gallery holds isn't merged into a sheet that has a buyer" {
   with_server(() => {
     TwoGalleries { north, ann, .. } = TwoGalleries()
     FullEdition { a, b, c, .. } = FullEdition()
@@ -123,7 +123,7 @@ test "an entry that a gallery holds isn't merged into one that has a buyer" {
   })
 }
 
-test "a double entry whose sale was canceled is destroyed, and later replaced by the real sheet" {
+test "a duplicate whose sale was canceled is destroyed, and later replaced by the real sheet" {
   with_server(() => {
     ann = add_person("Ann", "buyer")
     FullEdition { a, b, .. } = FullEdition()
@@ -154,7 +154,7 @@ test "a merge's other refusals come before still_consigned" {
   })
 }
 
-test "entries that can't be of one sheet aren't merged" {
+test "records that can't be of one sheet aren't merged" {
   with_server(() => {
     plate = add_plate()
     _ = rework(plate)

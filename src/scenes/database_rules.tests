@@ -107,7 +107,7 @@ test "the database itself keeps a sheet's reworking and its buyer" {
   })
 }
 
-test "the database itself brings a sheet back only as it was, and never a merged entry" {
+test "the database itself brings a sheet back only as it was, and never a merged duplicate" {
   with_server(() => {
     (edition, live) = seven_of_twenty()
     (sold, unsold) = (add_sheet(edition, 1).int_at("id"), add_sheet(edition, 2).int_at("id"))

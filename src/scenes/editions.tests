@@ -75,7 +75,7 @@ test "a limit can't fall below a sheet's number" {
   })
 }
 
-test "when one number is entered three times at once, only one entry is made" {
+test "when one number is entered three times at once, only one sheet gets it" {
   with_server(() => {
     (edition, _) = seven_of_twenty()
     expect tasks.map_index(3, _ => add_sheet(edition, 8).status()).sorted() == [201, 409, 409]

@@ -97,7 +97,7 @@ test "when a sheet is sold as it's swapped, its buyer keeps the number that the 
 
 // A change that races a restore, with the code that the loser gets.
 table Rival   | if_first: Str      | if_second: Str {
-  new_entry   | "number_taken"     | "number_taken"
+  new_sheet   | "number_taken"     | "number_taken"
   lower_limit | "over_limit"       | "limit_too_low"
   replacement | "already_replaced" | "not_damaged"
   same_again  | "already_live"     | "already_live"
@@ -116,7 +116,7 @@ test "when a restore races a change that rules it out, only the first is made" {
       () => {
         wait(1s)
         match rival {
-          :new_entry => add_sheet(edition, 7)
+          :new_sheet => add_sheet(edition, 7)
           :lower_limit => set_limit(edition, 6)
           :replacement => replace_sheet(seven)
           :same_again => restore(seven)

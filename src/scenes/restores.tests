@@ -90,7 +90,7 @@ test "a sheet that was withdrawn and then destroyed comes straight back, and can
   })
 }
 
-test "only the etcher restores a sheet, and not a live one or a merged entry" {
+test "only the etcher restores a sheet, and not a live one or a merged duplicate" {
   with_server(() => {
     TwoGalleries { north, ann, .. } = TwoGalleries()
     FullEdition { a, b, c, .. } = FullEdition()
