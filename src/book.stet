@@ -79,8 +79,17 @@ fn Action.is_open_to_galleries(self) -> Bool {
 }
 
 // Every change to an edition or a sheet is made here, so these claims cover all routes. If it
-// fails, the Book is thrown away.
+// fails, the Book is thrown away. The headings cite the rules of NOTES.md.
 pub fn Book.apply(edit self, actor: Actor, change: Change) {
+  // ## A sound book
+
+  // Five of this claim's seven parts are claimed again under their subjects, where each holds even
+  // in a book that breaks the others. The two that aren't are `sold_numbers_are_kept` (rule 4) and
+  // `no_gallery_holds_an_owned_sheet` (rule 9).
+  claim if succeeds and promises.is_sound(old self) { promises.is_sound(self) }
+
+  // ## Live numbers (rules 1 and 2)
+
   claim if succeeds and promises.live_numbers_differ(old self) {
     promises.live_numbers_differ(self)
   }
@@ -89,27 +98,10 @@ pub fn Book.apply(edit self, actor: Actor, change: Change) {
     promises.live_numbers_fit_limits(self)
   }
 
-  claim if succeeds and promises.reworkings_stay_apart(old self) {
-    promises.reworkings_stay_apart(self)
-  }
-
-  claim if succeeds and promises.owned_sheets_are_sold(old self) {
-    promises.owned_sheets_are_sold(self)
-  }
-
-  claim if succeeds { promises.sheets_keep_their_reworking(old self, self) }
-  claim if succeeds {
-    promises.new_sheets_have_given_reworking(old self, self, change)
-  }
-
-  claim if succeeds { promises.sold_only_on_request(old self, self, change) }
-  claim if succeeds { promises.buyers_keep_their_sheets(old self, self, change) }
-  claim if succeeds { promises.sales_are_remembered(old self, self) }
-  claim if succeeds {
-    promises.sales_and_cancellations_alternate(old self, self, change)
-  }
+  // ## Promised limits (rule 3)
 
   claim if succeeds { promises.promised_limits_never_rise(old self, self) }
+
   claim if succeeds {
     promises.promised_limits_change_only_if_confirmed(old self, self, change)
   }
@@ -118,10 +110,24 @@ pub fn Book.apply(edit self, actor: Actor, change: Change) {
     promises.editions_amended_only_on_request(old self, self, change)
   }
 
-  claim if succeeds { promises.restored_only_on_request(old self, self, change) }
-  claim if succeeds { promises.merging_is_final(old self, self) }
-  claim if succeeds { promises.destroyed_only_on_request(old self, self, change) }
+  // ## Sales (which rules 3, 4, 7 and 13 rest on)
+
+  claim if succeeds and promises.owned_sheets_are_sold(old self) {
+    promises.owned_sheets_are_sold(self)
+  }
+
+  claim if succeeds { promises.sales_are_remembered(old self, self) }
+  claim if succeeds { promises.sold_only_on_request(old self, self, change) }
+  claim if succeeds { promises.buyers_keep_their_sheets(old self, self, change) }
+
+  claim if succeeds {
+    promises.sales_and_cancellations_alternate(old self, self, change)
+  }
+
+  // ## Sold numbers (rule 4)
+
   claim if succeeds and promises.statuses_fit(old self) { promises.statuses_fit(self) }
+  claim if succeeds { promises.destroyed_only_on_request(old self, self, change) }
 
   // A swap passes on numbers that are in use, so it relies on each having had one live sheet.
   claim if succeeds and promises.statuses_fit(old self) {
@@ -130,8 +136,10 @@ pub fn Book.apply(edit self, actor: Actor, change: Change) {
     }
   }
 
-  claim if succeeds and promises.is_sound(old self) { promises.is_sound(self) }
+  // ## Replacements (rule 4)
+
   claim if succeeds { promises.replaced_only_on_request(old self, self, change) }
+
   claim if succeeds and change is :on_sheet(id, :replace(new_id, _)) {
     promises.is_first_replacement(old self, self, id, new_id)
   }
@@ -140,6 +148,23 @@ pub fn Book.apply(edit self, actor: Actor, change: Change) {
   claim if promises.is_sound(old self) and promises.is_owed_replacement(old self, change) {
     succeeds == (actor is :etcher)
   }
+
+  // ## Reworkings (rule 5)
+
+  claim if succeeds and promises.reworkings_stay_apart(old self) {
+    promises.reworkings_stay_apart(self)
+  }
+
+  claim if succeeds { promises.sheets_keep_their_reworking(old self, self) }
+
+  claim if succeeds {
+    promises.new_sheets_have_given_reworking(old self, self, change)
+  }
+
+  // ## Restores (rule 6)
+
+  claim if succeeds { promises.restored_only_on_request(old self, self, change) }
+  claim if succeeds { promises.merging_is_final(old self, self) }
 
   claim if change is :on_sheet(id, :restore) and promises.is_sound(old self) {
     succeeds == (actor is :etcher and promises.may_restore(old self, id))
@@ -157,6 +182,8 @@ pub fn Book.apply(edit self, actor: Actor, change: Change) {
     }
   }
 
+  // ## Swaps (rule 7)
+
   claim if change is :on_sheet(id, :swap(other_id)) {
     succeeds == (actor is :etcher and promises.may_swap(old self, id, other_id))
   }
@@ -173,10 +200,15 @@ pub fn Book.apply(edit self, actor: Actor, change: Change) {
     promises.sold_numbers_stay_put(old self, self)
   }
 
+  // ## Which gallery holds a sheet (rules 8 and 9)
+
   claim if succeeds { promises.held_only_on_request(old self, self, change) }
+
   claim if succeeds {
     promises.galleries_answer_for_their_sheets(old self, self, change)
   }
+
+  // ## What a gallery may change (rule 9)
 
   claim if succeeds and actor is :gallery(gallery_id) {
     promises.only_held_sheets_change(old self, self, gallery_id)

@@ -1,7 +1,10 @@
 // The rules of NOTES.md, in the terms that `Book.apply` and `register.record` claim them. They call
-// none of book.stet's helpers, so that a slip in one of those can't change a rule too.
+// none of book.stet's helpers, so that a slip in one of those can't change a rule too. The headings
+// are those over the claims in book.stet.
 import ./book { Book, Change, Sheet }
 import ./history { Alteration }
+
+// ## A sound book
 
 // All the rules that are about one state of the book. `Book.apply` keeps them if they held before,
 // so they hold for any book that began empty.
@@ -16,6 +19,8 @@ pub spec fn is_sound(pages: Book) -> Bool {
 }
 
 claim is_sound(Book {})
+
+// ## Live numbers (rules 1 and 2)
 
 spec fn have_one_number(a: Sheet, b: Sheet) -> Bool {
   a.edition_id == b.edition_id and a.number == b.number
@@ -37,6 +42,10 @@ pub spec fn live_numbers_fit_limits(pages: Book) -> Bool {
   }
 }
 
+spec fn is_live_in(sheet: Sheet, edition_id: Int) -> Bool {
+  sheet.status is :live and sheet.edition_id == edition_id
+}
+
 // This is what a buyer cares about: an edition of 20 never has 21 live sheets.
 pub proof fn no_edition_outgrows_its_limit(pages: Book, edition_id: Int) {
   require live_numbers_differ(pages), live_numbers_fit_limits(pages), pages.editions.has(edition_id)
@@ -47,32 +56,51 @@ pub proof fn no_edition_outgrows_its_limit(pages: Book, edition_id: Int) {
   pigeonhole_in_range(live, sheet => sheet.number, 1, pages.editions[edition_id].limit + 1)
 }
 
-spec fn is_live_in(sheet: Sheet, edition_id: Int) -> Bool {
-  sheet.status is :live and sheet.edition_id == edition_id
-}
+// ## Promised limits (rule 3)
 
-// Each sheet has its edition's reworking, so all of an edition's sheets have the same one.
-pub spec fn reworkings_stay_apart(pages: Book) -> Bool {
-  every _, sheet in pages.sheets {
-    pages.editions.get(sheet.edition_id) is some(edition) and sheet.reworking == edition.reworking
+pub spec fn promised_limits_never_rise(was: Book, now: Book) -> Bool {
+  every _, sheet in was.sheets {
+    if sheet.was_sold and was.editions.get(sheet.edition_id) is some(promised) {
+      now.editions.get(sheet.edition_id) is some(edition) and edition.limit <= promised.limit
+    }
   }
 }
 
-// Without this, a move could keep the rule above by rewriting which reworking a sheet came from.
-pub spec fn sheets_keep_their_reworking(was: Book, now: Book) -> Bool {
-  every id, sheet in was.sheets {
-    now.sheets.get(id) is some(kept) and kept.reworking == sheet.reworking
+// A fall can't be undone, so a sold edition's limit stays as it is, or becomes one that was
+// confirmed.
+pub spec fn promised_limits_change_only_if_confirmed(was: Book, now: Book, change: Change) -> Bool {
+  every _, sheet in was.sheets {
+    if sheet.was_sold and was.editions.get(sheet.edition_id) is some(promised) {
+      now.editions.get(sheet.edition_id) is some(edition) and match change {
+        :amend_edition(id, _, some(limit), true) if id == sheet.edition_id => edition.limit == limit
+        else => edition.limit == promised.limit
+      }
+    }
   }
 }
 
-// Nor may a new sheet keep it by taking its edition's reworking, in place of the one that was
-// given.
-pub spec fn new_sheets_have_given_reworking(was: Book, now: Book, change: Change) -> Bool {
-  every id, sheet in now.sheets {
-    was.sheets.has(id) or match change {
-      :add_sheet(new_id, _, reworking) | :on_sheet(_, :replace(new_id, reworking)) =>
-        id == new_id and sheet.reworking == reworking
-      else => false
+// `promised_limits_never_rise` starts after the first sale. This keeps the limit from rising along
+// with that sale, or to make room for a sheet.
+pub spec fn editions_amended_only_on_request(was: Book, now: Book, change: Change) -> Bool {
+  every id, edition in was.editions {
+    now.editions.get(id) == edition
+      or (change is :amend_edition(asked_id, _, _, _) and asked_id == id)
+  }
+}
+
+// ## Sales (which rules 3, 4, 7 and 13 rest on)
+
+// The rules on limits and sold numbers go by `was_sold`, so no sheet may get a buyer without it.
+pub spec fn owned_sheets_are_sold(pages: Book) -> Bool {
+  every _, sheet in pages.sheets { sheet.buyer_id is none or sheet.was_sold }
+}
+
+// A sheet that has been sold stays in the book as one, in the same edition and with the same
+// number.
+pub spec fn sales_are_remembered(was: Book, now: Book) -> Bool {
+  every id, sold in was.sheets {
+    if sold.was_sold {
+      now.sheets.get(id) is some(kept) and kept.was_sold and have_one_number(kept, sold)
     }
   }
 }
@@ -97,81 +125,21 @@ pub spec fn buyers_keep_their_sheets(was: Book, now: Book, change: Change) -> Bo
   }
 }
 
-// The rules below go by `was_sold`. This one says that no sheet gets a buyer without it.
-pub spec fn owned_sheets_are_sold(pages: Book) -> Bool {
-  every _, sheet in pages.sheets { sheet.buyer_id is none or sheet.was_sold }
-}
-
-// A sheet that has been sold stays in the book as one, in the same edition and with the same
-// number.
-pub spec fn sales_are_remembered(was: Book, now: Book) -> Bool {
-  every id, sold in was.sheets {
-    if sold.was_sold {
-      now.sheets.get(id) is some(kept) and kept.was_sold and have_one_number(kept, sold)
-    }
-  }
-}
-
-pub spec fn promised_limits_never_rise(was: Book, now: Book) -> Bool {
-  every _, sheet in was.sheets {
-    if sheet.was_sold and was.editions.get(sheet.edition_id) is some(promised) {
-      now.editions.get(sheet.edition_id) is some(edition) and edition.limit <= promised.limit
-    }
-  }
-}
-
-// A fall can't be undone, so a sold edition's limit stays as it is, or becomes one that was
-// confirmed.
-pub spec fn promised_limits_change_only_if_confirmed(was: Book, now: Book, change: Change) -> Bool {
-  every _, sheet in was.sheets {
-    if sheet.was_sold and was.editions.get(sheet.edition_id) is some(promised) {
-      now.editions.get(sheet.edition_id) is some(edition) and match change {
-        :amend_edition(id, _, some(limit), true) if id == sheet.edition_id => edition.limit == limit
-        else => edition.limit == promised.limit
+// Statements follow these two changes. So a print isn't sold while it has a buyer, and a sale isn't
+// canceled twice, whether by one sheet or by an original and then its replacement.
+pub spec fn sales_and_cancellations_alternate(was: Book, now: Book, change: Change) -> Bool {
+  if change is :on_sheet(id, :sell(_, _) | :cancel_sale) {
+    was.sheets.get(id) is some(before)
+      and now.sheets.get(id) is some(after)
+      and if change is :on_sheet(_, :cancel_sale) {
+        before.buyer_id is not none and before.replaced_by is none and after.buyer_id is none
+      } else {
+        before.buyer_id is none and before.status is :live and after.buyer_id is not none
       }
-    }
   }
 }
 
-// The rules above start after the first sale. This keeps the limit from rising along with that
-// sale, or to make room for a sheet.
-pub spec fn editions_amended_only_on_request(was: Book, now: Book, change: Change) -> Bool {
-  every id, edition in was.editions {
-    now.editions.get(id) == edition
-      or (change is :amend_edition(asked_id, _, _, _) and asked_id == id)
-  }
-}
-
-// A sheet that has left its edition comes back only by a request to restore it.
-pub spec fn restored_only_on_request(was: Book, now: Book, change: Change) -> Bool {
-  every id, ended in was.sheets {
-    if ended.status is not :live and change != :on_sheet(id, :restore) {
-      now.sheets.get(id) is some(kept) and kept.status is not :live
-    }
-  }
-}
-
-pub spec fn merging_is_final(was: Book, now: Book) -> Bool {
-  every id, sheet in was.sheets {
-    if sheet.status is :merged { now.sheets.get(id) is some(kept) and kept.status is :merged }
-  }
-}
-
-// The rule on sold numbers rests on the word "destroyed", so no other change may write it, on a new
-// sheet or an old one, and only a restore may take it back.
-pub spec fn destroyed_only_on_request(was: Book, now: Book, change: Change) -> Bool {
-  every id: Int {
-    if change == :on_sheet(id, :restore) {
-      not is_destroyed(now, id)
-    } else {
-      is_destroyed(now, id) == (is_destroyed(was, id) or change == :on_sheet(id, :destroy))
-    }
-  }
-}
-
-spec fn is_destroyed(pages: Book, id: Int) -> Bool {
-  pages.sheets.get(id) is some(sheet) and sheet.status is :destroyed
-}
+// ## Sold numbers (rule 4)
 
 // A sheet that has been replaced isn't live, and a sold one only leaves its edition by destruction.
 pub spec fn statuses_fit(pages: Book) -> Bool {
@@ -180,6 +148,22 @@ pub spec fn statuses_fit(pages: Book) -> Bool {
       sheet.replaced_by is none
     } else {
       sheet.status is :destroyed or not sheet.was_sold
+    }
+  }
+}
+
+spec fn is_destroyed(pages: Book, id: Int) -> Bool {
+  pages.sheets.get(id) is some(sheet) and sheet.status is :destroyed
+}
+
+// `sold_numbers_wait_for_destruction` rests on the word "destroyed", so no other change may write
+// it, on a new sheet or an old one, and only a restore may take it back.
+pub spec fn destroyed_only_on_request(was: Book, now: Book, change: Change) -> Bool {
+  every id: Int {
+    if change == :on_sheet(id, :restore) {
+      not is_destroyed(now, id)
+    } else {
+      is_destroyed(now, id) == (is_destroyed(was, id) or change == :on_sheet(id, :destroy))
     }
   }
 }
@@ -201,8 +185,6 @@ pub spec fn sold_numbers_wait_for_destruction(was: Book, now: Book) -> Bool {
   }
 }
 
-// ## Replacements
-
 spec fn awaits_replacement(sheet: Sheet) -> Bool {
   sheet.was_sold and sheet.status is :destroyed and sheet.replaced_by is none
 }
@@ -222,6 +204,8 @@ pub spec fn sold_numbers_are_kept(pages: Book) -> Bool {
     }
   }
 }
+
+// ## Replacements (rule 4)
 
 // Without this, a change could free a kept number by marking its sheet as replaced, or allow a
 // second replacement by clearing the mark.
@@ -257,7 +241,51 @@ pub spec fn is_owed_replacement(pages: Book, change: Change) -> Bool {
     and reworking == lost.reworking
 }
 
-// ## Restores
+// ## Reworkings (rule 5)
+
+// Each sheet has its edition's reworking, so all of an edition's sheets have the same one.
+pub spec fn reworkings_stay_apart(pages: Book) -> Bool {
+  every _, sheet in pages.sheets {
+    pages.editions.get(sheet.edition_id) is some(edition) and sheet.reworking == edition.reworking
+  }
+}
+
+// Without this, a move could keep `reworkings_stay_apart` by rewriting which reworking a sheet
+// came from.
+pub spec fn sheets_keep_their_reworking(was: Book, now: Book) -> Bool {
+  every id, sheet in was.sheets {
+    now.sheets.get(id) is some(kept) and kept.reworking == sheet.reworking
+  }
+}
+
+// Without this, a new sheet could keep `reworkings_stay_apart` by taking its edition's reworking,
+// in place of the one that was given.
+pub spec fn new_sheets_have_given_reworking(was: Book, now: Book, change: Change) -> Bool {
+  every id, sheet in now.sheets {
+    was.sheets.has(id) or match change {
+      :add_sheet(new_id, _, reworking) | :on_sheet(_, :replace(new_id, reworking)) =>
+        id == new_id and sheet.reworking == reworking
+      else => false
+    }
+  }
+}
+
+// ## Restores (rule 6)
+
+// A sheet that has left its edition comes back only by a request to restore it.
+pub spec fn restored_only_on_request(was: Book, now: Book, change: Change) -> Bool {
+  every id, ended in was.sheets {
+    if ended.status is not :live and change != :on_sheet(id, :restore) {
+      now.sheets.get(id) is some(kept) and kept.status is not :live
+    }
+  }
+}
+
+pub spec fn merging_is_final(was: Book, now: Book) -> Bool {
+  every id, sheet in was.sheets {
+    if sheet.status is :merged { now.sheets.get(id) is some(kept) and kept.status is :merged }
+  }
+}
 
 pub spec fn may_restore(pages: Book, id: Int) -> Bool {
   pages.sheets.get(id) is some(ended)
@@ -272,6 +300,13 @@ pub spec fn may_restore(pages: Book, id: Int) -> Bool {
     }
 }
 
+// This is what a buyer cares about: until their lost print is replaced, it can always come back.
+pub spec fn is_restore_of_lost_print(pages: Book, change: Change) -> Bool {
+  change is :on_sheet(id, :restore)
+    and pages.sheets.get(id) is some(lost)
+    and awaits_replacement(lost)
+}
+
 pub spec fn only_status_is_restored(was: Book, now: Book, id: Int) -> Bool {
   identical(now.editions, was.editions)
     and was.sheets.get(id) is some(ended)
@@ -281,14 +316,7 @@ pub spec fn only_status_is_restored(was: Book, now: Book, id: Int) -> Bool {
     }
 }
 
-// This is what a buyer cares about: until their lost print is replaced, it can always come back.
-pub spec fn is_restore_of_lost_print(pages: Book, change: Change) -> Bool {
-  change is :on_sheet(id, :restore)
-    and pages.sheets.get(id) is some(lost)
-    and awaits_replacement(lost)
-}
-
-// ## Swaps
+// ## Swaps (rule 7)
 
 pub spec fn may_swap(pages: Book, a_id: Int, b_id: Int) -> Bool {
   a_id != b_id
@@ -311,6 +339,10 @@ pub spec fn only_numbers_are_swapped(was: Book, now: Book, a_id: Int, b_id: Int)
     }
 }
 
+spec fn has_number_of(pages: Book, id: Int, sold: Sheet) -> Bool {
+  pages.sheets.get(id) is some(sheet) and have_one_number(sheet, sold)
+}
+
 // This is what a buyer cares about: until their sheet is replaced, no sheet gains or loses its
 // number.
 pub spec fn sold_numbers_stay_put(was: Book, now: Book) -> Bool {
@@ -323,11 +355,9 @@ pub spec fn sold_numbers_stay_put(was: Book, now: Book) -> Bool {
   }
 }
 
-spec fn has_number_of(pages: Book, id: Int, sold: Sheet) -> Bool {
-  pages.sheets.get(id) is some(sheet) and have_one_number(sheet, sold)
-}
+// ## Which gallery holds a sheet (rules 8 and 9)
 
-// ## Galleries
+spec fn holder(pages: Book, id: Int) -> Int? { pages.sheets.get(id)?.gallery_id }
 
 // A gallery's rights all rest on holding a sheet. It gets one only by a consignment, or in place of
 // a duplicate that it held, and loses one that's returned, sold, destroyed or merged away.
@@ -359,7 +389,12 @@ pub spec fn galleries_answer_for_their_sheets(was: Book, now: Book, change: Chan
   }
 }
 
-spec fn holder(pages: Book, id: Int) -> Int? { pages.sheets.get(id)?.gallery_id }
+// A gallery changes only what it holds, so it can't record a print on a buyer's wall as destroyed.
+pub spec fn no_gallery_holds_an_owned_sheet(pages: Book) -> Bool {
+  every _, sheet in pages.sheets { sheet.buyer_id is none or sheet.gallery_id is none }
+}
+
+// ## What a gallery may change (rule 9)
 
 pub spec fn only_held_sheets_change(was: Book, now: Book, gallery_id: Int) -> Bool {
   identical(now.editions, was.editions) and every id: Int {
@@ -386,11 +421,6 @@ pub spec fn is_gallery_update(was: Book, now: Book, change: Change) -> Bool {
     }
 }
 
-// A gallery changes only what it holds, so it can't record a print on a buyer's wall as destroyed.
-pub spec fn no_gallery_holds_an_owned_sheet(pages: Book) -> Bool {
-  every _, sheet in pages.sheets { sheet.buyer_id is none or sheet.gallery_id is none }
-}
-
 pub spec fn is_update_of_live_stock(pages: Book, gallery_id: Int, change: Change) -> Bool {
   change is :on_sheet(id, :return_to_studio | :sell(_, _) | :destroy | :set_damaged(_))
     and pages.sheets.get(id) is some(sheet)
@@ -398,7 +428,7 @@ pub spec fn is_update_of_live_stock(pages: Book, gallery_id: Int, change: Change
     and sheet.gallery_id == gallery_id
 }
 
-// ## History and statements
+// ## History (rule 12), which `register.record` claims
 
 // A sheet that has no entry is as it was, and one that has goes from how it was to how it now is.
 // So each of a sheet's entries starts where the last ended, and the latest matches the sheet.
@@ -411,19 +441,5 @@ pub spec fn entries_miss_nothing(was: Book, now: Book, altered: Map<Int, Alterat
     } else {
       now.sheets.get(id) == was.sheets.get(id)
     }
-  }
-}
-
-// Statements follow these two changes. So a print isn't sold while it has a buyer, and a sale isn't
-// canceled twice, whether by one sheet or by an original and then its replacement.
-pub spec fn sales_and_cancellations_alternate(was: Book, now: Book, change: Change) -> Bool {
-  if change is :on_sheet(id, :sell(_, _) | :cancel_sale) {
-    was.sheets.get(id) is some(before)
-      and now.sheets.get(id) is some(after)
-      and if change is :on_sheet(_, :cancel_sale) {
-        before.buyer_id is not none and before.replaced_by is none and after.buyer_id is none
-      } else {
-        before.buyer_id is none and before.status is :live and after.buyer_id is not none
-      }
   }
 }
