@@ -101,7 +101,6 @@ pub fn Book.apply(edit self, actor: Actor, change: Change) {
   // ## Promised limits (rule 3)
 
   claim if succeeds { promises.promised_limits_never_rise(old self, self) }
-
   claim if succeeds {
     promises.promised_limits_change_only_if_confirmed(old self, self, change)
   }
@@ -119,7 +118,6 @@ pub fn Book.apply(edit self, actor: Actor, change: Change) {
   claim if succeeds { promises.sales_are_remembered(old self, self) }
   claim if succeeds { promises.sold_only_on_request(old self, self, change) }
   claim if succeeds { promises.buyers_keep_their_sheets(old self, self, change) }
-
   claim if succeeds {
     promises.sales_and_cancellations_alternate(old self, self, change)
   }
@@ -139,7 +137,6 @@ pub fn Book.apply(edit self, actor: Actor, change: Change) {
   // ## Replacements (rule 4)
 
   claim if succeeds { promises.replaced_only_on_request(old self, self, change) }
-
   claim if succeeds and change is :on_sheet(id, :replace(new_id, _)) {
     promises.is_first_replacement(old self, self, id, new_id)
   }
@@ -156,7 +153,6 @@ pub fn Book.apply(edit self, actor: Actor, change: Change) {
   }
 
   claim if succeeds { promises.sheets_keep_their_reworking(old self, self) }
-
   claim if succeeds {
     promises.new_sheets_have_given_reworking(old self, self, change)
   }
@@ -165,7 +161,6 @@ pub fn Book.apply(edit self, actor: Actor, change: Change) {
 
   claim if succeeds { promises.restored_only_on_request(old self, self, change) }
   claim if succeeds { promises.merging_is_final(old self, self) }
-
   claim if change is :on_sheet(id, :restore) and promises.is_sound(old self) {
     succeeds == (actor is :etcher and promises.may_restore(old self, id))
   }
@@ -203,10 +198,6 @@ pub fn Book.apply(edit self, actor: Actor, change: Change) {
   // ## Which gallery holds a sheet (rules 8 and 9)
 
   claim if succeeds { promises.held_only_on_request(old self, self, change) }
-
-  claim if succeeds {
-    promises.galleries_answer_for_their_sheets(old self, self, change)
-  }
 
   // ## What a gallery may change (rule 9)
 

@@ -189,19 +189,22 @@ spec fn awaits_replacement(sheet: Sheet) -> Bool {
   sheet.was_sold and sheet.status is :destroyed and sheet.replaced_by is none
 }
 
+// The sheet's number is within the limit, and no other sheet has it or is waiting for it.
+spec fn has_room_for(pages: Book, id: Int, sheet: Sheet) -> Bool {
+  pages.editions.get(sheet.edition_id) is some(edition)
+    and sheet.number <= edition.limit
+    and every other_id, other in pages.sheets {
+      if other_id != id and have_one_number(other, sheet) {
+        other.status is not :live and not awaits_replacement(other)
+      }
+    }
+}
+
 // Until it's replaced, a destroyed sheet's sold number stays within the limit, and is nobody
 // else's.
 pub spec fn sold_numbers_are_kept(pages: Book) -> Bool {
-  every lost_id, lost in pages.sheets {
-    if awaits_replacement(lost) {
-      pages.editions.get(lost.edition_id) is some(edition)
-        and lost.number <= edition.limit
-        and every id, other in pages.sheets {
-          if id != lost_id and have_one_number(other, lost) {
-            other.status is not :live and not awaits_replacement(other)
-          }
-        }
-    }
+  every id, lost in pages.sheets {
+    if awaits_replacement(lost) { has_room_for(pages, id, lost) }
   }
 }
 
@@ -291,13 +294,7 @@ pub spec fn may_restore(pages: Book, id: Int) -> Bool {
   pages.sheets.get(id) is some(ended)
     and ended.status is :destroyed | :withdrawn
     and ended.replaced_by is none
-    and pages.editions.get(ended.edition_id) is some(edition)
-    and ended.number <= edition.limit
-    and every other_id, other in pages.sheets {
-      if other_id != id and have_one_number(other, ended) {
-        other.status is not :live and not awaits_replacement(other)
-      }
-    }
+    and has_room_for(pages, id, ended)
 }
 
 // This is what a buyer cares about: until their lost print is replaced, it can always come back.
@@ -359,32 +356,22 @@ pub spec fn sold_numbers_stay_put(was: Book, now: Book) -> Bool {
 
 spec fn holder(pages: Book, id: Int) -> Int? { pages.sheets.get(id)?.gallery_id }
 
-// A gallery's rights all rest on holding a sheet. It gets one only by a consignment, or in place of
-// a duplicate that it held, and loses one that's returned, sold, destroyed or merged away.
+// A gallery's rights all rest on holding a sheet, and it answers to the etcher for each that it
+// holds. So this says who holds every sheet after any change. A merge passes the duplicate's
+// gallery on to the sheet that's kept, and can't take that sheet from another gallery.
 pub spec fn held_only_on_request(was: Book, now: Book, change: Change) -> Bool {
-  every id, sheet in now.sheets {
+  every id: Int {
     match change {
-      :on_sheet(asked_id, :consign(gallery_id)) if asked_id == id => sheet.gallery_id == gallery_id
-      :on_sheet(asked_id, :return_to_studio | :sell(_, _) | :destroy | :merge(_))
-        if asked_id == id => sheet.gallery_id is none
-      :on_sheet(duplicate_id, :merge(kept_id)) if kept_id == id and holder(was, id) is none =>
-        sheet.gallery_id is none or sheet.gallery_id == holder(was, duplicate_id)
-      else => sheet.gallery_id == holder(was, id)
-    }
-  }
-}
-
-// This is what the etcher cares about: a gallery has her sheet until a request says what became of
-// it. A merge only changes which record stands for it.
-pub spec fn galleries_answer_for_their_sheets(was: Book, now: Book, change: Change) -> Bool {
-  every id, sheet in was.sheets {
-    if sheet.gallery_id is some(gallery_id) {
-      match change {
-        :on_sheet(asked_id, :consign(_) | :return_to_studio | :sell(_, _) | :destroy)
-          if asked_id == id => true
-        :on_sheet(asked_id, :merge(kept_id)) if asked_id == id => holder(now, kept_id) == gallery_id
-        else => holder(now, id) == gallery_id
+      :on_sheet(asked_id, :consign(gallery_id)) if asked_id == id => holder(now, id) == gallery_id
+      :on_sheet(duplicate_id, :merge(kept_id))
+          if kept_id == id and holder(was, duplicate_id) is not none => {
+        duplicate_id != id
+          and holder(now, id) == holder(was, duplicate_id)
+          and (holder(was, id) is none or holder(was, id) == holder(now, id))
       }
+      :on_sheet(asked_id, :return_to_studio | :sell(_, _) | :destroy | :merge(_))
+        if asked_id == id => holder(now, id) is none
+      else => holder(now, id) == holder(was, id)
     }
   }
 }
