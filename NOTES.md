@@ -42,7 +42,7 @@ The headings over the claims in src/book.stet cite these by number.
   the lower limit. `needs_confirming` comes after every other refusal, and a null `confirm` gets 400.
 - Destroying, withdrawing and merging free an unsold sheet's number.
 - A damaged sheet is still live, and can be sold. An unsold sheet can be replaced once it's damaged
-  or destroyed, and replacing a damaged one withdraws it.
+  or destroyed, and replacing a damaged one withdraws it. Each sheet is replaced at most once.
 - A sheet can be restored however long it has been, and that adds no line. A gallery keeps a withdrawn
   one that it holds. A refusal is the first of these that applies: `already_live`, `was_merged`,
   `already_replaced`, `over_limit`, `number_taken`.

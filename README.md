@@ -1,44 +1,74 @@
 # Etcher's Edition Book
 
-An HTTP service, on Postgres, that keeps a printmaker's register of plates, editions and numbered
-sheets. The etcher corrects mistakes and replaces damaged sheets, and the book refuses any change
-that would break a promised limit. Galleries update the sheets that they hold. Buyers see their own
-prints, and how many others exist. Each sheet has a history, and each gallery has a statement of
-what it owes her.
+An etcher sells prints that are marked with numbers such as 7/20, and each mark promises that there
+are no more than twenty. This program keeps her register of those prints. It lets her correct mistakes
+and replace damaged prints, and it refuses any change that would break such a promise. Galleries use
+it to record their sales, and buyers use it to see their own prints and how many others exist. It's an
+HTTP service that keeps its data in Postgres.
+
+## The words it uses
+
+- A **plate** is the etched metal that she prints from. Each time that she alters it, she records a
+  **reworking**. Reworking 0 is the plate as it was first etched.
+- An **edition** is a numbered run from one reworking. Its **limit** is the 20 of 7/20.
+- A **sheet** is one numbered piece of paper, and a buyer's sheet is their **print**.
+- A sheet is **live** while it counts as one of its edition, whether or not it's sold. It stops being
+  live if it's **withdrawn** (it still exists, but can't be sold), **destroyed**, or **merged** (it was a
+  **duplicate**, a second record of another sheet).
+- The etcher **consigns** a sheet to a gallery for it to sell. That gallery is then the sheet's
+  **holder**, and keeps a percentage of the price, which is its **commission**.
+- Each change to a sheet adds an **entry** to its history. Each gallery has a statement, whose **lines**
+  add up to what it owes the etcher.
 
 ## Running it
 
-`stet release` builds out/main. It needs Postgres 14 or later, and creates its own tables in the
-database that DATABASE_URL names.
-
-    export ETCHER_TOKEN=$(openssl rand -hex 16)
-    DATABASE_URL=postgres://etcher@localhost/book out/main &
-
-It listens on 127.0.0.1:8080, unless HOST and PORT say otherwise. Several copies can share a
-database. On a new one, this sells number 7 of 20, and later replaces it:
+You need Stet, and an empty database on Postgres 14 or later. Put that database's address in
+DATABASE_URL, and the program creates its own tables there. ETCHER_TOKEN is the etcher's password, and
+has to be at least 16 bytes long.
 
 ```sh
-book() { curl -s -w '\n' -H "Authorization: Bearer $ETCHER_TOKEN" "127.0.0.1:${PORT:-8080}$@"; }
-
-book /plates --json '{"title": "Heron at Dusk"}'
-book /plates/1/editions --json '{"name": "Black on cream", "reworking": 0, "limit": 20}'
-book /editions/1/sheets --json '{"number": 7, "reworking": 0}'
-book /accounts --json '{"name": "Ann", "role": "buyer"}'
-book /sheets/1/sell --json '{"buyer_id": 2}'
-
-book /editions/1 -X PATCH --json '{"limit": 30}'  # 409 limit_is_promised
-book /sheets/1/replace --json '{"reworking": 0}'  # 409 not_destroyed
-book /sheets/1/destroy -X POST
-book /sheets/1/replace --json '{"reworking": 0}'  # a new 7/20, which is Ann's
-book /accounts/2/token -X POST                    # Ann's token, for GET /prints
+stet build
+export ETCHER_TOKEN=$(openssl rand -hex 16)
+DATABASE_URL=postgres://etcher@localhost/book tmp/main &
 ```
 
-When you upgrade from a build that kept no history, stop every copy of it first. One that's still
-running would change sheets with no entries or lines. It can't start again afterward.
-A later build that has no restores can keep running, but gives 500 for a restored sheet's history.
-Any older copy goes by its own rules, so it may lower a limit that you haven't confirmed.
+It listens on 127.0.0.1:8080, unless HOST and PORT say otherwise. Several copies can share a database.
+For real use, run out/main, which `stet release` builds once the proofs and the tests have passed.
+
+Once it has started, run this in the same shell, which has to be bash or zsh. The etcher enters two
+sheets of a new edition, and sells 7/20 to Ann. That print is later ruined, so the etcher replaces it,
+and Ann reads the new one.
+
+```sh
+send() { curl -s -w '\n' -H "Authorization: Bearer $1" "127.0.0.1:${PORT:-8080}$2" "${@:3}"; }
+etcher() { send "$ETCHER_TOKEN" "$@"; }
+
+etcher /plates --json '{"title": "Heron at Dusk"}'
+etcher /plates/1/editions --json '{"name": "Black on cream", "reworking": 0, "limit": 20}'
+etcher /editions/1/sheets --json '{"number": 7, "reworking": 0}'  # sheet 1
+etcher /editions/1/sheets --json '{"number": 8, "reworking": 0}'  # sheet 2
+etcher /accounts --json '{"name": "Ann", "role": "buyer"}'        # account 2
+etcher /sheets/1/sell --json '{"buyer_id": 2}'
+
+etcher /sheets/1/destroy -X POST
+etcher /sheets/1/replace --json '{"reworking": 0}'                # sheet 3, the new 7/20
+
+ANN_TOKEN=$(etcher /accounts/2/token -X POST | cut -d '"' -f 4)
+send "$ANN_TOKEN" /prints/3
+```
+
+Ann sees that her print is a live 7/20, and that one other sheet of the edition exists:
+
+```json
+{"id":3,"plate":{"id":1,"title":"Heron at Dusk"},"reworking":0,"edition":{"id":1,"name":"Black on cream","limit":20},"number":7,"status":"live","is_damaged":false,"replaced_by":null,"others":1,"withdrawn":0,"in_other_editions":0}
+```
+
+Had the etcher tried to replace the print before recording it as destroyed, she would have been refused
+with the code `not_destroyed`. Raising the limit after the sale is refused with `limit_is_promised`.
 
 ## Routes
+
+Every request but `/healthz` needs its caller's token, as in the example. Bodies and replies are JSON.
 
 | Route | Body | Who | What it does |
 |-|-|-|-|
@@ -67,9 +97,9 @@ Any older copy goes by its own rules, so it may lower a limit that you haven't c
 | `POST /sheets/:id/renumber` | `number` | etcher | Corrects its number |
 | `POST /sheets/:id/swap` | `sheet_id` | etcher | Exchanges its number with that sheet's. Both have to be live, never sold and of one edition |
 | `POST /sheets/:id/move` | `edition_id`, `number` | etcher | Moves it to another edition of its reworking |
-| `POST /sheets/:id/merge` | `into` | etcher | Merges this double entry into the sheet with that id, and returns that |
+| `POST /sheets/:id/merge` | `into` | etcher | Merges this duplicate into the sheet with that id, and returns that |
 | `GET /sheets/:id/history` | | etcher | Lists its changes, each with `at`, `by`, `action`, `price`, and the sheet `before` and `after` |
-| `GET /prints`, `/prints/:id` | | buyer | Shows their prints, each with counts of its edition's live `others` and `withdrawn` sheets, and of both kinds `in_other_editions` of its plate, of any reworking |
+| `GET /prints`, `/prints/:id` | | anyone signed in | Shows the prints that the caller has bought, each with counts of its edition's live `others` and `withdrawn` sheets, and of both kinds `in_other_editions` of its plate, of any reworking |
 | `GET /healthz` | | anyone | Says whether the server is ready. It doesn't ask the database |
 
 A sheet's `status` is `live`, `withdrawn`, `destroyed` or `merged`. A list has up to 100 `items`, or
@@ -90,7 +120,7 @@ it's a payment, the sale's `sheet_id`, `plate`, `edition`, `number`, `price` and
 
 - **A lost print turns up after it was replaced.** Destroy one of the two papers. No replacement is
   ever undone, so the original stays recorded as destroyed, and no count shows it.
-- **A double entry was sold, and you've canceled that sale.** It can't be merged away. Record it as
+- **A duplicate was sold, and you've canceled that sale.** It can't be merged away. Record it as
   destroyed, and replace it when you pull the real sheet with its number.
 - **You restore a sheet that a gallery recorded as destroyed.** Consign it again. Until then the book
   has it in the studio, and its sale isn't charged to the gallery.
@@ -99,91 +129,50 @@ it's a payment, the sale's `sheet_id`, `plate`, `edition`, `number`, `price` and
   again. Any other sale of that gallery's in the meantime is charged at the old one too.
 - **You restore the database from a backup.** Tokens that you've revoked or replaced since it was made
   work again, so revoke or replace them again.
+- **You upgrade the program.** Stop every running copy, and then start the new one. It brings the
+  database up to date by itself. Don't run an older copy on that database again.
 
 ## What's proved, and what's tested
 
-One function makes every change to editions and sheets (src/book.stet). Starting from an empty book,
-it's proved to keep these promises (src/promises.stet, src/privacy.stet):
+One function, `Book.apply` in src/book.stet, decides every change to an edition or a sheet. For a book
+that began empty, it's proved to keep these promises:
 
-- An edition never has two live sheets with one number, a live sheet numbered above its limit, or
-  more live sheets than its limit.
-- An edition changes only by a request to amend it. Once one of its sheets has had a buyer, its limit
-  never rises, and falls only by a request that confirms it.
-- A sold sheet keeps its edition and its number. No other sheet goes live with that number until an
-  earlier change has recorded the sold one as destroyed.
-- A sheet is recorded as destroyed only by a request to destroy that sheet, and stays so unless it's
-  restored.
-- A sheet comes back to life only by the etcher's request to restore that sheet, and a merged entry
-  never does. A restore changes that sheet's status and nothing else, and a refused one changes nothing.
-- The etcher can restore a sheet exactly when it's destroyed or withdrawn, it hasn't been replaced, and
-  its number is within the limit and free. A number isn't free if a live sheet has it, or it's kept
-  for another sheet's replacement.
-- A destroyed sheet's sold number is kept until it's replaced or restored. No other live sheet has it,
-  and the limit can't fall below it. Until then the etcher can always restore it, or replace it from
-  the same reworking. She can always replace a live, damaged sheet that was never sold, too.
-- A sheet is replaced at most once, by a new sheet with its edition, its number and its buyer.
-- Only the etcher can swap numbers, and she can exactly when the two sheets are live, never sold and
-  of one edition. A swap exchanges their numbers and changes nothing else, and a refused one changes
-  nothing. It never moves a number that a live sold sheet has, or that's kept for a replacement.
-- Sheets from different reworkings never share an edition, and each keeps the reworking that it was
-  entered with.
-- A sheet gets a buyer only by its sale, or as a replacement. They keep it unless the sale is
-  canceled.
-- A sheet is sold only while it's live and has no buyer. Its sale is canceled only while it has one,
-  and hasn't been replaced.
-- A gallery gets a sheet only by its consignment, or in place of a double entry that it held. It stops
-  holding one exactly when that's returned, sold, destroyed, merged away or consigned elsewhere. After
-  a merge, a gallery that held either entry holds the one that's kept.
-- A gallery changes no edition, and no sheet but those that it holds, which no buyer owns. It can
-  only return, sell or destroy one, or record its condition. For a live sheet, each is accepted.
-- Whether the book refuses a gallery's change, and why, depends only on the sheets that it holds.
+- **An edition never outgrows its limit.** No two of its live sheets have one number, and none is
+  numbered above the limit.
+- **A promised limit never rises.** Once an edition has had a sale, its limit can only fall, and only by
+  a request that confirms it.
+- **A sold number is safe.** A sold sheet keeps its edition and its number, and its buyer keeps it unless
+  the sale is canceled. No other sheet goes live with that number until the sold one has been recorded as
+  destroyed, by a request to destroy it.
+- **A destroyed print can be replaced, once.** Its number is kept until the etcher restores it or replaces
+  it from the same reworking, and she can always do either. The replacement has its number and its buyer.
+- **Reworkings are never mixed** in one edition.
+- **A gallery changes only the sheets that it holds,** and can only return, sell or destroy one, or record
+  its condition. It holds a sheet until that's returned, sold, destroyed or consigned elsewhere, or is
+  merged into another, which it then holds instead.
 
-In those promises, a request is what a route asks of that function. It's proved that only the destroy
-route asks it to destroy a sheet, and only the restore route to restore one. Beyond that, it's only
-tested that a route asks for just the change that its caller sent, and doesn't also cancel a sale, say.
+It's also proved that a restore changes only one sheet's status, and a swap only two sheets' numbers.
+Every sheet that a change alters is sent on to be written to its history. Given a price and a commission,
+the gallery's cut is rounded down, and the rest is due to the etcher. The full list is the claims in the
+code, and most of those are grouped by subject in src/book.stet.
 
-It's also proved that the editions and sheets sent to be saved are the ones that the function made,
-and that a gallery acts under its own id, never as the etcher, if signing in found the right account
-and role.
+The proofs cover calls that don't panic, and they can't see SQL. They take the etcher's word for a
+sheet's reworking, and hers or a gallery's that a paper was really destroyed. A route can also refuse a
+change before the book sees it, as when a gallery names another's buyer.
 
-Of histories and statements, this much is proved (src/register.stet, src/statements.stet,
-src/money.stet):
+The rest is only tested, much of it by comparing the running server with a simple model:
 
-- Every accepted change sends each sheet that it created or altered to be written to its history, as
-  it was and as it now is. That each gets exactly one entry, and no other sheet does, is only tested.
-- A sale of a sheet that a gallery held is sent to that gallery's statement. The step that does so
-  adds no line for a sale from the studio, or for any change but a sale or a cancellation. That a
-  sale is charged only once, and that canceling it reverses the charge, is only tested.
-- Given a price and a commission, the gallery's cut is rounded down and the rest is due, which is
-  never negative or above the price. Given a sale's line, its cancellation has the same sheet, price
-  and commission, and the opposite `due`. A payment's `due` is minus its amount.
+- Signing in, who may call each route, and that a revoked token saves nothing more.
+- That each route asks the book for just the change that its caller sent, that other fair changes are
+  accepted, and which reason a refusal gives.
+- What each person is shown, including a buyer's prints and their three counts, and that nobody learns
+  another gallery's or buyer's business.
+- What histories and statements hold, and so that a gallery's balance is right, and that no sale is
+  charged or reversed twice.
+- That a change is saved whole or not at all, under races, crashes and lost replies.
+- That Postgres checks the main rules on numbers, limits, reworkings and replacements again, even against
+  plain SQL, and refuses to change or delete an entry or a line (src/database.stet).
+- The quotas, and that blank names and stray input are refused.
 
-The proofs stop there. They cover calls that don't panic, and they can't see SQL. They take the
-etcher's word for a reworking, and hers or a gallery's that the paper was really destroyed. A route
-can also refuse a change before the book sees it, as when a gallery names another's buyer.
-
-At each commit, Postgres checks these again, even of plain SQL (src/database.stet): that live and
-kept numbers are unique and within the limit, that a promised limit doesn't rise, that a sold sheet
-keeps its number and doesn't pass straight to another buyer, that a sheet keeps its edition's
-reworking and isn't deleted, that it comes back only as it was, and never once merged or replaced,
-and that it's replaced once, with its number and its buyer.
-It also refuses to change or delete an entry or a line, or to let two lines cancel the same one.
-Postgres doesn't know who asked for a change, or by which request, and doesn't check that plain SQL
-leaves an entry or a line.
-
-The rest is only tested:
-
-- That other fair changes are accepted and do what was asked, what each person's lists show, and a
-  buyer's three counts. The book and the running server are both compared with a model.
-- What each history and statement shows, which kind, price and commission a line gets, and which sale
-  a cancellation reverses. So it's only tested that a gallery's balance is the etcher's share of its
-  uncanceled sales, less its payments. Those are compared with a model too.
-- Signing in, who may call each route, and that no change outlasts the token that it was sent with.
-- That no reply tells a gallery or a buyer who holds or bought another sheet, which other sheet was
-  withdrawn or otherwise left the edition, the name of another gallery's buyer, or that gallery's
-  prices, commission or payments. Ids do give away some counts (NOTES.md).
-- That a buyer sees a replaced print only while the last of its replacements is theirs.
-- The quotas on a plate and on a gallery, and that blank names and stray input are refused.
-- Which reason a refused swap, restore, merge or limit is given.
-- Loading, locking and saving a plate under races, crashes and lost replies, that a change is saved
-  with its entries and lines or not at all, and that nobody sees a swap half done.
+`stet prove` checks the proofs, and `stet test --scripts` runs the tests. AGENTS.md says where things are
+in the code.
